@@ -1,0 +1,15 @@
+# Notes
+
+## Open questions about the spec
+- **What do a studio's logs look like?** The spec gives no format, so README.md defines one. It needs a checksum for every simulation of every frame.
+- **Which guess is "the guess", if a frame was guessed twice?** We take the one that the frame last ran with. So a late input that matches the first guess, but not the one that replaced it in a replay, can be blamed: it did make the game jump again.
+- **Is a frame settled if its wrong guess was never replayed?** Its inputs are all confirmed, but the log may just have ended before the rewind. We hold it back until the machine has shown more than `--grace` new frames since the real input came. After that it's compared, since a missed rewind is a real way to diverge.
+- **Does a disagreement that heals count as "lasting"?** We take lasting to mean that no rewind removed it. So it's reported even if later frames agree, and the report says that they do.
+
+## Rules that must always hold
+1. An ordinary rewind is never reported as a divergence. A frame's checksum is compared only if its inputs, and those of every frame before it, were all confirmed, and no rewind of it is still due.
+2. The divergence that's reported is the first one, and none among the settled frames is missed.
+3. A replay replaces a frame's result, and never erases what the player first saw.
+4. A late input that matched the guess is never blamed for a visible correction.
+5. Every visible correction is in exactly one burst, and a rewind that changed nothing is in none.
+6. A log that contradicts itself is refused, with its file and line, and gets no verdict.
