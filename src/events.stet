@@ -1,0 +1,25 @@
+// The log format: each line is a JSON object, and its "type" says which event it is.
+import json { Json }
+
+// JSON tools keep a number exact up to 2^53.
+pub type FrameNumber = Int where 0 <= it < 1 << 53
+pub type Word = Text where not it.is_empty(), "can't be empty"
+
+pub type Event =
+  | start(Start)        // The lines that follow were logged by this machine.
+  | input(Input)        // A real input became known, from a local player or the network.
+  | guess(Input)        // The machine guessed an input that it doesn't have yet.
+  | rewind(Rewind)      // The machine went back, to simulate this frame again.
+  | simulate(Simulate)  // The machine ran a frame, and the game state then had this checksum.
+
+pub data Start { machine: Word, players: Players, first_frame: FrameNumber = 0 }
+pub data Input { frame: FrameNumber, player: Text, value: Text }
+pub data Rewind { frame: FrameNumber }
+pub data Simulate { frame: FrameNumber, checksum: Word }
+
+pub type Players = List<Word>
+  where not it.is_empty() and Set.of(it).size == it.size, "must name each player once"
+
+pub Event is Json { tag = :member("type") }
+
+pub fn parse(line: [u8]) -> Event { json.decode<Event>(line) }
