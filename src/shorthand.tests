@@ -1,0 +1,34 @@
+// Lets a test write a log briefly, as "input 0 ann L; guess 0 bob R; simulate 0 c0; rewind 0".
+import ./events { Event }
+import ./timeline { Timeline }
+
+fn number(word: Str) -> Int { word.to_int() else panic("not a number: {word}") }
+
+pub fn events_of(log: Str) -> List<Event> {
+  log.split(';').filter(step => not step.is_blank()).map(step => match step.words().list() {
+    ["input", frame, player, value] =>
+      Event.input(events.Input { frame: number(frame), player, value })
+    ["guess", frame, player, value] =>
+      Event.guess(events.Input { frame: number(frame), player, value })
+    ["rewind", frame] => Event.rewind(events.Rewind { frame: number(frame) })
+    ["simulate", frame, checksum] =>
+      Event.simulate(events.Simulate { frame: number(frame), checksum })
+    else => panic("not a step: {step}")
+  })
+}
+
+// Rebuilds one machine's side of a match between ann and bob.
+pub fn rebuild(log: Str, machine: Str = "ann", first_frame: Int = 0) -> Timeline {
+  var rebuilt = Timeline(events.Start { machine, players: ["bob", "ann"], first_frame })
+  for event in events_of(log) {
+    match event {
+      :start(_) => panic("the shorthand has no start")
+      :input(input) => rebuilt.confirm(input)
+      :guess(input) => rebuilt.guess(input)
+      :rewind(rewind) => rebuilt.rewind(rewind.frame)
+      :simulate(run) => rebuilt.simulate(run.frame, run.checksum)
+    }
+  }
+
+  rebuilt
+}
