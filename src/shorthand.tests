@@ -1,4 +1,5 @@
 // Lets a test write a log briefly, as "input 0 ann L; guess 0 bob R; simulate 0 c0; rewind 0".
+import json
 import ./events { Event }
 import ./timeline { Timeline }
 
@@ -20,15 +21,14 @@ pub fn events_of(log: Str) -> List<Event> {
 // Rebuilds one machine's side of a match between ann and bob.
 pub fn rebuild(log: Str, machine: Str = "ann", first_frame: Int = 0) -> Timeline {
   var rebuilt = Timeline(events.Start { machine, players: ["bob", "ann"], first_frame })
-  for event in events_of(log) {
-    match event {
-      :start(_) => panic("the shorthand has no start")
-      :input(input) => rebuilt.confirm(input)
-      :guess(input) => rebuilt.guess(input)
-      :rewind(rewind) => rebuilt.rewind(rewind.frame)
-      :simulate(run) => rebuilt.simulate(run.frame, run.checksum)
-    }
-  }
-
+  for event in events_of(log) { rebuilt.apply(event) }
   rebuilt
+}
+
+// The same log in full, as its machine would write it.
+pub fn log_text(machine: Str, log: Str) -> Text {
+  start = Event.start(events.Start { machine, players: ["ann", "bob"] })
+  var text = "{json.encode(start)}\n"
+  for event in events_of(log) { text.add("{json.encode(event)}\n") }
+  text
 }

@@ -50,6 +50,19 @@ pub fn Timeline.shown_end(self) -> Int { @first_frame + @frames.size }
 
 pub fn Timeline.frame(self, number: Int) -> read Frame { @frames[number - @first_frame] }
 
+pub fn Timeline.apply(edit self, event: events.Event) {
+  // No event erases what the player saw.
+  claim every index, before in old @frames { @frames[index].seen == before.seen }
+
+  match event {
+    :start(_) => panic("a start line begins a new timeline")
+    :input(input) => @confirm(input)
+    :guess(input) => @guess(input)
+    :rewind(rewind) => @rewind(rewind.frame)
+    :simulate(run) => @simulate(run.frame, run.checksum)
+  }
+}
+
 fn Timeline.slot(self, input: events.Input) -> Slot {
   position = @players.find(input.player) else fail Contradiction.unknown_player(input.player)
   if @confirmed.get((input.frame, position)) is some(real) and real.value != input.value {
@@ -60,7 +73,7 @@ fn Timeline.slot(self, input: events.Input) -> Slot {
 }
 
 // Networks send an input several times, so a repeat is allowed, and the first arrival counts.
-pub fn Timeline.confirm(edit self, input: events.Input) {
+fn Timeline.confirm(edit self, input: events.Input) {
   claim @frames == old @frames
 
   slot = @slot(input)
@@ -70,14 +83,14 @@ pub fn Timeline.confirm(edit self, input: events.Input) {
 }
 
 // A guess holds for every later run of its frame, until a new guess or the real input comes.
-pub fn Timeline.guess(edit self, input: events.Input) {
+fn Timeline.guess(edit self, input: events.Input) {
   claim @frames == old @frames
 
   slot = @slot(input)
   if not @confirmed.has(slot) { @guesses[slot] = input.value }
 }
 
-pub fn Timeline.rewind(edit self, frame: FrameNumber) {
+fn Timeline.rewind(edit self, frame: FrameNumber) {
   claim @frames == old @frames
   claim if succeeds { @next_frame == frame }
 
@@ -95,7 +108,7 @@ fn Timeline.input_for(self, frame: Int, position: Int) -> UsedInput {
   UsedInput { value, is_guess: true }
 }
 
-pub fn Timeline.simulate(edit self, frame: FrameNumber, checksum: Str) {
+fn Timeline.simulate(edit self, frame: FrameNumber, checksum: Str) {
   // The result stands for this frame, and the other frames are left alone.
   claim if succeeds { @frame(frame).latest.checksum == checksum }
   claim every index, before in old @frames {
