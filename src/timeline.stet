@@ -34,6 +34,7 @@ pub type Timeline {
   guesses: Map<Slot, Text> = Map(),
 }
   claim @first_frame <= @next_frame <= @first_frame + @frames.size
+  claim every frame in @frames { frame.latest.inputs.size == @players.size }
 
 // The players are sorted, so that a position means the same player on every machine.
 pub fn Timeline.new(start: events.Start) -> Timeline {
