@@ -1,5 +1,5 @@
 // Decides which of a machine's frames are settled, so that their checksums can be compared.
-import ./timeline { Timeline }
+import ./timeline { Run, Timeline }
 
 // Why a frame isn't settled. Every later frame is built on it, so those aren't settled either.
 pub type Holdup =
@@ -68,8 +68,8 @@ pub fn settle(take timeline: Timeline, grace: Int) -> Settled {
 
 pub fn Settled.has(self, frame: Int) -> Bool { @timeline.first_frame <= frame < @end }
 
-pub fn Settled.checksum(self, frame: Int) -> Str {
+pub fn Settled.final_run(self, frame: Int) -> read Run {
   require @has(frame)
 
-  @timeline.frame(frame).latest.checksum
+  @timeline.frame(frame).latest
 }

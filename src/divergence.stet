@@ -1,0 +1,129 @@
+// Compares the machines' settled frames.
+import ./settling { Settled }
+import ./timeline { Run }
+
+pub type Verdict = agreed(frames: List<Int>) | diverged(Divergence) | nothing_compared
+
+pub data Divergence {
+  frame: Int,
+  last_agreed: Int?,
+  later_compared: Int,  // How many later frames were compared,
+  later_agreed: Int,    // and how many of those the machines agreed on.
+  // The latest frame, up to this one, that the machines ran with different inputs.
+  input_mismatch: Int?,
+}
+
+// Both machines have settled the frame, and their final checksums for it differ.
+spec fn differ(a: Settled, b: Settled, frame: Int) -> Bool {
+  a.timeline.first_frame <= frame < a.end
+    and b.timeline.first_frame <= frame < b.end
+    and a.timeline.frames[frame - a.timeline.first_frame].latest.checksum
+      != b.timeline.frames[frame - b.timeline.first_frame].latest.checksum
+}
+
+spec fn disagree(machines: [Settled], frame: Int) -> Bool {
+  any a in machines {
+    any b in machines { differ(a, b, frame) }
+  }
+}
+
+// The machines don't differ before this frame, or at all if there's none.
+spec fn none_before(a: Settled, b: Settled, limit: Int?) -> Bool {
+  every frame: Int {
+    if differ(a, b, frame) { limit is some(first) and first <= frame }
+  }
+}
+
+fn first_difference(a: Settled, b: Settled) -> Int? {
+  claim if result is some(first) { differ(a, b, first) }
+  claim none_before(a, b, result)
+
+  for frame in max(a.timeline.first_frame, b.timeline.first_frame)..min(a.end, b.end) {
+    if a.final_run(frame).checksum != b.final_run(frame).checksum { return frame }
+  }
+
+  none
+}
+
+// Each pair is compared for as long as both last, so one short log can't hide a later divergence.
+fn first_disagreement(machines: [Settled]) -> Int? {
+  claim if result is some(first) { disagree(machines, first) }
+  claim every frame: Int {
+    if disagree(machines, frame) { result is some(first) and first <= frame }
+  }
+
+  var earliest: Int? = none
+  for i, a in machines {
+    invariant every done in machines[..i] {
+      every b in machines { none_before(done, b, earliest) }
+    }
+
+    for j, b in machines {
+      invariant every done in machines[..i] {
+        every other in machines { none_before(done, other, earliest) }
+      }
+
+      invariant every done in machines[..j] { none_before(a, done, earliest) }
+
+      if first_difference(a, b) is some(frame) { earliest = min(frame, earliest else frame) }
+    }
+  }
+
+  earliest
+}
+
+// The frames that at least two machines have settled, in order.
+fn compared_frames(machines: [Settled]) -> List<Int> {
+  var counts = Map<Int, Int>()
+  for machine in machines {
+    for frame in machine.timeline.first_frame..machine.end { counts.increment(frame) }
+  }
+
+  counts.filter_map((frame, count) => if count >= 2 { frame } else { none }).sorted()
+}
+
+// Whether all the machines that have settled the frame pass this test with each other.
+fn all_alike(machines: [Settled], frame: Int, are_alike: fn(Run, Run) -> Bool) -> Bool {
+  first = machines.first_where(machine => machine.has(frame)) else return true
+  machines.all(
+    other => not other.has(frame) or are_alike(first.final_run(frame), other.final_run(frame))
+  )
+}
+
+fn have_same_checksum(machines: [Settled], frame: Int) -> Bool {
+  all_alike(machines, frame, (a, b) => a.checksum == b.checksum)
+}
+
+fn have_same_inputs(machines: [Settled], frame: Int) -> Bool {
+  all_alike(
+    machines,
+    frame,
+    (a, b) => a.inputs.map(used => used.value) == b.inputs.map(used => used.value),
+  )
+}
+
+pub fn compare(machines: [Settled]) -> Verdict {
+  // A divergence is a settled frame on which two machines disagree.
+  claim if result is :diverged(found) { disagree(machines, found.frame) }
+
+  // If there is such a frame, the first one is reported.
+  claim every frame: Int {
+    if disagree(machines, frame) { result is :diverged(found) and found.frame <= frame }
+  }
+
+  compared = compared_frames(machines)
+  frame = first_disagreement(machines) else {
+    return if compared.is_empty() { :nothing_compared } else { :agreed(compared) }
+  }
+
+  later = compared.filter(other => other > frame)
+  :diverged(Divergence {
+    frame,
+    last_agreed: compared.last_where(other => other < frame),
+    later_compared: later.size,
+    later_agreed: later.count(other => have_same_checksum(machines, other)),
+    input_mismatch: compared.last_where(
+      other => other <= frame and not have_same_inputs(machines, other)
+    ),
+  })
+}

@@ -1,0 +1,60 @@
+import ./settling
+import ./shorthand { rebuild }
+
+// A machine that has every input in time, and gets these checksums.
+fn machine(checksums: Str, first_frame: Int = 0, then: Str = "") -> Settled {
+  var log = "", frame = first_frame
+  for checksum in checksums.words() {
+    log.add("input {frame} ann L; input {frame} bob R; simulate {frame} {checksum};")
+    frame += 1
+  }
+
+  settling.settle(rebuild(log + then, first_frame: first_frame), 10)
+}
+
+test "the first disagreement is reported, even if it heals" {
+  expect compare([machine("a b c d e"), machine("a b x d y")]) == :diverged(Divergence {
+    frame: 2,
+    last_agreed: 1,
+    later_compared: 2,
+    later_agreed: 1,
+    input_mismatch: none,
+  })
+}
+
+test "a replay's result is compared, and not the first one" {
+  expect compare([machine("a b"), machine("a x", then: "rewind 1; simulate 1 b")])
+    == :agreed([0, 1])
+  expect compare([machine("a b"), machine("a b", then: "rewind 1; simulate 1 x")])
+    is :diverged(Divergence { frame: 1, .. })
+}
+
+test "a predicted frame isn't compared" {
+  predicted = machine("a", then: "input 1 ann L; guess 1 bob N; simulate 1 x")
+  expect compare([machine("a b"), predicted]) == :agreed([0])
+}
+
+test "a machine that left early or joined late hides nothing" {
+  expect compare([machine("a"), machine("a b c x"), machine("y d", first_frame: 2)])
+    == :diverged(Divergence {
+      frame: 2,
+      last_agreed: 0,  // Only one machine has frame 1.
+      later_compared: 1,
+      later_agreed: 0,
+      input_mismatch: none,
+    })
+}
+
+test "logs with no settled frame in common don't count as agreeing" {
+  expect compare([machine("a b")]) == :nothing_compared
+  expect compare([machine("a b"), machine("c", first_frame: 9_000_000_000)]) == :nothing_compared
+}
+
+test "inputs that differ are found, even if the checksums differ only later" {
+  other = machine(
+    "a",
+    then: "input 1 ann L; input 1 bob U; simulate 1 b; input 2 ann L; input 2 bob R; simulate 2 x",
+  )
+  expect compare([machine("a b c"), other])
+    is :diverged(Divergence { frame: 2, input_mismatch: some(1), .. })
+}
