@@ -16,6 +16,23 @@ pub data Confirmed { value: Text, shown_end: Int }
 // A frame's number, and a position in the timeline's players.
 pub type Slot = (Int, Int)
 
+// A late input that differs from the guess that its frame last ran with.
+pub type WrongGuess {
+  pub readonly frame: Int,
+  pub readonly player: Int,
+  pub readonly guess: Text,
+  pub readonly real: Text,
+  pub readonly frames_late: Int,
+}
+  claim @guess != @real
+
+// What a rewind did. One that interrupts a replay is part of it, as nothing was drawn in between.
+pub data Replay {
+  screen_frame: Int,                     // The newest frame that had been shown.
+  changed: List<Int> = [],               // The frames that it gave a different checksum.
+  wrong_guesses: List<WrongGuess> = [],  // The guesses that it put right.
+}
+
 pub type Contradiction =
   | unknown_player(player: Text)
   | conflicts_with_real_input(frame: Int, player: Text)
@@ -32,6 +49,9 @@ pub type Timeline {
   pub readonly next_frame: Int,
   pub readonly confirmed: Map<Slot, Confirmed> = Map(),
   guesses: Map<Slot, Text> = Map(),
+  pub readonly replays: List<Replay> = [],
+  pub readonly late_inputs: Int = 0,
+  pub readonly right_guesses: Int = 0,  // How many of the late inputs matched the guess.
 }
   claim @first_frame <= @next_frame <= @first_frame + @frames.size
   claim every frame in @frames { frame.latest.inputs.size == @players.size }
@@ -81,6 +101,11 @@ fn Timeline.confirm(edit self, input: events.Input) {
   if @confirmed.has(slot) { return }
   @confirmed[slot] = Confirmed { value: input.value, shown_end: @shown_end() }
   _ = @guesses.swap_remove(slot)
+
+  if @first_frame <= input.frame < @shown_end() {
+    @late_inputs += 1
+    if @frame(input.frame).latest.inputs[slot.1].value == input.value { @right_guesses += 1 }
+  }
 }
 
 // A guess holds for every later run of its frame, until a new guess or the real input comes.
@@ -96,6 +121,7 @@ fn Timeline.rewind(edit self, frame: FrameNumber) {
   claim if succeeds { @next_frame == frame }
 
   if not (@first_frame <= frame <= @next_frame) { fail Contradiction.rewind_out_of_range(frame) }
+  if @next_frame == @shown_end() { @replays.push(Replay { screen_frame: @shown_end() - 1 }) }
   @next_frame = frame
 }
 
@@ -107,6 +133,39 @@ fn Timeline.input_for(self, frame: Int, position: Int) -> UsedInput {
   value =
     @guesses.get((frame, position)) else fail Contradiction.missing_input(frame, @players[position])
   UsedInput { value, is_guess: true }
+}
+
+// The late inputs that a replay of this frame would put in place of a different guess.
+fn Timeline.wrong_guesses(self, frame: Int) -> List<WrongGuess> {
+  claim every wrong in result { wrong.frame == frame and @is_wrong_guess(wrong) }
+  claim every player, used in @frame(frame).latest.inputs {
+    if used.is_guess
+        and @confirmed.get((frame, player)) is some(real)
+        and real.value != used.value {
+      any wrong in result { wrong.player == player }
+    }
+  }
+
+  var found = List<WrongGuess>()
+  for player, used in @frame(frame).latest.inputs {
+    real = @confirmed.get((frame, player)) else continue
+    if used.is_guess and used.value != real.value {
+      frames_late = real.shown_end - frame
+      found.push(WrongGuess { frame, player, guess: used.value, real: real.value, frames_late })
+    }
+  }
+
+  found
+}
+
+// The record quotes the guess that its frame last ran with, and the input that was confirmed.
+spec fn Timeline.is_wrong_guess(self, wrong: WrongGuess) -> Bool {
+  @frames.get(wrong.frame - @first_frame) is some(frame)
+    and frame.latest.inputs.get(wrong.player) is some(used)
+    and used.is_guess
+    and used.value == wrong.guess
+    and @confirmed.get((wrong.frame, wrong.player)) is some(real)
+    and real.value == wrong.real
 }
 
 fn Timeline.simulate(edit self, frame: FrameNumber, checksum: Str) {
@@ -123,6 +182,16 @@ fn Timeline.simulate(edit self, frame: FrameNumber, checksum: Str) {
 
   claim every index, before in old @frames { @frames[index].seen == before.seen }
 
+  // A replayed frame is recorded as changed exactly if its checksum did, with its wrong guesses.
+  claim if succeeds and frame < (old self).shown_end() {
+    (old @replays).last() is some(before)
+      and @replays.last() is some(after)
+      and after.changed
+        == before.changed
+          + (if (old self).frame(frame).latest.checksum == checksum { [] } else { [frame] })
+      and after.wrong_guesses == before.wrong_guesses + (old self).wrong_guesses(frame)
+  }
+
   if frame != @next_frame { fail Contradiction.out_of_order(frame, @next_frame) }
   var inputs = List<UsedInput>()
   for position in 0..@players.size { inputs.push(@input_for(frame, position)) }
@@ -131,7 +200,11 @@ fn Timeline.simulate(edit self, frame: FrameNumber, checksum: Str) {
   if frame == @shown_end() {
     @frames.push(Frame { seen: run, latest: run, run_count: 1 })
   } else {
+    wrong_guesses = @wrong_guesses(frame)
     edit replayed = @frames[frame - @first_frame]
+    edit replay = @replays[@replays.size - 1]
+    replay.wrong_guesses.append(wrong_guesses)
+    if replayed.latest.checksum != checksum { replay.changed.push(frame) }
     replayed.latest = run
     replayed.run_count += 1
   }

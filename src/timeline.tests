@@ -47,3 +47,27 @@ test "a log that contradicts itself is refused" {
   expect rebuild("{guessed} rewind 2") fails :rewind_out_of_range(2)
   expect rebuild("{guessed} rewind 0; rewind 1") fails :rewind_out_of_range(1)
 }
+
+const second = "input 1 ann L; guess 1 bob N; simulate 1 b;"
+
+test "a replay records the frames that changed, and the guesses that it put right" {
+  rebuilt =
+    rebuild("{guessed} {second} input 0 bob N; input 1 bob R; rewind 0; simulate 0 a; simulate 1 x")
+  wrong = WrongGuess { frame: 1, player: 1, guess: "N", real: "R", frames_late: 1 }
+  expect rebuilt.replays == [Replay { screen_frame: 1, changed: [1], wrong_guesses: [wrong] }]
+  expect (rebuilt.late_inputs, rebuilt.right_guesses) == (2, 1)
+}
+
+test "a wrong guess is put right only once" {
+  rebuilt = rebuild(
+    "{guessed} input 0 bob R; rewind 0; simulate 0 x; input 0 bob R; rewind 0; simulate 0 x"
+  )
+  expect rebuilt.replays.map(replay => replay.wrong_guesses.size) == [1, 0]
+  expect rebuilt.late_inputs == 1
+}
+
+test "a rewind that interrupts a replay is part of it" {
+  rebuilt =
+    rebuild("{guessed} {second} rewind 0; simulate 0 x; rewind 0; simulate 0 x; simulate 1 y")
+  expect rebuilt.replays == [Replay { screen_frame: 1, changed: [0, 1] }]
+}
