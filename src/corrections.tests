@@ -1,0 +1,46 @@
+import ./shorthand { rebuild }
+
+// Frames 0 and 1 both run on a guess that bob does nothing.
+const guessed =
+  "input 0 ann L; guess 0 bob N; simulate 0 a; input 1 ann L; guess 1 bob N; simulate 1 b;"
+
+// For each visible correction, the frames of the inputs that are blamed for it.
+fn blame(log: Str) -> List<List<Int>> {
+  visible_corrections(rebuild(guessed + log).replays)
+    .map(correction => correction.blamed.map(wrong => wrong.frame))
+}
+
+test "a rewind that changes nothing isn't visible, even after a wrong guess" {
+  expect blame("input 0 bob {each("N", "R")}; rewind 0; simulate 0 a; simulate 1 b") == []
+}
+
+test "an input that matched its guess isn't blamed, even though its frame changed" {
+  expect blame("input 0 bob R; input 1 bob N; rewind 0; simulate 0 x; simulate 1 y") == [[0]]
+  expect blame("input 0 bob N; input 1 bob N; rewind 0; simulate 0 x; simulate 1 y") == [[]]
+}
+
+test "a wrong guess that made no difference isn't blamed" {
+  both_wrong = "input 0 bob R; input 1 bob R; rewind 0;"
+  expect blame("{both_wrong} simulate 0 x; simulate 1 y") == [[0, 1]]
+  expect blame("{both_wrong} simulate 0 a; simulate 1 y") == [[1]]
+  expect blame("{both_wrong} simulate 0 x; simulate 1 b") == [[0]]
+}
+
+test "a wrong guess is blamed for a delayed effect" {
+  expect blame("input 0 bob R; rewind 0; simulate 0 a; simulate 1 y") == [[0]]
+}
+
+test "an input is judged against the guess that its frame last ran with" {
+  reguessed = "input 0 bob R; guess 1 bob R; rewind 0; simulate 0 x; simulate 1 y;"
+  expect blame("{reguessed} input 1 bob R; rewind 1; simulate 1 z") == [[0], []]
+  expect blame("{reguessed} input 1 bob N; rewind 1; simulate 1 z") == [[0], [1]]
+}
+
+test "a burst ends when the next correction is more than the gap away" {
+  corrections =
+    [3, 3, 8, 14].map(screen_frame => Correction { screen_frame, changed: [0], blamed: [] })
+  expect bursts(corrections, 0).map(burst => burst.size) == [2, 1, 1]
+  expect bursts(corrections, 5).map(burst => burst.size) == [3, 1]
+  expect bursts(corrections, 6).map(burst => burst.size) == [4]
+  expect bursts([], 5) == []
+}
