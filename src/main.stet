@@ -2,9 +2,11 @@
 import cli
 import io
 import system
+import ./divergence { Verdict }
 import ./events { FrameNumber }
 import ./frame_table
 import ./logs { BadLine, LogFile }
+import ./report
 import ./settling { Settled }
 import ./timeline { Timeline }
 
@@ -15,7 +17,12 @@ data Options {
 }
 
 type Command =
+  | report(logs: LogFiles, ReportOptions)  // give the first divergence, and each machine's bursts
   | frames(logs: LogFiles, FramesOptions)  // list what each machine first showed, and what stood
+
+data ReportOptions {
+  gap: FrameCount = 15,  // corrections this many frames apart, or fewer, are in one burst
+}
 
 data FramesOptions {
   machine: Text?,         // list only this machine
@@ -28,6 +35,8 @@ type FrameCount = Int where it >= 0
 
 Options is cli.Cli { command as "COMMAND", grace as "--grace FRAMES" }
 
+ReportOptions is cli.Cli { gap as "--gap FRAMES" }
+
 FramesOptions is cli.Cli {
   machine as "--machine NAME", from as "--from FRAME", to as "--to FRAME"
 }
@@ -36,6 +45,12 @@ FramesOptions is cli.Cli {
 data Trouble { message: Text }
 
 const trouble_code: u8 = 2
+
+table exit_code(verdict: Verdict) -> u8 {
+  :agreed(_)        => 0
+  :diverged(_)      => 1
+  :nothing_compared => 3
+}
 
 fn print_message(message: Str) { Log.line("diverged: {system.unquoted_line(message)}") }
 
@@ -69,6 +84,12 @@ fn print(text: Str) {
   io.with_stdout(add => add(text)) catch e { fail Trouble { message: "output was lost: {e}" } }
 }
 
+fn print_report(machines: [Settled], options: ReportOptions) -> u8 {
+  verdict = divergence.compare(machines)
+  print(report.render(verdict, machines, options.gap))
+  exit_code(verdict)
+}
+
 fn list_frames(machines: [Settled], options: FramesOptions) -> u8 {
   var tables = List<Text>()
   for settled in machines {
@@ -88,6 +109,7 @@ fn list_frames(machines: [Settled], options: FramesOptions) -> u8 {
 
 fn run(options: Options) -> u8 {
   match options.command {
+    :report(names, wanted) => print_report(read_machines(names, options.grace), wanted)
     :frames(names, wanted) => list_frames(read_machines(names, options.grace), wanted)
   }
 }

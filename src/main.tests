@@ -89,3 +89,90 @@ test "a reader that goes away ends the tool with 141" with scenarios {
     expect process.wait_for_exit(1m) == 141
   })
 }
+
+test "an ordinary rewind is reported as a correction, and not a divergence" with scenarios {
+  expected = """
+    No divergence. The machines agree on frames 0-1.
+
+    Machine ann showed frames 0-2, and settled 2.
+      Frame 2 isn't settled: bob's input was never confirmed.
+      1 late input, of which 0 matched the guess
+      1 rewind, of which 1 changed what was shown
+      Burst of 1 correction at frame 1
+        At frame 1, frame 1 changed
+          bob's input for frame 1 came 1 frame late: guessed "N", was "R"
+
+    Machine bob showed frames 0-1, and settled 2.
+      1 late input, of which 1 matched the guess
+      0 rewinds, of which 0 changed what was shown
+
+    """
+  with_logs(() => {
+    expect run_command("report ann bob") == CommandResult { stdout: expected }
+  })
+}
+
+test "a divergence says which machines had which checksum, and exits with 1" with scenarios {
+  expected = """
+    Diverged at frame 1.
+      Checksum a1 on ann, bob
+      Checksum zz on cat
+      They last agreed on frame 0.
+      Their inputs match on every frame compared up to here, so suspect the simulation.
+
+
+    """
+  with_logs(() => {
+    write_file("cat", log_text("cat", "{bob_log} rewind 1; simulate 1 zz"))
+    outcome = run_command("report ann bob cat")
+    expect outcome.exit_code == 1 and outcome.stdout.starts_with(expected)
+    expect outcome.stdout.ends_with("frame 1 changed\n      No late input explains this\n")
+  })
+}
+
+test "a missed rewind is named, once the grace has run out" with scenarios {
+  missed = """
+    input 0 ann L; guess 0 bob U; simulate 0 z0; input 0 bob N;
+    input 1 ann L; input 1 bob R; simulate 1 z1;
+    """
+  expected = """
+    Diverged at frame 0.
+      Checksum a0 on bob
+      Checksum z0 on cat
+      No earlier frame could be compared.
+      They agree on 0 of 1 later settled frame.
+      They ran frame 0 with different inputs:
+        On bob, bob's was confirmed as "N"
+        On cat, bob's was guessed as "U", and never replayed after "N" arrived
+
+
+    """
+  with_logs(() => {
+    write_file("cat", log_text("cat", missed))
+    expect run_command("report bob cat --grace 0").stdout.starts_with(expected)
+
+    early = run_command("report bob cat")
+    expect early.exit_code == 3 and early.stdout.starts_with("No verdict.")
+    expect early.stdout.contains("bob's input was guessed wrong, and the log ends before a rewind.")
+  })
+}
+
+test "--gap decides where a burst ends" with scenarios {
+  with_logs(() => {
+    write_file("ann", log_text("ann", "{ann_log} input 2 bob U; rewind 2; simulate 2 b2"))
+    expect run_command("report ann").stdout.contains("Burst of 2 corrections at frames 1-2\n")
+    expect run_command("report ann --gap 0").stdout.count("Burst of 1 correction") == 2
+  })
+}
+
+test "a log can't control the terminal" with scenarios {
+  escape = "\u{1b}"
+  hostile = log_text("{escape}[2J", "input 0 ann {escape}; input 0 bob N; simulate 0 {escape}")
+  with_logs(() => {
+    outcome = run_command(
+      each("report ann -", "frames -", "report - cat"),
+      input: hostile + each("", hostile),
+    )
+    expect not (outcome.stdout + outcome.stderr).contains(escape)
+  })
+}

@@ -1,0 +1,145 @@
+// Words the report: the verdict first, and then what each machine's player went through.
+import json
+import printf
+import ./corrections { Burst, Correction }
+import ./divergence { Divergence, Verdict }
+import ./settling { Holdup, Settled }
+import ./timeline { Timeline }
+
+pub fn render(verdict: Verdict, machines: [Settled], gap: Int) -> Text {
+  var lines = verdict_lines(verdict, machines)
+  for machine in machines {
+    lines.push("")
+    lines.append(machine_lines(machine, gap))
+  }
+
+  // Names and checksums come from players' machines, and mustn't control the terminal.
+  lines.map(line => printf.replace_control_chars(line) + "\n").join("")
+}
+
+fn span(first: Int, last: Int) -> Text {
+  if first == last { "frame {first}" } else { "frames {first}-{last}" }
+}
+
+// Describes frames that are in order, as "frames 3-5", or "2 of frames 3-5" if there are holes.
+fn frames_text(frames: [Int]) -> Text {
+  first = frames[0]
+  last = frames[frames.size - 1]
+  if frames.size == last - first + 1 { return span(first, last) }
+  "{frames.size.with_commas()} of {span(first, last)}"
+}
+
+fn verdict_lines(verdict: Verdict, machines: [Settled]) -> List<Text> {
+  match verdict {
+    :agreed(frames) => ["No divergence. The machines agree on {frames_text(frames)}."]
+    :nothing_compared => ["No verdict. No frame is settled on more than one machine."]
+    :diverged(found) => divergence_lines(found, machines)
+  }
+}
+
+fn divergence_lines(found: Divergence, machines: [Settled]) -> List<Text> {
+  var lines: List<Text> = ["Diverged at frame {found.frame}."]
+  var holders = Map<Text, List<Text>>()
+  for machine in machines {
+    if not machine.has(found.frame) { continue }
+    holders.get_or_insert(machine.final_run(found.frame).checksum, [])
+      .push(machine.timeline.machine)
+  }
+
+  for checksum, names in holders { lines.push("  Checksum {checksum} on {names.join(", ")}") }
+  lines.push(match found.last_agreed {
+    some(frame) => "  They last agreed on frame {frame}."
+    none => "  No earlier frame could be compared."
+  })
+
+  if found.later_compared > 0 {
+    later = found.later_compared.with_noun("later settled frame")
+    lines.push("  They agree on {found.later_agreed.with_commas()} of {later}.")
+  }
+
+  lines + match found.input_mismatch {
+    some(frame) => mismatch_lines(frame, machines)
+    none => ["  Their inputs match on every frame compared up to here, so suspect the simulation."]
+  }
+}
+
+fn mismatch_lines(frame: Int, machines: [Settled]) -> List<Text> {
+  var lines: List<Text> = ["  They ran frame {frame} with different inputs:"]
+  for player, name in machines[0].timeline.players {
+    values = machines.filter_map(machine => if machine.has(frame) {
+      machine.final_run(frame).inputs[player].value
+    } else {
+      none
+    })
+
+    if values.all(value => value == values[0]) { continue }
+
+    for machine in machines {
+      if machine.has(frame) {
+        lines.push(
+          "    On {machine.timeline.machine}, {name}'s was {input_text(machine, frame, player)}"
+        )
+      }
+    }
+  }
+
+  lines
+}
+
+fn input_text(machine: Settled, frame: Int, player: Int) -> Text {
+  used = machine.final_run(frame).inputs[player].value
+  real = machine.timeline.confirmed.get((frame, player)) else panic("a settled input is confirmed")
+  if used == real.value { return "confirmed as {json.quote(used)}" }
+  "guessed as {json.quote(used)}, and never replayed after {json.quote(real.value)} arrived"
+}
+
+fn machine_lines(machine: Settled, gap: Int) -> List<Text> {
+  rebuilt = machine.timeline
+  if rebuilt.frames.is_empty() { return ["Machine {rebuilt.machine} showed no frames."] }
+
+  shown = span(rebuilt.first_frame, rebuilt.shown_end() - 1)
+  settled = (machine.end - rebuilt.first_frame).with_commas()
+  var lines: List<Text> = ["Machine {rebuilt.machine} showed {shown}, and settled {settled}."]
+  if machine.holdup is some(holdup) {
+    lines.push("  Frame {machine.end} isn't settled: {holdup_text(holdup, rebuilt)}.")
+  }
+
+  visible = corrections.visible_corrections(rebuilt.replays)
+  late = rebuilt.late_inputs.with_noun("late input")
+  lines.push("  {late}, of which {rebuilt.right_guesses.with_commas()} matched the guess")
+  lines.push(
+    "  {rebuilt.replays.size.with_noun("rewind")}, of which {visible.size.with_commas()} changed what was shown"
+  )
+  for burst in corrections.bursts(visible, gap) { lines.append(burst_lines(burst, rebuilt)) }
+
+  lines
+}
+
+fn holdup_text(holdup: Holdup, rebuilt: Timeline) -> Text {
+  match holdup {
+    :undone => "the log ends before its replay"
+    :unconfirmed(player) => "{rebuilt.players[player]}'s input was never confirmed"
+    :rewind_due(player) =>
+      "{rebuilt.players[player]}'s input was guessed wrong, and the log ends before a rewind"
+  }
+}
+
+fn burst_lines(burst: Burst, rebuilt: Timeline) -> List<Text> {
+  during = span(burst[0].screen_frame, burst[burst.size - 1].screen_frame)
+  ["  Burst of {burst.size.with_noun("correction")} at {during}"]
+    + burst.flat_map(correction => correction_lines(correction, rebuilt))
+}
+
+fn correction_lines(correction: Correction, rebuilt: Timeline) -> List<Text> {
+  var lines: List<Text> = [
+    "    At frame {correction.screen_frame}, {frames_text(correction.changed)} changed",
+  ]
+  for wrong in correction.blamed {
+    arrival = "for frame {wrong.frame} came {wrong.frames_late.with_noun("frame")} late"
+    values = "guessed {json.quote(wrong.guess)}, was {json.quote(wrong.real)}"
+    lines.push("      {rebuilt.players[wrong.player]}'s input {arrival}: {values}")
+  }
+
+  if correction.blamed.is_empty() { lines.push("      No late input explains this") }
+  lines
+}
