@@ -1,0 +1,137 @@
+// Plays matches in a small rollback engine, where the truth is known, and checks the verdicts.
+import random
+import ./corrections
+import ./divergence
+import ./events { Event }
+import ./settling { Settled }
+import ./timeline { Timeline }
+
+const players: List<events.Word> = ["ann", "bob", "cat"]
+const frame_count = 30
+const max_delay = 6
+
+// What each player really pressed, by player and then by frame.
+type Presses = List<List<Int>>
+
+fn random_presses(edit rng: random.Rng) -> Presses {
+  var presses: Presses = [[], [], []]
+  for edit buttons in presses {
+    for _ in 0..frame_count {
+      buttons.push(if rng.below(4) == 0 { rng.below(3) } else { buttons.last() else 0 })
+    }
+  }
+
+  presses
+}
+
+type Engine {
+  bug_frame: Int?,  // The frame that this machine works out wrongly.
+  known: Map<(Int, Int), Int> = Map(),
+  used: Map<(Int, Int), Int> = Map(),
+  states: List<Int> = [1],  // The state before each frame.
+  log: List<Event> = [],
+}
+
+fn input(frame: Int, player: Int, button: Int) -> events.Input {
+  events.Input { frame, player: players[player], value: "{button}" }
+}
+
+// Guesses that a player still holds the button of the frame before.
+fn Engine.run_frame(edit self) {
+  frame = @states.size - 1
+  var state = @states[frame]
+  for player in 0..players.size {
+    button = @known.get((frame, player)) else (@used.get((frame - 1, player)) else 0)
+    if not @known.has((frame, player)) { @log.push(:guess(input(frame, player, button))) }
+    @used[(frame, player)] = button
+    state = (state * 31 + button) % 1_000_000_007
+  }
+
+  if @bug_frame == frame { state += 1 }
+  @states.push(state)
+  @log.push(:simulate(events.Simulate { frame, checksum: "{state}" }))
+}
+
+fn Engine.repair(edit self) {
+  shown = @states.size - 1
+  wrong = @known.filter_map((slot, real) => if (@used.get(slot) else real) != real {
+    slot.0
+  } else {
+    none
+  })
+
+  frame = wrong.min() else return
+  @log.push(:rewind(events.Rewind { frame }))
+  @states.truncate(frame + 1)
+  for _ in frame..shown { @run_frame() }
+}
+
+// Inputs come late and out of order, and the engine sometimes puts a rewind off for a tick or two.
+fn play(presses: Presses, local: Int, bug_frame: Int?, edit rng: random.Rng) -> List<Event> {
+  var arrivals = List.filled(frame_count + max_delay, List<(Int, Int)>())
+  for frame in 0..frame_count {
+    for player in 0..players.size {
+      delay = if player == local { 0 } else { rng.below(max_delay) }
+      arrivals[frame + delay].push((frame, player))
+    }
+  }
+
+  var engine = Engine { bug_frame }
+  for tick, slots in arrivals {
+    for (frame, player) in slots {
+      engine.known[(frame, player)] = presses[player][frame]
+      engine.log.push(:input(input(frame, player, presses[player][frame])))
+    }
+
+    if tick % 3 == 0 or rng.below(2) == 0 { engine.repair() }
+    if tick < frame_count { engine.run_frame() }
+  }
+
+  engine.repair()
+  take engine.log
+}
+
+// Cat's machine has the bug, if there is one.
+fn play_match(seed: u64, bug_frame: Int?, cuts_logs: Bool) -> List<Settled> {
+  var rng = random.new(seed), machines = List<Settled>()
+  presses = random_presses(edit rng)
+  for local, name in players {
+    log = play(presses, local, if name == "cat" { bug_frame } else { none }, edit rng)
+    kept = if cuts_logs { rng.below(log.size) } else { log.size }
+    var rebuilt = Timeline(events.Start { machine: name, players })
+    for event in log[..kept] { rebuilt.apply(event) }
+    machines.push(settling.settle(rebuilt, 2))
+  }
+
+  machines
+}
+
+test "a sound game agrees on every frame" (seed: u64) {
+  expect divergence.compare(play_match(seed, none, false))
+    == :agreed(List.filled_by(frame_count, i => i))
+}
+
+test "a sound game never diverges, wherever its logs are cut" (seed: u64) {
+  expect divergence.compare(play_match(seed, none, true)) is not :diverged(_)
+}
+
+test "a planted bug is found at its frame" (seed: u64, position: u8) {
+  bug_frame = Int(position) % frame_count
+  :diverged(found) =
+    divergence.compare(play_match(seed, bug_frame, false)) else panic("it was missed")
+  expect (found.frame, found.input_mismatch) == (bug_frame, none)
+}
+
+test "in a sound game, every correction is blamed on other players' real presses" (seed: u64) {
+  var rng = random.new(seed)
+  presses = random_presses(edit rng)
+  for local, machine in play_match(seed, none, false) {
+    for correction in corrections.visible_corrections(machine.timeline.replays) {
+      expect not correction.blamed.is_empty()
+      for wrong in correction.blamed {
+        expect wrong.player != local and 1 <= wrong.frames_late < max_delay
+        expect wrong.real == "{presses[wrong.player][wrong.frame]}" and wrong.guess != wrong.real
+      }
+    }
+  }
+}
