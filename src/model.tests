@@ -1,0 +1,206 @@
+// Checks the analysis against a slow model that answers each question by searching the whole log.
+// The logs are valid but senseless, so that they reach orders of events that no sound engine would.
+import random
+import ./corrections
+import ./divergence
+import ./events { Event }
+import ./settling { Settled }
+import ./timeline { Timeline }
+
+const players: List<events.Word> = ["ann", "bob"]
+
+data Log { first_frame: Int, lines: List<Event> }
+
+fn Log.before(self, at: Int) -> Log { Log { first_frame: @first_frame, lines: @lines[..at] } }
+
+// The positions of the lines that ran this frame.
+fn Log.runs(self, frame: Int) -> List<Int> {
+  List
+    .filled_by(@lines.size, at => at)
+    .filter(at => @lines[at] is :simulate(run) and run.frame == frame)
+}
+
+fn Log.shown_end(self) -> Int {
+  var frame = @first_frame
+  while not @runs(frame).is_empty() { frame += 1 }
+  frame
+}
+
+fn Log.next_frame(self) -> Int {
+  for _, line in reverse @lines {
+    if line is :simulate(run) { return run.frame + 1 }
+    if line is :rewind(rewind) { return rewind.frame }
+  }
+
+  @first_frame
+}
+
+fn Log.arrival(self, frame: Int, player: Str) -> Int? {
+  @lines.find_where(line => line is :input(real) and real.frame == frame and real.player == player)
+}
+
+// The real input if it has come, and otherwise the latest guess.
+fn Log.best_input(self, frame: Int, player: Str) -> Text? {
+  if @arrival(frame, player) is some(at) and @lines[at] is :input(real) { return real.value }
+  for _, line in reverse @lines {
+    if line is :guess(guess) and guess.frame == frame and guess.player == player {
+      return guess.value
+    }
+  }
+
+  none
+}
+
+fn Log.last_run(self, frame: Int) -> Int { @runs(frame).last() else panic("it never ran") }
+
+fn Log.checksum_at(self, at: Int) -> Text {
+  :simulate(run) = @lines[at] else panic("not a run")
+  run.checksum
+}
+
+fn Log.last_used(self, frame: Int, player: Str) -> Text? {
+  @before(@last_run(frame)).best_input(frame, player)
+}
+
+fn Log.is_settled(self, frame: Int, grace: Int) -> Bool {
+  if not (@first_frame <= frame < @next_frame()) { return false }
+  for earlier in @first_frame..=frame {
+    for player in players {
+      arrival = @arrival(earlier, player) else return false
+      is_overdue = @shown_end() - @before(arrival).shown_end() > grace
+      if @last_used(earlier, player) != @best_input(earlier, player) and not is_overdue {
+        return false
+      }
+    }
+  }
+
+  true
+}
+
+// The frame on screen, the frames that changed, and the frame and player of each blamed input.
+type Summary = (Int, List<Int>, List<(Int, Int)>)
+
+fn Log.visible_corrections(self) -> List<Summary> {
+  var found = List<Summary>(), changed = Set<Int>(), wrong = List<(Int, Int)>()
+  for at, line in @lines {
+    past = @before(at)
+    if line is :simulate(run) and run.frame < past.shown_end() {
+      if past.checksum_at(past.last_run(run.frame)) != run.checksum { changed.add(run.frame) }
+      for position, player in players {
+        is_real = past.arrival(run.frame, player) is not none
+        if is_real and past.last_used(run.frame, player) != past.best_input(run.frame, player) {
+          wrong.push((run.frame, position))
+        }
+      }
+    }
+
+    now = @before(at + 1)
+    if now.next_frame() < now.shown_end() and at + 1 < @lines.size { continue }
+    frames = changed.keys().sorted()
+    blamed = wrong.filter(
+      ((frame, _)) => changed.has(frame)
+        or (frames.first_where(later => later > frame) is some(next)
+          and wrong.all(other => other.0 != next))
+    )
+    if not frames.is_empty() { found.push((now.shown_end() - 1, frames, blamed)) }
+    changed.clear()
+    wrong.clear()
+  }
+
+  found
+}
+
+fn random_log(edit rng: random.Rng) -> Log {
+  var log = Log { first_frame: rng.below(2), lines: [] }
+  for _ in 0..rng.below(60) {
+    next = log.next_frame()
+    frame = rng.below(next + 2)
+    player = players[rng.below(2)]
+    value = "{rng.below(2)}"
+    is_known = log.arrival(frame, player) is not none
+    match rng.below(10) {
+      0 => log.lines.push(:rewind(events.Rewind {
+        frame: max(log.first_frame, next - rng.below(4)),
+      }))
+      1 => if not is_known {
+        log.lines.push(:guess(events.Input { frame, player, value }))
+      }
+      2..=6 => if not is_known {
+        log.lines.push(:input(events.Input { frame, player, value }))
+      }
+      else => {
+        for name in players {
+          if log.best_input(next, name) is none {
+            log.lines.push(:guess(events.Input { frame: next, player: name, value }))
+          }
+        }
+
+        checksum = if rng.below(4) == 0 { "odd" } else { "usual" }
+        log.lines.push(:simulate(events.Simulate { frame: next, checksum }))
+      }
+    }
+  }
+
+  log
+}
+
+fn Log.analyze(self, grace: Int) -> Settled {
+  var rebuilt = Timeline(events.Start { machine: "any", players, first_frame: @first_frame })
+  for line in @lines { rebuilt.apply(line) }
+  settling.settle(rebuilt, grace)
+}
+
+test "one machine's frames and corrections match the model" (seed: u64) {
+  var rng = random.new(seed)
+  log = random_log(edit rng)
+  grace = rng.below(3)
+  machine = log.analyze(grace)
+
+  expect machine.timeline.shown_end() == log.shown_end()
+  for number in log.first_frame..log.shown_end() {
+    frame = machine.timeline.frame(number)
+    runs = log.runs(number)
+    expect frame.run_count == runs.size
+    expect machine.has(number) == log.is_settled(number, grace)
+    for (run, at) in [(frame.seen, runs[0]), (frame.latest, log.last_run(number))] {
+      expect run.checksum == log.checksum_at(at)
+      for position, player in players {
+        expect run.inputs[position].value == log.before(at).best_input(number, player)
+        expect run.inputs[position].is_guess == (log.before(at).arrival(number, player) is none)
+      }
+    }
+  }
+
+  summaries = corrections.visible_corrections(machine.timeline.replays).map(
+    found => (
+      found.screen_frame,
+      found.changed,
+      found.blamed.map(wrong => (wrong.frame, wrong.player)),
+    )
+  )
+  expect summaries == log.visible_corrections()
+}
+
+test "the verdict matches the model" (seed: u64) {
+  var rng = random.new(seed), logs = List<Log>(), compared = List<Int>(), disputed = List<Int>()
+  for _ in 0..2 + rng.below(3) { logs.push(random_log(edit rng)) }
+  for frame in 0..61 {
+    checksums =
+      logs.filter(log => log.is_settled(frame, 0)).map(log => log.checksum_at(log.last_run(frame)))
+    if checksums.size >= 2 { compared.push(frame) }
+    if Set.of(checksums).size >= 2 { disputed.push(frame) }
+  }
+
+  match divergence.compare(logs.map(log => log.analyze(0))) {
+    :nothing_compared => { expect compared.is_empty() }
+    :agreed(frames) => {
+      expect frames == compared and not frames.is_empty() and disputed.is_empty()
+    }
+    :diverged(found) => {
+      expect found.frame == disputed.first()
+      expect found.last_agreed == compared.filter(frame => frame < found.frame).max()
+      expect found.later_compared == compared.count(frame => frame > found.frame)
+      expect found.later_compared - found.later_agreed == disputed.size - 1
+    }
+  }
+}
