@@ -1,0 +1,51 @@
+#!/bin/sh
+# Runs $PROGRAM on a four-player match at 60 frames a second, 20 minutes long unless MINUTES is set.
+set -eu
+
+frames=$((${MINUTES:-20} * 3600))
+bug_frame=$((frames - 100))
+
+# Remote inputs come 3 frames late, and everybody changes buttons every 20 frames. So each machine
+# guesses wrongly, and rewinds, once in 20 frames. The last machine goes wrong at the bug's frame.
+write_log() {
+  awk -v me="$1" -v frames="$frames" -v bug="$bug_frame" '
+    function button(f) { return f < 0 ? 0 : int(f / 20) % 2 }
+    function input(type, f, p, value) {
+      printf "{\"type\":\"%s\",\"frame\":%d,\"player\":\"p%d\",\"value\":\"%d\"}\n", type, f, p, value
+    }
+    function remote(type, f, value,  p) { for (p = 1; p <= 4; p++) if (p != me) input(type, f, p, value) }
+    function simulate(f, value,  state) {
+      state = (value != button(f) ? "guessed" : "real") (me == 4 && f >= bug ? "-bug" : "")
+      printf "{\"type\":\"simulate\",\"frame\":%d,\"checksum\":\"%x-%s\"}\n", f, f, state
+    }
+    BEGIN {
+      printf "{\"type\":\"start\",\"machine\":\"p%d\",\"players\":[\"p1\",\"p2\",\"p3\",\"p4\"]}\n", me
+      for (f = 0; f < frames; f++) {
+        known = f - 3
+        if (known >= 0) remote("input", known, button(known))
+        if (button(known) != button(known - 1)) {
+          printf "{\"type\":\"rewind\",\"frame\":%d}\n", known
+          for (r = known; r < f; r++) {
+            if (r > known) remote("guess", r, button(known))
+            simulate(r, button(known))
+          }
+        }
+        input("input", f, me, button(f))
+        remote("guess", f, button(known))
+        simulate(f, button(known))
+      }
+    }' > "p$1.jsonl"
+}
+
+for machine in 1 2 3 4; do write_log $machine; done
+
+code=0
+"$PROGRAM" report p1.jsonl p2.jsonl p3.jsonl p4.jsonl > report || code=$?
+test "$code" = 1
+test "$(head -n 1 report)" = "Diverged at frame $bug_frame."
+test "$(grep -c 'Burst of 1 correction' report)" = $((4 * (frames / 20 - 1)))
+test "$(grep -c 'came 3 frames late' report)" = $((4 * 3 * (frames / 20 - 1)))
+
+"$PROGRAM" frames p1.jsonl > table
+test "$(grep -c ' settled' table)" = $((frames - 3))
+test "$(grep -c 'corrected' table)" = $((3 * (frames / 20 - 1)))
