@@ -92,7 +92,7 @@ test "a reader that goes away ends the tool with 141" with scenarios {
 
 test "an ordinary rewind is reported as a correction, and not a divergence" with scenarios {
   expected = """
-    No divergence. The machines agree on frames 0-1.
+    No divergence in frames 0-1, settled on two or more machines.
 
     Machine ann showed frames 0-2, and settled 2.
       Frame 2 isn't settled: bob's input was never confirmed.

@@ -31,7 +31,7 @@ fn frames_text(frames: [Int]) -> Text {
 
 fn verdict_lines(verdict: Verdict, machines: [Settled]) -> List<Text> {
   match verdict {
-    :agreed(frames) => ["No divergence. The machines agree on {frames_text(frames)}."]
+    :agreed(frames) => ["No divergence in {frames_text(frames)}, settled on two or more machines."]
     :nothing_compared => ["No verdict. No frame is settled on more than one machine."]
     :diverged(found) => divergence_lines(found, machines)
   }
