@@ -176,3 +176,20 @@ test "a log can't control the terminal" with scenarios {
     expect not (outcome.stdout + outcome.stderr).contains(escape)
   })
 }
+
+// Changes one byte of a log, or cuts the log there.
+test "a damaged log gets a report or a refusal, and never both" (position: u16, new_byte: u8?)
+    with scenarios {
+  var damaged = log_text("ann", ann_log).into_bytes()
+  index = Int(position) % damaged.size
+  if new_byte is some(byte) { damaged[index] = byte } else { damaged.truncate(index) }
+  with_logs(() => {
+    write_file("ann", damaged)
+    outcome = run_command("report bob ann")
+    if outcome.exit_code == 2 {
+      expect outcome.stdout == "" and outcome.stderr.starts_with("diverged: ann:")
+    } else {
+      expect outcome.exit_code is 0 | 1 | 3 and outcome.stdout.contains("\nMachine bob showed")
+    }
+  })
+}
