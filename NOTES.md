@@ -13,3 +13,14 @@
 4. A late input that matched the guess is never blamed for a visible correction.
 5. Every visible correction is in exactly one burst, and a rewind that changed nothing is in none.
 6. A log that contradicts itself is refused, with its file and line, and gets no verdict.
+
+## Other rules
+- A frame's first simulation counts as seen, even if the game was catching up and didn't draw it.
+- A correction is visible even if its changes die out before the frame that's on screen, since the player saw frames that didn't stand.
+- A rewind that interrupts a replay is counted as part of it.
+- An input is late by the number of frames, from its own on, that had been shown when it first came.
+- The state before a log's first frame is taken to be confirmed, and a rewind to before that frame is refused.
+- A guess for an input that's already confirmed is refused, unless it has the same value.
+- Every log has to list the same players, in any order. A machine needn't be a player, so a spectator's log can be compared too.
+- Each pair of machines is compared on the frames that both settled, so a player who leaves doesn't end the comparison.
+- Frame numbers are below 2^53.

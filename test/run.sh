@@ -18,13 +18,17 @@ expect_text() {
   grep -qF -- "$2" "$1" || { echo "expected '$2' in $1, but got: $(cat "$1")"; exit 1; }
 }
 
-cat > solo.jsonl <<'LOG'
-{"type":"start","machine":"ann","players":["ann"]}
-{"type":"input","frame":0,"player":"ann","value":"left"}
-{"type":"simulate","frame":0,"checksum":"c0ffee"}
-LOG
-expect_exit 0 "$PROGRAM" frames solo.jsonl
-expect_text out 'c0ffee  ann=left  settled'
+examples=$(dirname "$0")/../examples
+
+expect_exit 1 "$PROGRAM" report "$examples/ann.jsonl" "$examples/bob.jsonl"
+expect_text out 'Diverged at frame 8.'
+expect_text out 'Burst of 2 corrections at frames 4-7'
+
+expect_exit 3 "$PROGRAM" report - < "$examples/ann.jsonl"
+expect_text out 'No verdict.'
+
+expect_exit 0 "$PROGRAM" frames "$examples/ann.jsonl" --from 2 --to 4
+expect_text out '74ac03a9  ann=right bob=left   settled, corrected'
 
 expect_exit 2 "$PROGRAM" frames missing
 expect_text err 'no such file or folder'
