@@ -50,7 +50,6 @@ pub fn bursts(corrections: [Correction], gap: Int) -> List<Burst> {
   var found = List<Burst>(), start = 0
   for at, correction in corrections {
     invariant found.flat_map(burst => burst) == corrections[..start]
-    invariant if at == corrections.size { start == at }
 
     continues =
       corrections.get(at + 1) is some(next) and next.screen_frame - correction.screen_frame <= gap

@@ -54,16 +54,10 @@ fn first_disagreement(machines: [Settled]) -> Int? {
 
   var earliest: Int? = none
   for i, a in machines {
-    invariant every done in machines[..i] {
-      every b in machines { none_before(done, b, earliest) }
-    }
-
-    for j, b in machines {
+    for b in machines {
       invariant every done in machines[..i] {
         every other in machines { none_before(done, other, earliest) }
       }
-
-      invariant every done in machines[..j] { none_before(a, done, earliest) }
 
       if first_difference(a, b) is some(frame) { earliest = min(frame, earliest else frame) }
     }
