@@ -2,7 +2,8 @@
 
 ## Open questions about the spec
 - **What do a studio's logs look like?** The spec gives no format, so README.md defines one. It needs a checksum for every simulation of every frame.
-- **Which guess is "the guess", if a frame was guessed twice?** We take the one that the frame last ran with. So a late input that matches the first guess, but not the one that replaced it in a replay, can be blamed: it did make the game jump again.
+- **Which guess is "the guess", if a frame was guessed twice?** We take the one that was on screen when the rewind began: that of the frame's first run, or of the last replay that finished. So a late input that matches the first guess, but not the one that a finished replay put in its place, can be blamed: it did make the game jump again.
+- **Is the screen redrawn between two whole replays, if no new frame runs between them?** A log doesn't say. We assume so, as a stalled game still draws, so each can be a correction even if the second undoes the first.
 - **Is a frame settled if its wrong guess was never replayed?** Its inputs are all confirmed, but the log may just have ended before the rewind. We hold it back until the machine has shown more than `--grace` new frames since the real input came. After that it's compared, since a missed rewind is a real way to diverge.
 - **Does a disagreement that heals count as "lasting"?** We take lasting to mean that no rewind removed it. So it's reported even if later frames agree, and the report says that they do.
 
@@ -17,7 +18,8 @@
 ## Other rules
 - A frame's first simulation counts as seen, even if the game was catching up and didn't draw it.
 - A correction is visible even if its changes die out before the frame that's on screen, since the player saw frames that didn't stand.
-- A rewind that interrupts a replay is counted as part of it.
+- A rewind that interrupts a replay is counted as part of it. Only the difference between the replay's start and its end counts, and not what it ran on the way.
+- If a log ends in a replay, that replay counts as far as it got.
 - An input is late by the number of frames, from its own on, that had been shown when it first came.
 - The state before a log's first frame is taken to be confirmed, and a rewind to before that frame is refused.
 - A guess for an input that's already confirmed is refused, unless it has the same value.

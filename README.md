@@ -47,8 +47,8 @@ Build it with `stet release -o out/diverged`.
 ## What the words mean
 - A frame is **settled** on a machine if every input for it and for the frames before it was confirmed, and no replay of them is still due. A right guess needs no replay. A wrong one holds the frame back until it's replayed, or until the machine has shown more than `--grace` (10) new frames since the real input came, which counts as a missed rewind.
 - The machines **diverged** at the first frame that two of them settled with different checksums.
-- A **visible correction** is a rewind whose replay gave a frame a different checksum. Corrections no more than `--gap` (15) frames apart are one **burst**.
-- A late input is **blamed** if it differs from the guess that its frame last ran with, and the replay changed that frame. If only a later frame changed, it's blamed unless that frame had a wrong guess of its own. When no late input explains a correction, look for a changed guess, or a replay that isn't deterministic.
+- A **visible correction** is a rewind whose replay left a frame with a different checksum than it had before the rewind. Corrections no more than `--gap` (15) frames apart are one **burst**.
+- A late input is **blamed** if it differs from the guess that was on screen before the rewind, and the replay changed that frame. If only a later frame changed, it's blamed unless that frame had a wrong guess of its own. When no late input explains a correction, look for a changed guess, or a replay that isn't deterministic.
 
 ## The log format
 Each machine writes one JSON object a line, in the order that its simulation met the events. Logs may be joined into one file. Other fields, such as a timestamp, are ignored.
@@ -70,7 +70,7 @@ Proved:
 - A machine's settled frames are exactly those before its first frame that has an unconfirmed input, was undone, or is still due a rewind.
 - A divergence is only found at a frame that two machines settled with different final checksums. If there is such a frame, the first one is found.
 - A replay's checksum replaces that frame's result and no other's, and no event changes what was first seen.
-- A blamed input's guess always differs from its real value. The wrong guesses that a replay records quote the guess that the frame last ran with, and the input that was confirmed.
-- A replayed frame is recorded as changed exactly if its checksum changed. Each rewind with such a frame is one correction in exactly one burst, and no other rewind is in any.
+- A blamed input's guess always differs from its real value. The wrong guesses that a replay records quote the guess that was on screen, and the input that was confirmed.
+- A replay records a frame as changed exactly if it leaves it with another checksum than it had before the rewind. Each rewind with such a frame is one correction in exactly one burst, and no other rewind is in any.
 
 Only tested: reading logs and refusing bad ones, keeping track of the inputs and guesses in them, which wrong guesses get the blame, where a burst ends, the counts and hints in the report, and all that's printed. Besides examples, the tests compare the analysis with a slow model on random logs, play matches in a toy rollback engine with planted bugs and cut logs, and run a long match through the built program.

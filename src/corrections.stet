@@ -19,8 +19,7 @@ fn is_to_blame(wrong: WrongGuess, changed: [Int], misguessed_frames: Set<Int>) -
 }
 
 fn correction_of(replay: Replay) -> Correction {
-  var changed = replay.changed.sorted()
-  changed.dedup()
+  changed = replay.changed
   misguessed_frames = Set.of(replay.wrong_guesses.map(wrong => wrong.frame))
   blamed = replay.wrong_guesses.filter(wrong => is_to_blame(wrong, changed, misguessed_frames))
   Correction { screen_frame: replay.screen_frame, changed, blamed }

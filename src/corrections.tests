@@ -6,7 +6,7 @@ const guessed =
 
 // For each visible correction, the frames of the inputs that are blamed for it.
 fn blame(log: Str) -> List<List<Int>> {
-  visible_corrections(rebuild(guessed + log).replays)
+  visible_corrections(rebuild(guessed + log).replays())
     .map(correction => correction.blamed.map(wrong => wrong.frame))
 }
 
@@ -30,10 +30,22 @@ test "a wrong guess is blamed for a delayed effect" {
   expect blame("input 0 bob R; rewind 0; simulate 0 a; simulate 1 y") == [[0]]
 }
 
-test "an input is judged against the guess that its frame last ran with" {
+test "an input is judged against the guess that the last whole replay left on screen" {
   reguessed = "input 0 bob R; guess 1 bob R; rewind 0; simulate 0 x; simulate 1 y;"
   expect blame("{reguessed} input 1 bob R; rewind 1; simulate 1 z") == [[0], []]
   expect blame("{reguessed} input 1 bob N; rewind 1; simulate 1 z") == [[0], [1]]
+}
+
+// A replay runs frame 0 on a new guess, and the real input comes before it gets any further.
+const interrupted = "guess 0 bob R; rewind 0; simulate 0 x;"
+
+test "a replay that ends as it began isn't visible, whatever it ran on the way" {
+  expect blame("{interrupted} input 0 bob N; rewind 0; simulate 0 a; simulate 1 b") == []
+}
+
+test "an input is judged against the guess that was shown, and not one inside the replay" {
+  expect blame("{interrupted} input 0 bob N; rewind 0; simulate 0 a; simulate 1 y") == [[]]
+  expect blame("{interrupted} input 0 bob R; rewind 0; simulate 0 x; simulate 1 y") == [[0]]
 }
 
 test "a burst ends when the next correction is more than the gap away" {

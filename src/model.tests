@@ -80,31 +80,39 @@ fn Log.is_settled(self, frame: Int, grace: Int) -> Bool {
 // The frame on screen, the frames that changed, and the frame and player of each blamed input.
 type Summary = (Int, List<Int>, List<(Int, Int)>)
 
-fn Log.visible_corrections(self) -> List<Summary> {
-  var found = List<Summary>(), changed = Set<Int>(), wrong = List<(Int, Int)>()
-  for at, line in @lines {
-    past = @before(at)
-    if line is :simulate(run) and run.frame < past.shown_end() {
-      if past.checksum_at(past.last_run(run.frame)) != run.checksum { changed.add(run.frame) }
-      for position, player in players {
-        is_real = past.arrival(run.frame, player) is not none
-        if is_real and past.last_used(run.frame, player) != past.best_input(run.frame, player) {
-          wrong.push((run.frame, position))
-        }
-      }
+fn Log.is_replaying(self) -> Bool { @next_frame() < @shown_end() }
+
+// Compares the match as it stood before a rewind with how it stands now, ignoring all in between.
+fn Log.correction_since(self, shown: Log) -> Summary? {
+  var changed = List<Int>(), wrong = List<(Int, Int)>()
+  for frame in @first_frame..shown.shown_end() {
+    if shown.checksum_at(shown.last_run(frame)) != @checksum_at(@last_run(frame)) {
+      changed.push(frame)
     }
 
-    now = @before(at + 1)
-    if now.next_frame() < now.shown_end() and at + 1 < @lines.size { continue }
-    frames = changed.keys().sorted()
-    blamed = wrong.filter(
-      ((frame, _)) => changed.has(frame)
-        or (frames.first_where(later => later > frame) is some(next)
-          and wrong.all(other => other.0 != next))
-    )
-    if not frames.is_empty() { found.push((now.shown_end() - 1, frames, blamed)) }
-    changed.clear()
-    wrong.clear()
+    for position, player in players {
+      is_real = @before(@last_run(frame)).arrival(frame, player) is not none
+      if is_real and shown.last_used(frame, player) != @last_used(frame, player) {
+        wrong.push((frame, position))
+      }
+    }
+  }
+
+  blamed = wrong.filter(
+    ((frame, _)) => changed.has(frame)
+      or (changed.first_where(later => later > frame) is some(next)
+        and wrong.all(other => other.0 != next))
+  )
+  if changed.is_empty() { none } else { (shown.shown_end() - 1, changed, blamed) }
+}
+
+fn Log.visible_corrections(self) -> List<Summary> {
+  var found = List<Summary>(), shown = @before(0)
+  for count in 1..=@lines.size {
+    now = @before(count)
+    if now.is_replaying() and count < @lines.size { continue }
+    if now.correction_since(shown) is some(summary) { found.push(summary) }
+    shown = now
   }
 
   found
@@ -171,7 +179,7 @@ test "one machine's frames and corrections match the model" (seed: u64) {
     }
   }
 
-  summaries = corrections.visible_corrections(machine.timeline.replays).map(
+  summaries = corrections.visible_corrections(machine.timeline.replays()).map(
     found => (
       found.screen_frame,
       found.changed,

@@ -104,11 +104,12 @@ fn machine_lines(machine: Settled, gap: Int) -> List<Text> {
     lines.push("  Frame {machine.end} isn't settled: {holdup_text(holdup, rebuilt)}.")
   }
 
-  visible = corrections.visible_corrections(rebuilt.replays)
+  replays = rebuilt.replays()
+  visible = corrections.visible_corrections(replays)
   late = rebuilt.late_inputs.with_noun("late input")
   lines.push("  {late}, of which {rebuilt.right_guesses.with_commas()} matched the guess")
   lines.push(
-    "  {rebuilt.replays.size.with_noun("rewind")}, of which {visible.size.with_commas()} changed what was shown"
+    "  {replays.size.with_noun("rewind")}, of which {visible.size.with_commas()} changed what was shown"
   )
   for burst in corrections.bursts(visible, gap) { lines.append(burst_lines(burst, rebuilt)) }
 

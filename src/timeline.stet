@@ -16,7 +16,7 @@ pub data Confirmed { value: Text, shown_end: Int }
 // A frame's number, and a position in the timeline's players.
 pub type Slot = (Int, Int)
 
-// A late input that differs from the guess that its frame last ran with.
+// A late input that differs from the guess that its frame was on screen with.
 pub type WrongGuess {
   pub readonly frame: Int,
   pub readonly player: Int,
@@ -26,10 +26,11 @@ pub type WrongGuess {
 }
   claim @guess != @real
 
-// What a rewind did. One that interrupts a replay is part of it, as nothing was drawn in between.
+// What a rewind did, from the start of its replay to the end. One that interrupts a replay is part
+// of it, as nothing was drawn in between.
 pub data Replay {
   screen_frame: Int,                     // The newest frame that had been shown.
-  changed: List<Int> = [],               // The frames that it gave a different checksum.
+  changed: List<Int> = [],               // The frames that it left with a different checksum.
   wrong_guesses: List<WrongGuess> = [],  // The guesses that it put right.
 }
 
@@ -49,12 +50,29 @@ pub type Timeline {
   pub readonly next_frame: Int,
   pub readonly confirmed: Map<Slot, Confirmed> = Map(),
   guesses: Map<Slot, Text> = Map(),
-  pub readonly replays: List<Replay> = [],
+  // For each frame that the replay under way has run, the run that stood when that replay began.
+  displaced: Map<Int, Run> = Map(),
+  finished_replays: List<Replay> = [],
   pub readonly late_inputs: Int = 0,
   pub readonly right_guesses: Int = 0,  // How many of the late inputs matched the guess.
 }
   claim @first_frame <= @next_frame <= @first_frame + @frames.size
   claim every frame in @frames { frame.latest.inputs.size == @players.size }
+  claim every frame, run in @displaced {
+    @first_frame <= frame < @first_frame + @frames.size and run.inputs.size == @players.size
+  }
+
+  // An input that a frame ran with is marked as a guess, or else it's the one that was confirmed.
+  claim every index, frame in @frames {
+    every player, used in frame.latest.inputs {
+      used.is_guess
+        or (@confirmed.get((@first_frame + index, player)) is some(real)
+          and real.value == used.value)
+    }
+  }
+
+  // Unless a replay is under way, the latest runs are the ones on screen.
+  claim if @next_frame == @first_frame + @frames.size { @displaced.is_empty() }
 
 // The players are sorted, so that a position means the same player on every machine.
 pub fn Timeline.new(start: events.Start) -> Timeline {
@@ -71,9 +89,41 @@ pub fn Timeline.shown_end(self) -> Int { @first_frame + @frames.size }
 
 pub fn Timeline.frame(self, number: Int) -> read Frame { @frames[number - @first_frame] }
 
+fn Timeline.is_replaying(self) -> Bool { @next_frame < @shown_end() }
+
+// The run of this frame that the picture on the screen is built on.
+spec fn Timeline.on_screen(self, frame: Int) -> Run {
+  @displaced.get(frame) else @frames[frame - @first_frame].latest
+}
+
+// Every replay, in order. If the log ends in one, that counts as far as it got.
+pub fn Timeline.replays(self) -> List<Replay> {
+  claim @finished_replays.is_prefix_of(result)
+  claim result.size == @finished_replays.size + (if @is_replaying() { 1 } else { 0 })
+  claim if @is_replaying() { describes(result[result.size - 1], self, self) }
+
+  if @is_replaying() { @finished_replays + [@replay_so_far()] } else { @finished_replays }
+}
+
 pub fn Timeline.apply(edit self, event: events.Event) {
   // No event erases what the player saw.
   claim every index, before in old @frames { @frames[index].seen == before.seen }
+
+  // The screen doesn't change until a replay is over, however often it's interrupted.
+  claim if @is_replaying() {
+    @shown_end() == (old self).shown_end() and every frame in @first_frame..@shown_end() {
+      @on_screen(frame) == (old self).on_screen(frame)
+    }
+  }
+
+  // When a replay is over, it's recorded against that screen. No record changes afterward.
+  claim (old @finished_replays).is_prefix_of(@finished_replays)
+  claim if succeeds and ((old self).is_replaying() or event is :rewind(_)) and not @is_replaying() {
+    @finished_replays.size == (old @finished_replays).size + 1
+      and describes(@finished_replays[@finished_replays.size - 1], old self, self)
+  } else {
+    @finished_replays == old @finished_replays
+  }
 
   match event {
     :start(_) => panic("a start line begins a new timeline")
@@ -121,7 +171,9 @@ fn Timeline.rewind(edit self, frame: FrameNumber) {
   claim if succeeds { @next_frame == frame }
 
   if not (@first_frame <= frame <= @next_frame) { fail Contradiction.rewind_out_of_range(frame) }
-  if @next_frame == @shown_end() { @replays.push(Replay { screen_frame: @shown_end() - 1 }) }
+
+  // A rewind that undoes no frame is over at once.
+  if frame == @shown_end() { @finished_replays.push(Replay { screen_frame: frame - 1 }) }
   @next_frame = frame
 }
 
@@ -135,37 +187,100 @@ fn Timeline.input_for(self, frame: Int, position: Int) -> UsedInput {
   UsedInput { value, is_guess: true }
 }
 
-// The late inputs that a replay of this frame would put in place of a different guess.
-fn Timeline.wrong_guesses(self, frame: Int) -> List<WrongGuess> {
-  claim every wrong in result { wrong.frame == frame and @is_wrong_guess(wrong) }
-  claim every player, used in @frame(frame).latest.inputs {
-    if used.is_guess
-        and @confirmed.get((frame, player)) is some(real)
-        and real.value != used.value {
+// The replay's record holds exactly the differences between the screen `before` and the latest runs
+// `after`.
+spec fn describes(replay: Replay, before: Timeline, after: Timeline) -> Bool {
+  replay.screen_frame == before.shown_end() - 1
+    and (every frame: Int {
+      replay.changed.has(frame) == is_changed(before, after, frame)
+    })
+    and (every wrong in replay.wrong_guesses { is_wrong_guess(before, after, wrong) })
+    and every frame in before.first_frame..before.shown_end() {
+      every player in 0..before.players.size {
+        if is_put_right(before, after, frame, player) {
+          any wrong in replay.wrong_guesses { wrong.frame == frame and wrong.player == player }
+        }
+      }
+    }
+}
+
+spec fn is_changed(before: Timeline, after: Timeline, frame: Int) -> Bool {
+  before.first_frame <= frame < before.shown_end()
+    and after.frames.get(frame - after.first_frame) is some(now)
+    and before.on_screen(frame).checksum != now.latest.checksum
+}
+
+// The frame was on screen with a guess for this player, and has now run with a different real
+// input.
+spec fn is_put_right(before: Timeline, after: Timeline, frame: Int, player: Int) -> Bool {
+  before.first_frame <= frame < before.shown_end()
+    and before.on_screen(frame).inputs.get(player) is some(shown)
+    and after.frames.get(frame - after.first_frame) is some(now)
+    and now.latest.inputs.get(player) is some(used)
+    and shown.is_guess
+    and not used.is_guess
+    and shown.value != used.value
+}
+
+// The record quotes the guess that was on screen, the input that was confirmed, and its delay.
+spec fn is_wrong_guess(before: Timeline, after: Timeline, wrong: WrongGuess) -> Bool {
+  is_put_right(before, after, wrong.frame, wrong.player)
+    and wrong.guess == before.on_screen(wrong.frame).inputs[wrong.player].value
+    and after.confirmed.get((wrong.frame, wrong.player)) is some(real)
+    and wrong.real == real.value
+    and wrong.frames_late == real.shown_end - wrong.frame
+}
+
+// The late inputs that the frame's latest run used in place of a different guess in `shown`.
+fn Timeline.wrong_guesses(self, frame: Int, shown: Run) -> List<WrongGuess> {
+  proved require @first_frame <= frame < @shown_end() and shown == @on_screen(frame)
+  claim every wrong in result { wrong.frame == frame and is_wrong_guess(self, self, wrong) }
+  claim every player in 0..@players.size {
+    if is_put_right(self, self, frame, player) {
       any wrong in result { wrong.player == player }
     }
   }
 
   var found = List<WrongGuess>()
   for player, used in @frame(frame).latest.inputs {
-    real = @confirmed.get((frame, player)) else continue
-    if used.is_guess and used.value != real.value {
+    guess = shown.inputs[player]
+    if guess.is_guess and not used.is_guess and guess.value != used.value {
+      real = @confirmed.get((frame, player)) else panic("a real input is confirmed")
       frames_late = real.shown_end - frame
-      found.push(WrongGuess { frame, player, guess: used.value, real: real.value, frames_late })
+      found.push(WrongGuess { frame, player, guess: guess.value, real: used.value, frames_late })
     }
   }
 
   found
 }
 
-// The record quotes the guess that its frame last ran with, and the input that was confirmed.
-spec fn Timeline.is_wrong_guess(self, wrong: WrongGuess) -> Bool {
-  @frames.get(wrong.frame - @first_frame) is some(frame)
-    and frame.latest.inputs.get(wrong.player) is some(used)
-    and used.is_guess
-    and used.value == wrong.guess
-    and @confirmed.get((wrong.frame, wrong.player)) is some(real)
-    and real.value == wrong.real
+fn Timeline.replay_so_far(self) -> Replay {
+  claim describes(result, self, self)
+
+  var replay = Replay { screen_frame: @shown_end() - 1 }
+  replayed = @displaced.keys().sorted()
+  prove every frame: Int { replayed.has(frame) == @displaced.has(frame) }
+  for at, frame in replayed {
+    invariant replay.screen_frame == @shown_end() - 1
+    invariant every done: Int {
+      replay.changed.has(done) == (replayed[..at].has(done) and is_changed(self, self, done))
+    }
+
+    invariant every wrong in replay.wrong_guesses { is_wrong_guess(self, self, wrong) }
+    invariant every done in replayed[..at] {
+      every player in 0..@players.size {
+        if is_put_right(self, self, done, player) {
+          any wrong in replay.wrong_guesses { wrong.frame == done and wrong.player == player }
+        }
+      }
+    }
+
+    shown = @displaced[frame]
+    if shown.checksum != @frame(frame).latest.checksum { replay.changed.push(frame) }
+    replay.wrong_guesses.append(@wrong_guesses(frame, shown))
+  }
+
+  replay
 }
 
 fn Timeline.simulate(edit self, frame: FrameNumber, checksum: Str) {
@@ -182,16 +297,6 @@ fn Timeline.simulate(edit self, frame: FrameNumber, checksum: Str) {
 
   claim every index, before in old @frames { @frames[index].seen == before.seen }
 
-  // A replayed frame is recorded as changed exactly if its checksum did, with its wrong guesses.
-  claim if succeeds and frame < (old self).shown_end() {
-    (old @replays).last() is some(before)
-      and @replays.last() is some(after)
-      and after.changed
-        == before.changed
-          + (if (old self).frame(frame).latest.checksum == checksum { [] } else { [frame] })
-      and after.wrong_guesses == before.wrong_guesses + (old self).wrong_guesses(frame)
-  }
-
   if frame != @next_frame { fail Contradiction.out_of_order(frame, @next_frame) }
   var inputs = List<UsedInput>()
   for position in 0..@players.size { inputs.push(@input_for(frame, position)) }
@@ -200,13 +305,14 @@ fn Timeline.simulate(edit self, frame: FrameNumber, checksum: Str) {
   if frame == @shown_end() {
     @frames.push(Frame { seen: run, latest: run, run_count: 1 })
   } else {
-    wrong_guesses = @wrong_guesses(frame)
     edit replayed = @frames[frame - @first_frame]
-    edit replay = @replays[@replays.size - 1]
-    replay.wrong_guesses.append(wrong_guesses)
-    if replayed.latest.checksum != checksum { replay.changed.push(frame) }
-    replayed.latest = run
     replayed.run_count += 1
+    previous = replace(edit replayed.latest, run)
+    if not @displaced.has(frame) { @displaced[frame] = previous }
+    if frame == @shown_end() - 1 {
+      @finished_replays.push(@replay_so_far())
+      @displaced.clear()
+    }
   }
 
   @next_frame += 1

@@ -54,7 +54,7 @@ test "a replay records the frames that changed, and the guesses that it put righ
   rebuilt =
     rebuild("{guessed} {second} input 0 bob N; input 1 bob R; rewind 0; simulate 0 a; simulate 1 x")
   wrong = WrongGuess { frame: 1, player: 1, guess: "N", real: "R", frames_late: 1 }
-  expect rebuilt.replays == [Replay { screen_frame: 1, changed: [1], wrong_guesses: [wrong] }]
+  expect rebuilt.replays() == [Replay { screen_frame: 1, changed: [1], wrong_guesses: [wrong] }]
   expect (rebuilt.late_inputs, rebuilt.right_guesses) == (2, 1)
 }
 
@@ -62,12 +62,21 @@ test "a wrong guess is put right only once" {
   rebuilt = rebuild(
     "{guessed} input 0 bob R; rewind 0; simulate 0 x; input 0 bob R; rewind 0; simulate 0 x"
   )
-  expect rebuilt.replays.map(replay => replay.wrong_guesses.size) == [1, 0]
+  expect rebuilt.replays().map(replay => replay.wrong_guesses.size) == [1, 0]
   expect rebuilt.late_inputs == 1
 }
 
 test "a rewind that interrupts a replay is part of it" {
   rebuilt =
     rebuild("{guessed} {second} rewind 0; simulate 0 x; rewind 0; simulate 0 x; simulate 1 y")
-  expect rebuilt.replays == [Replay { screen_frame: 1, changed: [0, 1] }]
+  expect rebuilt.replays() == [Replay { screen_frame: 1, changed: [0, 1] }]
+}
+
+test "a log that ends in a replay counts it as far as it got" {
+  rebuilt = rebuild("{guessed} {second} rewind 0; simulate 0 x{each("", "; rewind 0")}")
+  expect rebuilt.replays() == [Replay { screen_frame: 1, changed: [0] }]
+}
+
+test "a rewind that undoes no frame changes nothing" {
+  expect rebuild("{guessed} rewind 1; {second}").replays() == [Replay { screen_frame: 0 }]
 }

@@ -126,7 +126,7 @@ test "in a sound game, every correction is blamed on other players' real presses
   var rng = random.new(seed)
   presses = random_presses(edit rng)
   for local, machine in play_match(seed, none, false) {
-    for correction in corrections.visible_corrections(machine.timeline.replays) {
+    for correction in corrections.visible_corrections(machine.timeline.replays()) {
       expect not correction.blamed.is_empty()
       for wrong in correction.blamed {
         expect wrong.player != local and 1 <= wrong.frames_late < max_delay
