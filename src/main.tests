@@ -112,6 +112,26 @@ test "an ordinary rewind is reported as a correction, and not a divergence" with
   })
 }
 
+test "a replay that ends as it began is no correction, and its input matched" with scenarios {
+  log = """
+    input 0 ann L; guess 0 bob N; simulate 0 a; input 1 ann L; guess 1 bob N; simulate 1 b;
+    guess 0 bob R; rewind 0; simulate 0 x; input 0 bob N; rewind 0; simulate 0 a; simulate 1 b
+    """
+  expected = """
+    No verdict. No frame is settled on more than one machine.
+
+    Machine ann showed frames 0-1, and settled 1.
+      Frame 1 isn't settled: bob's input was never confirmed.
+      1 late input, of which 1 matched the guess
+      1 rewind, of which 0 changed what was shown
+
+    """
+  with_logs(() => {
+    expect run_command("report -", input: log_text("ann", log))
+      == CommandResult { exit_code: 3, stdout: expected }
+  })
+}
+
 test "a divergence says which machines had which checksum, and exits with 1" with scenarios {
   expected = """
     Diverged at frame 1.

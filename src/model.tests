@@ -106,16 +106,37 @@ fn Log.correction_since(self, shown: Log) -> Summary? {
   if changed.is_empty() { none } else { (shown.shown_end() - 1, changed, blamed) }
 }
 
+// The log as it was at each point where no replay was under way, and at its end.
+fn Log.screens(self) -> List<Log> {
+  List
+    .filled_by(@lines.size + 1, count => @before(count))
+    .filter(past => not past.is_replaying() or past.lines.size == @lines.size)
+}
+
 fn Log.visible_corrections(self) -> List<Summary> {
-  var found = List<Summary>(), shown = @before(0)
-  for count in 1..=@lines.size {
-    now = @before(count)
-    if now.is_replaying() and count < @lines.size { continue }
-    if now.correction_since(shown) is some(summary) { found.push(summary) }
-    shown = now
+  screens = @screens()
+  var found = List<Summary>()
+  for at in 1..screens.size {
+    if screens[at].correction_since(screens[at - 1]) is some(summary) { found.push(summary) }
   }
 
   found
+}
+
+// For each input that came after its frame was shown, whether the last guess on screen matched it.
+fn Log.late_inputs(self) -> List<Bool> {
+  screens = @screens()
+  var matches = List<Bool>()
+  for frame in @first_frame..@shown_end() {
+    for player in players {
+      arrival = @arrival(frame, player) else continue
+      guessing = screens.last_where(past => past.runs(frame).last() is some(run) and run < arrival)
+        else continue
+      matches.push(guessing.last_used(frame, player) == @best_input(frame, player))
+    }
+  }
+
+  matches
 }
 
 fn random_log(edit rng: random.Rng) -> Log {
@@ -187,6 +208,10 @@ test "one machine's frames and corrections match the model" (seed: u64) {
     )
   )
   expect summaries == log.visible_corrections()
+
+  late = log.late_inputs()
+  expect machine.timeline.late_inputs == late.size
+  expect machine.timeline.right_guesses() == late.count(is_match => is_match)
 }
 
 test "the verdict matches the model" (seed: u64) {

@@ -107,7 +107,7 @@ fn machine_lines(machine: Settled, gap: Int) -> List<Text> {
   replays = rebuilt.replays()
   visible = corrections.visible_corrections(replays)
   late = rebuilt.late_inputs.with_noun("late input")
-  lines.push("  {late}, of which {rebuilt.right_guesses.with_commas()} matched the guess")
+  lines.push("  {late}, of which {rebuilt.right_guesses().with_commas()} matched the guess")
   lines.push(
     "  {replays.size.with_noun("rewind")}, of which {visible.size.with_commas()} changed what was shown"
   )

@@ -54,7 +54,6 @@ pub type Timeline {
   displaced: Map<Int, Run> = Map(),
   finished_replays: List<Replay> = [],
   pub readonly late_inputs: Int = 0,
-  pub readonly right_guesses: Int = 0,  // How many of the late inputs matched the guess.
 }
   claim @first_frame <= @next_frame <= @first_frame + @frames.size
   claim every frame in @frames { frame.latest.inputs.size == @players.size }
@@ -105,6 +104,17 @@ pub fn Timeline.replays(self) -> List<Replay> {
   if @is_replaying() { @finished_replays + [@replay_so_far()] } else { @finished_replays }
 }
 
+// How many of the late inputs matched the guess. That isn't known as one arrives, since a replay
+// under way may yet be interrupted. Each of the others was put right, or is still wrong.
+pub fn Timeline.right_guesses(self) -> Int {
+  put_right = @replays().sum(replay => replay.wrong_guesses.size)
+  still_wrong = @confirmed.count(
+    (slot, real) => @frames.get(slot.0 - @first_frame) is some(frame)
+      and frame.latest.inputs[slot.1].value != real.value
+  )
+  @late_inputs - put_right - still_wrong
+}
+
 pub fn Timeline.apply(edit self, event: events.Event) {
   // No event erases what the player saw.
   claim every index, before in old @frames { @frames[index].seen == before.seen }
@@ -151,11 +161,7 @@ fn Timeline.confirm(edit self, input: events.Input) {
   if @confirmed.has(slot) { return }
   @confirmed[slot] = Confirmed { value: input.value, shown_end: @shown_end() }
   _ = @guesses.swap_remove(slot)
-
-  if @first_frame <= input.frame < @shown_end() {
-    @late_inputs += 1
-    if @frame(input.frame).latest.inputs[slot.1].value == input.value { @right_guesses += 1 }
-  }
+  if @first_frame <= input.frame < @shown_end() { @late_inputs += 1 }
 }
 
 // A guess holds for every later run of its frame, until a new guess or the real input comes.

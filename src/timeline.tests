@@ -55,7 +55,7 @@ test "a replay records the frames that changed, and the guesses that it put righ
     rebuild("{guessed} {second} input 0 bob N; input 1 bob R; rewind 0; simulate 0 a; simulate 1 x")
   wrong = WrongGuess { frame: 1, player: 1, guess: "N", real: "R", frames_late: 1 }
   expect rebuilt.replays() == [Replay { screen_frame: 1, changed: [1], wrong_guesses: [wrong] }]
-  expect (rebuilt.late_inputs, rebuilt.right_guesses) == (2, 1)
+  expect (rebuilt.late_inputs, rebuilt.right_guesses()) == (2, 1)
 }
 
 test "a wrong guess is put right only once" {
@@ -79,4 +79,13 @@ test "a log that ends in a replay counts it as far as it got" {
 
 test "a rewind that undoes no frame changes nothing" {
   expect rebuild("{guessed} rewind 1; {second}").replays() == [Replay { screen_frame: 0 }]
+}
+
+test "an input that comes during a replay is counted against the guess that gets shown" {
+  reguessed = "{guessed} {second} guess 0 bob R; rewind 0; simulate 0 x;"
+  restarted = "rewind 0; simulate 0 a; simulate 1 b"
+  expect rebuild("{reguessed} input 0 bob N; {restarted}").right_guesses() == 1
+  expect rebuild("{reguessed} input 0 bob R; {restarted}").right_guesses() == 0
+  expect rebuild("{reguessed} input 0 bob N; simulate 1 y").right_guesses() == 0
+  expect rebuild("{reguessed} input 0 bob R; simulate 1 y").right_guesses() == 1
 }
