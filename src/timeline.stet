@@ -24,7 +24,7 @@ pub type WrongGuess {
   pub readonly real: Text,
   pub readonly frames_late: Int,
 }
-  claim @guess != @real
+  claim @guess != @real and @frames_late >= 1
 
 // What a rewind did, from the start of its replay to the end. One that interrupts a replay is part
 // of it, as nothing was drawn in between.
@@ -61,20 +61,43 @@ pub type Timeline {
     @first_frame <= frame < @first_frame + @frames.size and run.inputs.size == @players.size
   }
 
-  // An input that a frame ran with is marked as a guess, or else it's the one that was confirmed.
+  // Every run that's kept agrees with the record of confirmed inputs.
   claim every index, frame in @frames {
-    every player, used in frame.latest.inputs {
-      used.is_guess
-        or (@confirmed.get((@first_frame + index, player)) is some(real)
-          and real.value == used.value)
-    }
+    fits_record(frame.seen, @first_frame + index, @confirmed)
+      and fits_record(frame.latest, @first_frame + index, @confirmed)
   }
+
+  claim every frame, run in @displaced { fits_record(run, frame, @confirmed) }
+
+  // An input is late if its frame had been shown when it came.
+  claim @late_inputs == @confirmed.count((slot, real) => @first_frame <= slot.0 < real.shown_end)
 
   // Unless a replay is under way, the latest runs are the ones on screen.
   claim if @next_frame == @first_frame + @frames.size { @displaced.is_empty() }
 
+  // A confirmed input keeps its value and its first arrival, whatever comes later.
+  claim every method {
+    every slot, real in old @confirmed { @confirmed.get(slot) == real }
+  }
+
+// Each of the run's inputs is the one that was confirmed, or a guess for one that didn't come in
+// time.
+spec fn fits_record(run: Run, frame: Int, confirmed: Map<Slot, Confirmed>) -> Bool {
+  every player, used in run.inputs {
+    match confirmed.get((frame, player)) {
+      some(real) => if used.is_guess { real.shown_end > frame } else { real.value == used.value }
+      none => used.is_guess
+    }
+  }
+}
+
 // The players are sorted, so that a position means the same player on every machine.
 pub fn Timeline.new(start: events.Start) -> Timeline {
+  claim result.players.is_sorted() and is_permutation(result.players, start.players)
+  claim result.first_frame == start.first_frame and result.frames.is_empty()
+  claim result.confirmed.is_empty() and result.guesses.is_empty()
+  claim result.finished_replays.is_empty()
+
   Timeline {
     machine: start.machine,
     players: start.players.sorted(),
@@ -115,8 +138,75 @@ pub fn Timeline.right_guesses(self) -> Int {
   @late_inputs - put_right - still_wrong
 }
 
+// The line is about this frame and this player.
+spec fn Timeline.is_for(self, input: events.Input, slot: Slot) -> Bool {
+  input.frame == slot.0 and @players.find(input.player) == slot.1
+}
+
+// The real input if it has come, and otherwise the current guess.
+spec fn Timeline.is_best_input(self, used: UsedInput, slot: Slot) -> Bool {
+  match @confirmed.get(slot) {
+    some(real) => not used.is_guess and used.value == real.value
+    none => used.is_guess and @guesses.get(slot) == used.value
+  }
+}
+
 pub fn Timeline.apply(edit self, event: events.Event) {
-  // No event erases what the player saw.
+  claim @players == old @players and @first_frame == old @first_frame
+
+  // An input is confirmed by its own line and no other, with the frames shown when that came.
+  claim every slot: Slot {
+    if not (old @confirmed).has(slot) {
+      if succeeds and event is :input(input) and @is_for(input, slot) {
+        @confirmed.get(slot) is some(real)
+          and real.value == input.value
+          and real.shown_end == (old self).shown_end()
+      } else {
+        not @confirmed.has(slot)
+      }
+    }
+  }
+
+  // Until then, the latest guess for it holds.
+  claim every slot: Slot {
+    if not @confirmed.has(slot) {
+      if succeeds and event is :guess(guess) and @is_for(guess, slot) {
+        @guesses.get(slot) == guess.value
+      } else {
+        @guesses.get(slot) == (old @guesses).get(slot)
+      }
+    }
+  }
+
+  // Only a simulation changes a frame. It gives its own frame a result, and leaves the others
+  // alone.
+  claim if succeeds and event is :simulate(run) {
+    @shown_end() == max((old self).shown_end(), run.frame + 1)
+      and @frame(run.frame).latest.checksum == run.checksum
+      and (every player, used in @frame(run.frame).latest.inputs {
+        @is_best_input(used, (run.frame, player))
+      })
+      and every index, before in old @frames {
+        @first_frame + index == run.frame or @frames[index] == before
+      }
+  } else {
+    @frames == old @frames
+  }
+
+  // A rewind undoes its frame and the later ones, and each stays undone until it runs again.
+  claim if succeeds {
+    @next_frame == match event {
+      :rewind(rewind) => rewind.frame
+      :simulate(run) => run.frame + 1
+      :start(_) | :input(_) | :guess(_) => old @next_frame
+    }
+  }
+
+  // A frame's first run is what the player saw, and no event erases it.
+  claim every frame in (old self).shown_end()..@shown_end() {
+    @frame(frame).seen == @frame(frame).latest
+  }
+
   claim every index, before in old @frames { @frames[index].seen == before.seen }
 
   // The screen doesn't change until a replay is over, however often it's interrupted.
@@ -155,27 +245,21 @@ fn Timeline.slot(self, input: events.Input) -> Slot {
 
 // Networks send an input several times, so a repeat is allowed, and the first arrival counts.
 fn Timeline.confirm(edit self, input: events.Input) {
-  claim @frames == old @frames
-
   slot = @slot(input)
   if @confirmed.has(slot) { return }
-  @confirmed[slot] = Confirmed { value: input.value, shown_end: @shown_end() }
+  shown_end = @shown_end()
+  @confirmed[slot] = Confirmed { value: input.value, shown_end }
   _ = @guesses.swap_remove(slot)
-  if @first_frame <= input.frame < @shown_end() { @late_inputs += 1 }
+  if @first_frame <= input.frame < shown_end { @late_inputs += 1 }
 }
 
 // A guess holds for every later run of its frame, until a new guess or the real input comes.
 fn Timeline.guess(edit self, input: events.Input) {
-  claim @frames == old @frames
-
   slot = @slot(input)
   if not @confirmed.has(slot) { @guesses[slot] = input.value }
 }
 
 fn Timeline.rewind(edit self, frame: FrameNumber) {
-  claim @frames == old @frames
-  claim if succeeds { @next_frame == frame }
-
   if not (@first_frame <= frame <= @next_frame) { fail Contradiction.rewind_out_of_range(frame) }
 
   // A rewind that undoes no frame is over at once.
@@ -191,6 +275,17 @@ fn Timeline.input_for(self, frame: Int, position: Int) -> UsedInput {
   value =
     @guesses.get((frame, position)) else fail Contradiction.missing_input(frame, @players[position])
   UsedInput { value, is_guess: true }
+}
+
+fn Timeline.inputs_for(self, frame: Int) -> List<UsedInput> {
+  claim if succeeds {
+    result.size == @players.size
+      and every player, used in result { @is_best_input(used, (frame, player)) }
+  }
+
+  var inputs = List<UsedInput>()
+  for position in 0..@players.size { inputs.push(@input_for(frame, position)) }
+  inputs
 }
 
 // The replay's record holds exactly the differences between the screen `before` and the latest runs
@@ -290,23 +385,8 @@ fn Timeline.replay_so_far(self) -> Replay {
 }
 
 fn Timeline.simulate(edit self, frame: FrameNumber, checksum: Str) {
-  // The result stands for this frame, and the other frames are left alone.
-  claim if succeeds { @frame(frame).latest.checksum == checksum }
-  claim every index, before in old @frames {
-    @first_frame + index == frame or @frames[index] == before
-  }
-
-  // A frame's first run is what the player saw, and no replay erases it.
-  claim if succeeds and frame == (old self).shown_end() {
-    @frame(frame).seen == @frame(frame).latest
-  }
-
-  claim every index, before in old @frames { @frames[index].seen == before.seen }
-
   if frame != @next_frame { fail Contradiction.out_of_order(frame, @next_frame) }
-  var inputs = List<UsedInput>()
-  for position in 0..@players.size { inputs.push(@input_for(frame, position)) }
-  run = Run { inputs, checksum }
+  run = Run { inputs: @inputs_for(frame), checksum }
 
   if frame == @shown_end() {
     @frames.push(Frame { seen: run, latest: run, run_count: 1 })
