@@ -44,6 +44,11 @@ pub fn LogFile.new(take earlier: List<Timeline>) -> LogFile {
 }
 
 pub fn LogFile.add_line(edit self, raw_line: [u8]) {
+  // A contradiction is never passed over, and a refusal gives the number of the line at fault.
+  claim @line_number == old @line_number + 1
+  claim if succeeds { Timeline.apply never failed }
+  claim if fails BadLine(bad) { bad.number == @line_number or old @cut_off == bad }
+
   @line_number += 1
   line = raw_line.trim()
   if line.is_empty() { return }
@@ -76,6 +81,11 @@ fn LogFile.add_event(edit self, event: Event) {
 }
 
 fn LogFile.start_machine(edit self, take started: Timeline) {
+  // No machine is compared with itself, or with one that had other players.
+  claim succeeds == every other in old @timelines {
+    other.machine != (old started).machine and other.players == (old started).players
+  }
+
   for other in @timelines {
     if other.machine == started.machine { fail Problem.repeated_machine(started.machine) }
     if other.players != started.players { fail Problem.different_players(other.machine) }

@@ -115,6 +115,10 @@ fn run(options: Options) -> u8 {
 }
 
 fn main() -> u8 {
+  // A log that contradicts itself gets no verdict, and no table.
+  claim before print(_) { Timeline.apply never failed }
+  claim if Timeline.apply failed _ { result == 2 }
+
   options = cli.read<Options>("diverged") catch e { return cli.report(e) }
   run(options) catch trouble {
     print_message(trouble.message)

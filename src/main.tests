@@ -82,6 +82,21 @@ test "a bad log is refused, with its file and line" with scenarios {
   })
 }
 
+table Contradictory | lines: Str      | message: Str {
+  stranger          | "input 0 cat L" | "cat isn't one of the start line's players"
+  changed_input     | "input 1 bob N" | "bob's input for frame 1 was already confirmed, with another value"
+  skipped_frame     | "simulate 4 a4" | "frame 4 ran when frame 3 was next"
+  forward_rewind    | "rewind 4"      | "can't rewind to frame 4, which is ahead of the game or before the log began"
+}
+
+test "a contradiction after a divergence still gets no verdict" with scenarios {
+  bad = each(Contradictory.all)
+  with_logs(() => {
+    write_file("cat", log_text("cat", ann_log.replace("a0", "zz") + bad.lines))
+    expect run_command("report bob cat") == refusal("cat:14: {bad.message}")
+  })
+}
+
 test "a reader that goes away ends the tool with 141" with scenarios {
   with_logs(() => {
     process = start_command("frames ann")

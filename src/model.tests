@@ -1,9 +1,11 @@
 // Checks the analysis against a slow model that answers each question by searching the whole log.
 // The logs are valid but senseless, so that they reach orders of events that no sound engine would.
+import json
 import random
 import ./corrections
 import ./divergence
 import ./events { Event }
+import ./logs { BadLine, LogFile }
 import ./settling { Settled }
 import ./timeline { Timeline }
 
@@ -139,6 +141,18 @@ fn Log.late_inputs(self) -> List<Bool> {
   matches
 }
 
+fn Log.accepts(self, line: Event) -> Bool {
+  match line {
+    :start(_) => false
+    :input(input) | :guess(input) => players.has(input.player)
+      and (@arrival(input.frame, input.player) is none
+        or @best_input(input.frame, input.player) == input.value)
+    :rewind(rewind) => @first_frame <= rewind.frame <= @next_frame()
+    :simulate(run) => run.frame == @next_frame()
+      and players.all(player => @best_input(run.frame, player) is not none)
+  }
+}
+
 fn random_log(edit rng: random.Rng) -> Log {
   var log = Log { first_frame: rng.below(2), lines: [] }
   for _ in 0..rng.below(60) {
@@ -146,17 +160,16 @@ fn random_log(edit rng: random.Rng) -> Log {
     frame = rng.below(next + 2)
     player = players[rng.below(2)]
     value = "{rng.below(2)}"
-    is_known = log.arrival(frame, player) is not none
+
+    // Once an input has come, a line about it may only repeat it.
+    real = if log.arrival(frame, player) is none { none } else { log.best_input(frame, player) }
+    input = events.Input { frame, player, value: real else value }
     match rng.below(10) {
       0 => log.lines.push(:rewind(events.Rewind {
         frame: max(log.first_frame, next - rng.below(4)),
       }))
-      1 => if not is_known {
-        log.lines.push(:guess(events.Input { frame, player, value }))
-      }
-      2..=6 => if not is_known {
-        log.lines.push(:input(events.Input { frame, player, value }))
-      }
+      1 => log.lines.push(:guess(input))
+      2..=6 => log.lines.push(:input(input))
       else => {
         for name in players {
           if log.best_input(next, name) is none {
@@ -236,4 +249,29 @@ test "the verdict matches the model" (seed: u64) {
       expect found.later_compared - found.later_agreed == disputed.size - 1
     }
   }
+}
+
+test "a line is refused, with its number, exactly if the model refuses it" (seed: u64) {
+  var rng = random.new(seed), file = LogFile([])
+  log = random_log(edit rng)
+  start = events.Start { machine: "any", players, first_frame: log.first_frame }
+  for line in [Event.start(start)] + log.lines { file.add_line(json.encode(line)) }
+
+  frame = rng.below(log.next_frame() + 2)
+  input = events.Input { frame, player: (players + ["cat"])[rng.below(3)], value: "0" }
+  last: Event = match rng.below(4) {
+    0 => :input(input)
+    1 => :guess(input)
+    2 => :rewind(events.Rewind { frame })
+    else => :simulate(events.Simulate { frame, checksum: "any" })
+  }
+
+  refused_line: Int? = {
+    file.add_line(json.encode(last))
+    none
+  } catch BadLine(bad) {
+    bad.number
+  }
+
+  expect refused_line == if log.accepts(last) { none } else { log.lines.size + 2 }
 }

@@ -151,8 +151,24 @@ spec fn Timeline.is_best_input(self, used: UsedInput, slot: Slot) -> Bool {
   }
 }
 
+// The line can't be true, given the ones before it.
+spec fn Timeline.is_contradicted_by(self, event: events.Event) -> Bool {
+  match event {
+    :start(_) => false
+    :input(input) | :guess(input) => not @players.has(input.player)
+      or any slot, real in @confirmed { @is_for(input, slot) and real.value != input.value }
+    :rewind(rewind) => rewind.frame < @first_frame or rewind.frame > @next_frame
+    :simulate(run) => run.frame != @next_frame or any player in 0..@players.size {
+      not @confirmed.has((run.frame, player)) and not @guesses.has((run.frame, player))
+    }
+  }
+}
+
 pub fn Timeline.apply(edit self, event: events.Event) {
-  claim @players == old @players and @first_frame == old @first_frame
+  claim @machine == old @machine and @players == old @players and @first_frame == old @first_frame
+
+  // A line is refused exactly if it contradicts the log so far.
+  claim fails == (old self).is_contradicted_by(event)
 
   // An input is confirmed by its own line and no other, with the frames shown when that came.
   claim every slot: Slot {
@@ -278,6 +294,10 @@ fn Timeline.input_for(self, frame: Int, position: Int) -> UsedInput {
 }
 
 fn Timeline.inputs_for(self, frame: Int) -> List<UsedInput> {
+  claim fails == any player in 0..@players.size {
+    not @confirmed.has((frame, player)) and not @guesses.has((frame, player))
+  }
+
   claim if succeeds {
     result.size == @players.size
       and every player, used in result { @is_best_input(used, (frame, player)) }
