@@ -1,4 +1,5 @@
 // Turns the lines of a match's logs into one timeline for each machine.
+import json
 import ./events { Event }
 import ./timeline { Contradiction, Timeline }
 
@@ -56,7 +57,7 @@ pub fn LogFile.add_line(edit self, raw_line: [u8]) {
 
   event = events.parse(line) catch e {
     bad = BadLine { number: @line_number, problem: :malformed("{e}") }
-    if e.cause != :not_json or not is_half_written(line) { fail bad }
+    if not is_half_written(line, e) { fail bad }
     @cut_off = bad
     return
   }
@@ -71,8 +72,13 @@ pub fn LogFile.add_line(edit self, raw_line: [u8]) {
   }
 }
 
-// A game that crashes may stop in the middle of a line.
-fn is_half_written(line: [u8]) -> Bool { line.starts_with(`{`) and not line.ends_with(`}`) }
+// A game that crashes may stop in the middle of a line. If that leaves a brace at its end, the
+// brace is an inner one, and the parser runs out of text.
+fn is_half_written(line: [u8], problem: json.Error) -> Bool {
+  problem.cause == :not_json
+    and line.starts_with(`{`)
+    and (not line.ends_with(`}`) or problem.offset == line.size)
+}
 
 fn LogFile.add_event(edit self, event: Event) {
   if event is :start(start) { return @start_machine(Timeline(start)) }

@@ -65,3 +65,11 @@ test "a log that is cut anywhere after its start line can be read" {
   size = each(log_text("ann", "").size..whole.size)
   expect load([whole[..size]]).timelines.size == 1
 }
+
+test "a line may be cut off anywhere, even just after an inner brace" {
+  line = `{"net":{"ms":-1.5e3,"hops":[{}]},"type":"input","frame":1,"player":"bob","value":"é} "}`
+  var file = LogFile([])
+  for earlier in log_text("ann", one_frame).lines() { file.add_line(earlier) }
+  file.add_line(line.bytes[..each(1..line.size)])
+  expect file.finish().cut_off_line == 5
+}
