@@ -21,10 +21,21 @@ spec fn differ(a: Settled, b: Settled, frame: Int) -> Bool {
       != b.timeline.frames[frame - b.timeline.first_frame].latest.checksum
 }
 
-spec fn disagree(machines: [Settled], frame: Int) -> Bool {
+pub spec fn disagree(machines: [Settled], frame: Int) -> Bool {
   any a in machines {
     any b in machines { differ(a, b, frame) }
   }
+}
+
+// Two or more machines have settled the frame.
+pub spec fn is_compared(machines: [Settled], frame: Int) -> Bool {
+  machines.count(machine => machine.timeline.first_frame <= frame < machine.end) >= 2
+}
+
+// A machine can't differ from itself, so it takes two to disagree.
+proof fn disagreement_is_compared(machines: [Settled], frame: Int) {
+  require disagree(machines, frame)
+  claim is_compared(machines, frame)
 }
 
 // The machines don't differ before this frame, or at all if there's none.
@@ -68,9 +79,25 @@ fn first_disagreement(machines: [Settled]) -> Int? {
 
 // The frames that at least two machines have settled, in order.
 fn compared_frames(machines: [Settled]) -> List<Int> {
+  claim every frame: Int { result.has(frame) == is_compared(machines, frame) }
+  claim every at in 1..result.size { result[at - 1] < result[at] }
+
   var counts = Map<Int, Int>()
-  for machine in machines {
-    for frame in machine.timeline.first_frame..machine.end { counts.increment(frame) }
+  for at, machine in machines {
+    invariant every any_frame: Int {
+      (counts.get(any_frame) else 0)
+        == machines[..at].count(done => done.timeline.first_frame <= any_frame < done.end)
+    }
+
+    for frame in machine.timeline.first_frame..machine.end {
+      invariant every any_frame: Int {
+        (counts.get(any_frame) else 0)
+          == machines[..at].count(done => done.timeline.first_frame <= any_frame < done.end)
+            + (if machine.timeline.first_frame <= any_frame < frame { 1 } else { 0 })
+      }
+
+      counts.increment(frame)
+    }
   }
 
   counts.filter_map((frame, count) => if count >= 2 { frame } else { none }).sorted()
@@ -105,11 +132,32 @@ pub fn compare(machines: [Settled]) -> Verdict {
     if disagree(machines, frame) { result is :diverged(found) and found.frame <= frame }
   }
 
+  // There's no verdict exactly if no frame could be compared.
+  claim (result is :nothing_compared) == every frame: Int { not is_compared(machines, frame) }
+
+  // The frames reported as agreed are exactly those that were compared, each once and in order.
+  claim if result is :agreed(frames) {
+    frames.size > 0
+      and (every frame: Int { frames.has(frame) == is_compared(machines, frame) })
+      and every at in 1..frames.size { frames[at - 1] < frames[at] }
+  }
+
+  // The last agreed frame is the latest one before the divergence that was compared.
+  claim if result is :diverged(found) {
+    (if found.last_agreed is some(last) { last < found.frame and is_compared(machines, last) })
+      and every frame: Int {
+        if frame < found.frame and is_compared(machines, frame) {
+          found.last_agreed is some(last) and frame <= last
+        }
+      }
+  }
+
   compared = compared_frames(machines)
   frame = first_disagreement(machines) else {
     return if compared.is_empty() { :nothing_compared } else { :agreed(compared) }
   }
 
+  proof disagreement_is_compared(machines, frame)
   later = compared.filter(other => other > frame)
   :diverged(Divergence {
     frame,

@@ -84,7 +84,20 @@ fn print(text: Str) {
   io.with_stdout(add => add(text)) catch e { fail Trouble { message: "output was lost: {e}" } }
 }
 
+// What a script may conclude from the exit code of `report`.
+spec fn is_right_exit_code(code: u8, machines: [Settled]) -> Bool {
+  if any frame: Int { divergence.disagree(machines, frame) } {
+    code == 1
+  } else if any frame: Int { divergence.is_compared(machines, frame) } {
+    code == 0
+  } else {
+    code == 3
+  }
+}
+
 fn print_report(machines: [Settled], options: ReportOptions) -> u8 {
+  claim if succeeds { is_right_exit_code(result, machines) }
+
   verdict = divergence.compare(machines)
   print(report.render(verdict, machines, options.gap))
   exit_code(verdict)
@@ -108,6 +121,12 @@ fn list_frames(machines: [Settled], options: FramesOptions) -> u8 {
 }
 
 fn run(options: Options) -> u8 {
+  claim if succeeds and options.command is :report(_, _) {
+    any read_machines(_, grace) returned machines {
+      grace == options.grace and is_right_exit_code(result, machines)
+    }
+  }
+
   match options.command {
     :report(names, wanted) => print_report(read_machines(names, options.grace), wanted)
     :frames(names, wanted) => list_frames(read_machines(names, options.grace), wanted)

@@ -200,6 +200,22 @@ test "--gap decides where a burst ends" with scenarios {
   })
 }
 
+test "the frames reported as agreed leave out those that only one machine has" with scenarios {
+  later =
+    "input 2 ann L; input 2 bob R; simulate 2 a2; input 3 ann L; input 3 bob R; simulate 3 a3;"
+  with_logs(() => {
+    write_file("cat", log_text("cat", bob_log + later))
+    write_file(
+      "dan",
+      log_text("dan", "input 3 ann L; input 3 bob R; simulate 3 a3", first_frame: 3),
+    )
+    outcome = run_command("report bob cat dan")
+    expect outcome.exit_code == 0
+      and outcome.stdout.starts_with("No divergence in 3 of frames 0-3,")
+    expect run_command("report bob dan").exit_code == 3
+  })
+}
+
 test "a log can't control the terminal" with scenarios {
   escape = "\u{1b}"
   hostile = log_text("{escape}[2J", "input 0 ann {escape}; input 0 bob N; simulate 0 {escape}")

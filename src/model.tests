@@ -230,9 +230,12 @@ test "one machine's frames and corrections match the model" (seed: u64) {
 test "the verdict matches the model" (seed: u64) {
   var rng = random.new(seed), logs = List<Log>(), compared = List<Int>(), disputed = List<Int>()
   for _ in 0..2 + rng.below(3) { logs.push(random_log(edit rng)) }
+  var mismatched = List<Int>()
   for frame in 0..61 {
-    checksums =
-      logs.filter(log => log.is_settled(frame, 0)).map(log => log.checksum_at(log.last_run(frame)))
+    settled = logs.filter(log => log.is_settled(frame, 0))
+    checksums = settled.map(log => log.checksum_at(log.last_run(frame)))
+    inputs = settled.map(log => players.filter_map(player => log.last_used(frame, player)))
+    if Set.of(inputs).size >= 2 { mismatched.push(frame) }
     if checksums.size >= 2 { compared.push(frame) }
     if Set.of(checksums).size >= 2 { disputed.push(frame) }
   }
@@ -247,6 +250,7 @@ test "the verdict matches the model" (seed: u64) {
       expect found.last_agreed == compared.filter(frame => frame < found.frame).max()
       expect found.later_compared == compared.count(frame => frame > found.frame)
       expect found.later_compared - found.later_agreed == disputed.size - 1
+      expect found.input_mismatch == mismatched.filter(frame => frame <= found.frame).max()
     }
   }
 }

@@ -32,10 +32,25 @@ spec fn can_stand(timeline: Timeline, frame: Int, grace: Int) -> Bool {
     }
 }
 
+// The reason that's given for a frame's not settling is true.
+spec fn holds_up(holdup: Holdup, timeline: Timeline, frame: Int) -> Bool {
+  match holdup {
+    :undone => frame >= timeline.next_frame
+    :unconfirmed(player) =>
+      0 <= player < timeline.players.size and not timeline.confirmed.has((frame, player))
+    :rewind_due(player) => timeline.frames.get(frame - timeline.first_frame) is some(stale)
+      and stale.latest.inputs.get(player) is some(used)
+      and timeline.confirmed.get((frame, player)) is some(real)
+      and used.is_guess
+      and used.value != real.value
+  }
+}
+
 fn find_holdup(timeline: Timeline, frame: Int, grace: Int) -> Holdup? {
   require timeline.first_frame <= frame < timeline.shown_end()
   claim (result is none) == can_stand(timeline, frame, grace)
   claim if result is none { is_confirmed(timeline, frame) }
+  claim if result is some(holdup) { holds_up(holdup, timeline, frame) }
 
   if frame >= timeline.next_frame { return :undone }
   for player, used in timeline.frame(frame).latest.inputs {
@@ -56,6 +71,13 @@ pub fn settle(take timeline: Timeline, grace: Int) -> Settled {
   }
 
   claim not can_stand(result.timeline, result.end, grace)
+
+  // If a frame that was shown isn't settled, a true reason is given.
+  claim match result.holdup {
+    some(holdup) =>
+      result.end < result.timeline.shown_end() and holds_up(holdup, result.timeline, result.end)
+    none => result.end == result.timeline.shown_end()
+  }
 
   for frame in timeline.first_frame..timeline.shown_end() {
     if find_holdup(timeline, frame, grace) is some(holdup) {

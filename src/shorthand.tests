@@ -26,8 +26,8 @@ pub fn rebuild(log: Str, machine: Str = "ann", first_frame: Int = 0) -> Timeline
 }
 
 // The same log in full, as its machine would write it.
-pub fn log_text(machine: Str, log: Str) -> Text {
-  start = Event.start(events.Start { machine, players: ["ann", "bob"] })
+pub fn log_text(machine: Str, log: Str, first_frame: Int = 0) -> Text {
+  start = Event.start(events.Start { machine, players: ["ann", "bob"], first_frame })
   var text = "{json.encode(start)}\n"
   for event in events_of(log) { text.add("{json.encode(event)}\n") }
   text
