@@ -13,22 +13,80 @@ pub type Burst = List<Correction>
 // A wrong guess is to blame if its own frame changed. If that frame didn't, the input may still
 // have had an effect that the checksum shows only later. So it's blamed for the next frame that
 // changed, unless that frame has a wrong guess of its own.
-fn is_to_blame(wrong: WrongGuess, changed: [Int], misguessed_frames: Set<Int>) -> Bool {
+spec fn explains_a_change(wrong: WrongGuess, replay: Replay) -> Bool {
+  replay.changed.has(wrong.frame) or any next in replay.changed {
+    next > wrong.frame
+      and (every other in replay.changed { other < wrong.frame or other >= next })
+      and every other in replay.wrong_guesses { other.frame != next }
+  }
+}
+
+spec fn is_correction_of(correction: Correction, replay: Replay) -> Bool {
+  correction.screen_frame == replay.screen_frame
+    and correction.changed == replay.changed
+    and correction.blamed == replay.wrong_guesses.filter(wrong => explains_a_change(wrong, replay))
+}
+
+// The next frame that changed is explained by this wrong guess, or else by one of its own.
+proof fn some_guess_explains(wrong: WrongGuess, replay: Replay) {
+  require replay.wrong_guesses.has(wrong), any frame in replay.changed { wrong.frame <= frame }
+  claim any other in replay.wrong_guesses { explains_a_change(other, replay) }
+
+  if replay.changed.find_where(frame => frame >= wrong.frame) is some(at) {
+    next = replay.changed[at]
+    if replay.wrong_guesses.first_where(other => other.frame == next) is some(own) {
+      prove explains_a_change(own, replay)
+    } else {
+      prove explains_a_change(wrong, replay)
+    }
+  }
+}
+
+fn is_to_blame(wrong: WrongGuess, replay: Replay, misguessed_frames: Set<Int>) -> Bool {
+  proved require every frame: Int {
+    misguessed_frames.has(frame) == any other in replay.wrong_guesses { other.frame == frame }
+  }
+
+  claim result == explains_a_change(wrong, replay)
+
+  changed = replay.changed
   next_change = changed.get(changed.partition_point(frame => frame < wrong.frame)) else return false
   next_change == wrong.frame or not misguessed_frames.has(next_change)
 }
 
 fn correction_of(replay: Replay) -> Correction {
-  changed = replay.changed
+  claim is_correction_of(result, replay)
+
+  // No input is blamed for changes that all came before its frame.
+  claim every wrong in result.blamed {
+    any frame in result.changed { wrong.frame <= frame }
+  }
+
+  // The report never says that no late input explains a correction, if one could.
+  claim every wrong in replay.wrong_guesses {
+    every frame in replay.changed {
+      if wrong.frame <= frame { result.blamed.size > 0 }
+    }
+  }
+
   misguessed_frames = Set.of(replay.wrong_guesses.map(wrong => wrong.frame))
-  blamed = replay.wrong_guesses.filter(wrong => is_to_blame(wrong, changed, misguessed_frames))
-  Correction { screen_frame: replay.screen_frame, changed, blamed }
+  blamed = replay.wrong_guesses.filter(wrong => is_to_blame(wrong, replay, misguessed_frames))
+  prove every wrong in replay.wrong_guesses {
+    if replay.changed.any(frame => wrong.frame <= frame) { blamed.size > 0 }
+  } by {
+    some_guess_explains(wrong, replay)
+  }
+
+  Correction { screen_frame: replay.screen_frame, changed: replay.changed, blamed }
 }
 
 pub fn visible_corrections(replays: [Replay]) -> List<Correction> {
-  // There is one for each replay that changed a frame, and none for any other.
-  claim result.map(correction => correction.screen_frame)
-    == replays.filter(replay => replay.changed.size > 0).map(replay => replay.screen_frame)
+  spec visible = replays.filter(replay => replay.changed.size > 0)
+
+  // There is one for each replay that changed a frame, and none for any other. It has that replay's
+  // changes, and blames only that replay's wrong guesses.
+  claim result.size == visible.size
+    and every at, correction in result { is_correction_of(correction, visible[at]) }
 
   // A late input that matched the guess is never blamed.
   claim every correction in result {

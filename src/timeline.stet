@@ -28,11 +28,15 @@ pub type WrongGuess {
 
 // What a rewind did, from the start of its replay to the end. One that interrupts a replay is part
 // of it, as nothing was drawn in between.
-pub data Replay {
-  screen_frame: Int,                     // The newest frame that had been shown.
-  changed: List<Int> = [],               // The frames that it left with a different checksum.
-  wrong_guesses: List<WrongGuess> = [],  // The guesses that it put right.
+pub type Replay {
+  pub readonly screen_frame: Int,                     // The newest frame that had been shown.
+  pub readonly changed: List<Int> = [],               // The frames left with a different checksum.
+  pub readonly wrong_guesses: List<WrongGuess> = [],  // The guesses that it put right.
 }
+  // The frames are in order, with no repeats.
+  claim every later in 0..@changed.size {
+    every earlier in 0..later { @changed[earlier] < @changed[later] }
+  }
 
 pub type Contradiction =
   | unknown_player(player: Text)
@@ -378,30 +382,37 @@ fn Timeline.wrong_guesses(self, frame: Int, shown: Run) -> List<WrongGuess> {
 fn Timeline.replay_so_far(self) -> Replay {
   claim describes(result, self, self)
 
-  var replay = Replay { screen_frame: @shown_end() - 1 }
+  var changed = List<Int>(), wrong_guesses = List<WrongGuess>()
   replayed = @displaced.keys().sorted()
   prove every frame: Int { replayed.has(frame) == @displaced.has(frame) }
+  prove every later in 0..replayed.size {
+    every earlier in 0..later { replayed[earlier] < replayed[later] }
+  }
+
   for at, frame in replayed {
-    invariant replay.screen_frame == @shown_end() - 1
-    invariant every done: Int {
-      replay.changed.has(done) == (replayed[..at].has(done) and is_changed(self, self, done))
+    invariant every later in 0..changed.size {
+      every earlier in 0..later { changed[earlier] < changed[later] }
     }
 
-    invariant every wrong in replay.wrong_guesses { is_wrong_guess(self, self, wrong) }
+    invariant every done: Int {
+      changed.has(done) == (replayed[..at].has(done) and is_changed(self, self, done))
+    }
+
+    invariant every wrong in wrong_guesses { is_wrong_guess(self, self, wrong) }
     invariant every done in replayed[..at] {
       every player in 0..@players.size {
         if is_put_right(self, self, done, player) {
-          any wrong in replay.wrong_guesses { wrong.frame == done and wrong.player == player }
+          any wrong in wrong_guesses { wrong.frame == done and wrong.player == player }
         }
       }
     }
 
     shown = @displaced[frame]
-    if shown.checksum != @frame(frame).latest.checksum { replay.changed.push(frame) }
-    replay.wrong_guesses.append(@wrong_guesses(frame, shown))
+    if shown.checksum != @frame(frame).latest.checksum { changed.push(frame) }
+    wrong_guesses.append(@wrong_guesses(frame, shown))
   }
 
-  replay
+  Replay { screen_frame: @shown_end() - 1, changed, wrong_guesses }
 }
 
 fn Timeline.simulate(edit self, frame: FrameNumber, checksum: Str) {
