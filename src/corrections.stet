@@ -98,15 +98,45 @@ pub fn visible_corrections(replays: [Replay]) -> List<Correction> {
   replays.filter(replay => not replay.changed.is_empty()).map(replay => correction_of(replay))
 }
 
+// The frames from the end of one burst to the start of a later one.
+spec fn distance(earlier: Burst, later: Burst) -> Int {
+  if earlier.last() is some(last) and later.first() is some(first) {
+    first.screen_frame - last.screen_frame
+  } else {
+    0
+  }
+}
+
 // A burst goes on for as long as each correction comes within `gap` frames of the one before.
 pub fn bursts(corrections: [Correction], gap: Int) -> List<Burst> {
   // Every correction is in exactly one burst, in order, and no burst is empty.
   claim result.flat_map(burst => burst) == corrections
   claim every burst in result { burst.size > 0 }
 
+  // A burst ends where the next correction is more than the gap away, and nowhere else.
+  claim every burst in result {
+    every at in 1..burst.size { burst[at].screen_frame - burst[at - 1].screen_frame <= gap }
+  }
+
+  claim every at in 1..result.size { distance(result[at - 1], result[at]) > gap }
+
   var found = List<Burst>(), start = 0
   for at, correction in corrections {
     invariant found.flat_map(burst => burst) == corrections[..start]
+    invariant every index in start + 1..min(at + 1, corrections.size) {
+      corrections[index].screen_frame - corrections[index - 1].screen_frame <= gap
+    }
+
+    invariant every burst in found {
+      every index in 1..burst.size {
+        burst[index].screen_frame - burst[index - 1].screen_frame <= gap
+      }
+    }
+
+    invariant every index in 1..found.size { distance(found[index - 1], found[index]) > gap }
+    invariant if found.last() is some(burst) and start < corrections.size {
+      burst.last() is some(last) and corrections[start].screen_frame - last.screen_frame > gap
+    }
 
     continues =
       corrections.get(at + 1) is some(next) and next.screen_frame - correction.screen_frame <= gap

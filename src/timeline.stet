@@ -79,10 +79,18 @@ pub type Timeline {
   // Unless a replay is under way, the latest runs are the ones on screen.
   claim if @next_frame == @first_frame + @frames.size { @displaced.is_empty() }
 
+  // The replays are in the order of the frames on screen.
+  claim is_in_screen_order(@finished_replays)
+  claim every replay in @finished_replays { replay.screen_frame < @first_frame + @frames.size }
+
   // A confirmed input keeps its value and its first arrival, whatever comes later.
   claim every method {
     every slot, real in old @confirmed { @confirmed.get(slot) == real }
   }
+
+spec fn is_in_screen_order(replays: [Replay]) -> Bool {
+  every at in 1..replays.size { replays[at - 1].screen_frame <= replays[at].screen_frame }
+}
 
 // Each of the run's inputs is the one that was confirmed, or a guess for one that didn't come in
 // time.
@@ -124,7 +132,7 @@ spec fn Timeline.on_screen(self, frame: Int) -> Run {
 
 // Every replay, in order. If the log ends in one, that counts as far as it got.
 pub fn Timeline.replays(self) -> List<Replay> {
-  claim @finished_replays.is_prefix_of(result)
+  claim @finished_replays.is_prefix_of(result) and is_in_screen_order(result)
   claim result.size == @finished_replays.size + (if @is_replaying() { 1 } else { 0 })
   claim if @is_replaying() { describes(result[result.size - 1], self, self) }
 
