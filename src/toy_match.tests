@@ -24,12 +24,20 @@ fn random_presses(edit rng: random.Rng) -> Presses {
   presses
 }
 
+// The state before each frame, and the buttons that each frame ran with.
+data Screen { states: List<Int> = [1], used: Map<(Int, Int), Int> = Map() }
+
+// The engine redrew its screen after a replay, and the past had changed.
+data Jump { before: Screen, after: Screen }
+
 type Engine {
   bug_frame: Int?,  // The frame that this machine works out wrongly.
   known: Map<(Int, Int), Int> = Map(),
   used: Map<(Int, Int), Int> = Map(),
   states: List<Int> = [1],  // The state before each frame.
   log: List<Event> = [],
+  screen: Screen = Screen {},
+  jumps: List<Jump> = [],
 }
 
 fn input(frame: Int, player: Int, button: Int) -> events.Input {
@@ -50,24 +58,41 @@ fn Engine.run_frame(edit self) {
   if @bug_frame == frame { state += 1 }
   @states.push(state)
   @log.push(:simulate(events.Simulate { frame, checksum: "{state}" }))
+  if not @is_replaying() { @draw() }
 }
 
-fn Engine.repair(edit self) {
-  shown = @states.size - 1
+fn Engine.is_replaying(self) -> Bool { @states.size < @screen.states.size }
+
+fn Engine.draw(edit self) {
+  after = Screen { states: @states, used: @used }
+  if @states[..@screen.states.size] != @screen.states {
+    @jumps.push(Jump { before: @screen, after })
+  }
+
+  @screen = after
+}
+
+// Rewinds to the first wrong guess, if there is one, and replays at most this many frames.
+fn Engine.repair(edit self, max_frames: Int = frame_count) {
   wrong = @known.filter_map((slot, real) => if (@used.get(slot) else real) != real {
     slot.0
   } else {
     none
   })
 
-  frame = wrong.min() else return
-  @log.push(:rewind(events.Rewind { frame }))
-  @states.truncate(frame + 1)
-  for _ in frame..shown { @run_frame() }
+  if wrong.min() is some(frame) and frame < @states.size - 1 {
+    @log.push(:rewind(events.Rewind { frame }))
+    @states.truncate(frame + 1)
+  }
+
+  for _ in 0..max_frames {
+    if @is_replaying() { @run_frame() }
+  }
 }
 
 // Inputs come late and out of order, and the engine sometimes puts a rewind off for a tick or two.
-fn play(presses: Presses, local: Int, bug_frame: Int?, edit rng: random.Rng) -> List<Event> {
+// At other times it starts a replay at once, which the next input may interrupt.
+fn play(presses: Presses, local: Int, bug_frame: Int?, edit rng: random.Rng) -> Engine {
   var arrivals = List.filled(frame_count + max_delay, List<(Int, Int)>())
   for frame in 0..frame_count {
     for player in 0..players.size {
@@ -81,14 +106,21 @@ fn play(presses: Presses, local: Int, bug_frame: Int?, edit rng: random.Rng) -> 
     for (frame, player) in slots {
       engine.known[(frame, player)] = presses[player][frame]
       engine.log.push(:input(input(frame, player, presses[player][frame])))
+      if rng.below(4) == 0 { engine.repair(max_frames: rng.below(4)) }
     }
 
-    if tick % 3 == 0 or rng.below(2) == 0 { engine.repair() }
+    if engine.is_replaying() or tick % 3 == 0 or rng.below(2) == 0 { engine.repair() }
     if tick < frame_count { engine.run_frame() }
   }
 
   engine.repair()
-  take engine.log
+  engine
+}
+
+fn rebuild(machine: Str, log: [Event]) -> Timeline {
+  var rebuilt = Timeline(events.Start { machine, players })
+  for event in log { rebuilt.apply(event) }
+  rebuilt
 }
 
 // Cat's machine has the bug, if there is one.
@@ -96,11 +128,9 @@ fn play_match(seed: u64, bug_frame: Int?, cuts_logs: Bool) -> List<Settled> {
   var rng = random.new(seed), machines = List<Settled>()
   presses = random_presses(edit rng)
   for local, name in players {
-    log = play(presses, local, if name == "cat" { bug_frame } else { none }, edit rng)
+    log = play(presses, local, if name == "cat" { bug_frame } else { none }, edit rng).log
     kept = if cuts_logs { rng.below(log.size) } else { log.size }
-    var rebuilt = Timeline(events.Start { machine: name, players })
-    for event in log[..kept] { rebuilt.apply(event) }
-    machines.push(settling.settle(rebuilt, 2))
+    machines.push(settling.settle(rebuild(name, log[..kept]), 2))
   }
 
   machines
@@ -132,6 +162,24 @@ test "in a sound game, every correction is blamed on other players' real presses
         expect wrong.player != local and 1 <= wrong.frames_late < max_delay
         expect wrong.real == "{presses[wrong.player][wrong.frame]}" and wrong.guess != wrong.real
       }
+    }
+  }
+}
+
+test "the corrections are the jumps that the engine drew" (seed: u64) {
+  var rng = random.new(seed)
+  engine = play(random_presses(edit rng), 0, none, edit rng)
+  found = corrections.visible_corrections(rebuild("ann", engine.log).replays())
+  expect found.size == engine.jumps.size
+  for at, correction in found {
+    Jump { before, after } = engine.jumps[at]
+    shown = List.filled_by(before.states.size - 1, frame => frame)
+    expect correction.screen_frame == shown.last()
+    expect correction.changed
+      == shown.filter(frame => before.states[frame + 1] != after.states[frame + 1])
+    for wrong in correction.blamed {
+      slot = (wrong.frame, wrong.player)
+      expect (wrong.guess, wrong.real) == ("{before.used[slot]}", "{after.used[slot]}")
     }
   }
 }
