@@ -46,6 +46,13 @@ test "a contradiction is reported with its line" {
   }
 }
 
+test "blank lines count toward a line's number" {
+  expect load([log_text("ann", "") + "\n \noops"]) fails BadLine {
+    number: 4,
+    problem: :malformed(_),
+  }
+}
+
 test "a half-written line is forgiven only at the end" {
   cut = log_text("ann", one_frame) + `{"type":"rew`
   expect load([cut]).cut_off_line == 5

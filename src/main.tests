@@ -200,6 +200,50 @@ test "--gap decides where a burst ends" with scenarios {
   })
 }
 
+// These frames run with every input in time.
+fn quiet_frames(first: Int, count: Int) -> Text {
+  var log = ""
+  for frame in first..first + count {
+    log.add("input {frame} ann L; input {frame} bob N; simulate {frame} q;")
+  }
+
+  log
+}
+
+test "the gap is 15 frames, unless it's given" with scenarios {
+  (distance, burst_count) = each((15, 1), (16, 2))
+  log = "{quiet_frames(0, 1)} rewind 0; simulate 0 x; {quiet_frames(1, distance)}"
+    + "rewind {distance}; simulate {distance} x"
+  with_logs(() => {
+    expect run_command("report -", input: log_text("ann", log)).stdout.count("Burst of")
+      == burst_count
+  })
+}
+
+test "the grace is 10 frames, unless it's given" with scenarios {
+  (option, waited, status) =
+    each(("", 10, "unsettled"), ("", 11, "settled"), ("--grace 9", 10, "settled"))
+  log = "input 0 ann L; guess 0 bob U; simulate 0 z; input 0 bob N; {quiet_frames(1, waited)}"
+  with_logs(() => {
+    expect run_command("frames - --to 0 {option}", input: log_text("ann", log)).stdout
+      .ends_with("  {status}\n")
+  })
+}
+
+test "frames begins where the log does, and a replay alone isn't marked as corrected"
+    with scenarios {
+  log = log_text("ann", "{quiet_frames(90, 1)} rewind 90; simulate 90 q", first_frame: 90)
+  expected = """
+    Machine ann
+    frame  runs  first seen  inputs       final  inputs       status
+       90     2  q           ann=L bob=N  q      ann=L bob=N  settled
+
+    """
+  with_logs(() => {
+    expect run_command("frames -", input: log) == CommandResult { stdout: expected }
+  })
+}
+
 test "the frames reported as agreed leave out those that only one machine has" with scenarios {
   later =
     "input 2 ann L; input 2 bob R; simulate 2 a2; input 3 ann L; input 3 bob R; simulate 3 a3;"

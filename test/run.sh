@@ -33,5 +33,12 @@ expect_text out '74ac03a9  ann=right bob=left   settled, corrected'
 expect_exit 2 "$PROGRAM" frames missing
 expect_text err 'no such file or folder'
 
+# A report that couldn't be written mustn't exit with its verdict's code.
+report_to_full_disk() { "$PROGRAM" report "$examples/ann.jsonl" "$examples/bob.jsonl" > /dev/full; }
+if [ -c /dev/full ]; then
+  expect_exit 2 report_to_full_disk
+  expect_text err 'output was lost'
+fi
+
 expect_exit 0 "$PROGRAM" --help
 expect_text out usage

@@ -1,0 +1,62 @@
+import ./shorthand { rebuild }
+
+fn machine(name: Str, log: Str, first_frame: Int = 0) -> Settled {
+  settling.settle(rebuild(log, name, first_frame), 10)
+}
+
+// Runs a frame with every input in time.
+fn on_time(frame: Int, checksum: Str) -> Text {
+  "input {frame} ann L; input {frame} bob N; simulate {frame} {checksum};"
+}
+
+// Runs a frame on a guess that nobody does anything.
+fn guessed(frame: Int, checksum: Str) -> Text {
+  "guess {frame} ann N; guess {frame} bob N; simulate {frame} {checksum};"
+}
+
+test "a divergence quotes only what stood, on the machines that settled it" {
+  corrected = "{guessed(0, "xx")} input 0 ann L; input 0 bob R; rewind 0; simulate 0 a0;"
+  machines = [
+    machine("ann", corrected + on_time(1, "a1") + on_time(2, "a2") + on_time(3, "a3")),
+    machine("bob", on_time(0, "a0") + on_time(1, "b1") + on_time(2, "a2") + on_time(3, "b3")),
+    machine("cat", guessed(0, "c0") + on_time(1, "c1")),
+  ]
+  expected = """
+    Diverged at frame 1.
+      Checksum a1 on ann
+      Checksum b1 on bob
+      They last agreed on frame 0.
+      They agree on 1 of 2 later settled frames.
+      They ran frame 0 with different inputs:
+        On ann, bob's was confirmed as "R"
+        On bob, bob's was confirmed as "N"
+    """
+  expect verdict_lines(divergence.compare(machines), machines).join("\n") == expected
+}
+
+test "a burst lists each of its corrections, with each input that's blamed" {
+  log = """
+    {guessed(90, "a")} {guessed(91, "b")} input 90 ann L; input 90 bob N;
+    {guessed(92, "c")} input 91 bob R; rewind 90; simulate 90 x; simulate 91 b; simulate 92 y;
+    {guessed(93, "d")} input 92 ann U; rewind 92; simulate 92 z; simulate 93 d;
+    rewind 93; simulate 93 d
+    """
+  expected = """
+    Machine cat showed frames 90-93, and settled 1.
+      Frame 91 isn't settled: ann's input was never confirmed.
+      4 late inputs, of which 1 matched the guess
+      3 rewinds, of which 2 changed what was shown
+      Burst of 2 corrections at frames 92-93
+        At frame 92, 2 of frames 90-92 changed
+          ann's input for frame 90 came 2 frames late: guessed "N", was "L"
+          bob's input for frame 91 came 2 frames late: guessed "N", was "R"
+        At frame 93, frame 92 changed
+          ann's input for frame 92 came 2 frames late: guessed "N", was "U"
+    """
+  expect machine_lines(machine("cat", log, first_frame: 90), 15).join("\n") == expected
+}
+
+test "a log that ends in a replay says so" {
+  expect machine_lines(machine("ann", "{on_time(0, "a")} rewind 0"), 15)[1]
+    == "  Frame 0 isn't settled: the log ends before its replay."
+}
