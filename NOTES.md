@@ -12,7 +12,7 @@
 2. The divergence that's reported is the first one, and none among the settled frames is missed.
 3. A replay replaces a frame's result, and never erases what the player first saw.
 4. A late input that matched the guess is never blamed for a visible correction.
-5. Every visible correction is in exactly one burst, and a rewind that changed nothing is in none.
+5. Every visible correction is in exactly one burst, and a rewind that left every frame as it was is in none.
 6. A log that contradicts itself is refused, with its file and line, and gets no verdict.
 
 ## Other rules
@@ -21,6 +21,7 @@
 - A rewind that interrupts a replay is counted as part of it. Only the difference between the replay's start and its end counts, and not what it ran on the way.
 - If a log ends in a replay, that replay counts as far as it got.
 - An input is late by the number of frames, from its own on, that had been shown when it first came.
+- A late input counts as matching if it equals the last guess that was on screen for it, even if it came during a replay.
 - The state before a log's first frame is taken to be confirmed, and a rewind to before that frame is refused.
 - A guess for an input that's already confirmed is refused, unless it has the same value.
 - Every log has to list the same players, in any order. A machine needn't be a player, so a spectator's log can be compared too.
