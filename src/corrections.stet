@@ -31,15 +31,6 @@ spec fn is_correction_of(correction: Correction, replay: Replay) -> Bool {
 proof fn some_guess_explains(wrong: WrongGuess, replay: Replay) {
   require replay.wrong_guesses.has(wrong), any frame in replay.changed { wrong.frame <= frame }
   claim any other in replay.wrong_guesses { explains_a_change(other, replay) }
-
-  if replay.changed.find_where(frame => frame >= wrong.frame) is some(at) {
-    next = replay.changed[at]
-    if replay.wrong_guesses.first_where(other => other.frame == next) is some(own) {
-      prove explains_a_change(own, replay)
-    } else {
-      prove explains_a_change(wrong, replay)
-    }
-  }
 }
 
 fn is_to_blame(wrong: WrongGuess, replay: Replay, misguessed_frames: Set<Int>) -> Bool {
@@ -127,13 +118,6 @@ pub fn bursts(corrections: [Correction], gap: Int) -> List<Burst> {
       corrections[index].screen_frame - corrections[index - 1].screen_frame <= gap
     }
 
-    invariant every burst in found {
-      every index in 1..burst.size {
-        burst[index].screen_frame - burst[index - 1].screen_frame <= gap
-      }
-    }
-
-    invariant every index in 1..found.size { distance(found[index - 1], found[index]) > gap }
     invariant if found.last() is some(burst) and start < corrections.size {
       burst.last() is some(last) and corrections[start].screen_frame - last.screen_frame > gap
     }

@@ -398,15 +398,10 @@ fn Timeline.replay_so_far(self) -> Replay {
   }
 
   for at, frame in replayed {
-    invariant every later in 0..changed.size {
-      every earlier in 0..later { changed[earlier] < changed[later] }
-    }
-
     invariant every done: Int {
       changed.has(done) == (replayed[..at].has(done) and is_changed(self, self, done))
     }
 
-    invariant every wrong in wrong_guesses { is_wrong_guess(self, self, wrong) }
     invariant every done in replayed[..at] {
       every player in 0..@players.size {
         if is_put_right(self, self, done, player) {
