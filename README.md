@@ -66,7 +66,7 @@ Values and checksums are strings, and are compared exactly. A last line that a c
 The match is held in memory. An hour of four players at 60 frames a second (420 MB of logs) took 2.5 seconds and under 1 GB.
 
 ## What's proved, and what's tested
-The proofs start from the events in a log, and end at the values that the report is worded from. They cover runs that don't panic or run out of memory.
+The proofs start from the events in a log, and end at the values that the report is worded from. They cover runs that don't panic or run out of memory. The claims share three one-line helpers with the code, which are only tested: `Timeline.shown_end`, `frame` and `is_replaying`.
 
 Proved:
 - **Inputs.** An input is confirmed by its own line and no other, and then keeps its value and its first arrival. A frame runs with each real input that has come, and otherwise with the latest guess. An input is counted as late exactly if its frame had been shown.
