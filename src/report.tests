@@ -34,6 +34,33 @@ test "a divergence quotes only what stood, on the machines that settled it" {
   expect verdict_lines(divergence.compare(machines), machines).join("\n") == expected
 }
 
+// Runs these checksums' frames, with every input in time.
+fn steady(name: Str, checksums: Str, first_frame: Int = 0) -> Settled {
+  var log = ""
+  for at, checksum in checksums.words().list() { log.add(on_time(first_frame + at, checksum)) }
+  machine(name, log, first_frame)
+}
+
+fn verdict_text(machines: [Settled]) -> Text {
+  verdict_lines(divergence.compare(machines), machines).join("\n")
+}
+
+test "a divergence doesn't seem to heal when the odd machine leaves" {
+  machines = [steady("ann", "a b c d"), steady("bob", "a b c d"), steady("cat", "a x")]
+  expect not verdict_text(machines).contains("They agree on")
+}
+
+test "a machine that joined with a wrong state isn't said to have agreed before" {
+  machines = [steady("ann", "a b c"), steady("bob", "a b c"), steady("cat", "x", first_frame: 2)]
+  expect not verdict_text(machines).contains("They last agreed")
+}
+
+test "a divergence isn't put down to the inputs of a machine that had left" {
+  left = machine("cat", "input 0 ann L; input 0 bob U; simulate 0 a")
+  machines = [steady("ann", "a b c"), steady("bob", "a b x"), left]
+  expect verdict_text(machines).ends_with("so suspect the simulation.")
+}
+
 test "a burst lists each of its corrections, with each input that's blamed" {
   log = """
     {guessed(90, "a")} {guessed(91, "b")} input 90 ann L; input 90 bob N;
