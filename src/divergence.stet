@@ -4,12 +4,14 @@ import ./timeline { Run }
 
 pub type Verdict = agreed(frames: List<Int>) | diverged(Divergence) | nothing_compared
 
+// The parties to a divergence are the machines that settled its frame. The rest is about them
+// alone.
 pub data Divergence {
   frame: Int,
   last_agreed: Int?,
-  later_compared: Int,  // How many later frames were compared,
-  later_agreed: Int,    // and how many of those the machines agreed on.
-  // The latest frame, up to this one, that the machines ran with different inputs.
+  later_compared: Int,  // How many later frames they all settled,
+  later_agreed: Int,    // and how many of those they all agreed on.
+  // The latest frame, up to this one, that two of them ran with different inputs.
   input_mismatch: Int?,
 }
 
@@ -123,6 +125,17 @@ fn have_same_inputs(machines: [Settled], frame: Int) -> Bool {
   )
 }
 
+spec fn has_settled(machine: Settled, frame: Int) -> Bool {
+  machine.timeline.first_frame <= frame < machine.end
+}
+
+// Every party to the divergence has settled the frame.
+spec fn is_shared(machines: [Settled], diverged: Int, frame: Int) -> Bool {
+  every machine in machines {
+    if has_settled(machine, diverged) { has_settled(machine, frame) }
+  }
+}
+
 pub fn compare(machines: [Settled]) -> Verdict {
   // A divergence is a settled frame on which two machines disagree.
   claim if result is :diverged(found) { disagree(machines, found.frame) }
@@ -142,14 +155,25 @@ pub fn compare(machines: [Settled]) -> Verdict {
       and every at in 1..frames.size { frames[at - 1] < frames[at] }
   }
 
-  // The last agreed frame is the latest one before the divergence that was compared.
+  // The last agreed frame is the latest one before the divergence that all of its parties settled.
   claim if result is :diverged(found) {
-    (if found.last_agreed is some(last) { last < found.frame and is_compared(machines, last) })
+    (if found.last_agreed is some(last) {
+      last < found.frame and is_shared(machines, found.frame, last)
+    })
       and every frame: Int {
-        if frame < found.frame and is_compared(machines, frame) {
+        if frame < found.frame and is_shared(machines, found.frame, frame) {
           found.last_agreed is some(last) and frame <= last
         }
       }
+  }
+
+  // A later frame is counted exactly if they all settled it, so nobody seems to recover by leaving.
+  claim if result is :diverged(found) {
+    every frame: Int {
+      if frame > found.frame {
+        is_shared(machines, found.frame, frame) == (frame <= found.frame + found.later_compared)
+      }
+    }
   }
 
   compared = compared_frames(machines)

@@ -227,18 +227,23 @@ test "one machine's frames and corrections match the model" (seed: u64) {
   expect machine.timeline.right_guesses() == late.count(is_match => is_match)
 }
 
+// How many different checksums these machines settled the frame with.
+fn checksum_count(logs: [Log], frame: Int) -> Int {
+  settled = logs.filter(log => log.is_settled(frame, 0))
+  Set.of(settled.map(log => log.checksum_at(log.last_run(frame)))).size
+}
+
+fn has_mixed_inputs(logs: [Log], frame: Int) -> Bool {
+  settled = logs.filter(log => log.is_settled(frame, 0))
+  Set.of(settled.map(log => players.filter_map(player => log.last_used(frame, player)))).size >= 2
+}
+
 test "the verdict matches the model" (seed: u64) {
-  var rng = random.new(seed), logs = List<Log>(), compared = List<Int>(), disputed = List<Int>()
+  var rng = random.new(seed), logs = List<Log>()
   for _ in 0..2 + rng.below(3) { logs.push(random_log(edit rng)) }
-  var mismatched = List<Int>()
-  for frame in 0..61 {
-    settled = logs.filter(log => log.is_settled(frame, 0))
-    checksums = settled.map(log => log.checksum_at(log.last_run(frame)))
-    inputs = settled.map(log => players.filter_map(player => log.last_used(frame, player)))
-    if Set.of(inputs).size >= 2 { mismatched.push(frame) }
-    if checksums.size >= 2 { compared.push(frame) }
-    if Set.of(checksums).size >= 2 { disputed.push(frame) }
-  }
+  all_frames = List.filled_by(61, frame => frame)
+  compared = all_frames.filter(frame => logs.count(log => log.is_settled(frame, 0)) >= 2)
+  disputed = all_frames.filter(frame => checksum_count(logs, frame) >= 2)
 
   match divergence.compare(logs.map(log => log.analyze(0))) {
     :nothing_compared => { expect compared.is_empty() }
@@ -247,10 +252,17 @@ test "the verdict matches the model" (seed: u64) {
     }
     :diverged(found) => {
       expect found.frame == disputed.first()
-      expect found.last_agreed == compared.filter(frame => frame < found.frame).max()
-      expect found.later_compared == compared.count(frame => frame > found.frame)
-      expect found.later_compared - found.later_agreed == disputed.size - 1
-      expect found.input_mismatch == mismatched.filter(frame => frame <= found.frame).max()
+
+      parties = logs.filter(log => log.is_settled(found.frame, 0))
+      shared = all_frames.filter(frame => parties.all(log => log.is_settled(frame, 0)))
+      later = shared.filter(frame => frame > found.frame)
+      expect found.last_agreed == shared.filter(frame => frame < found.frame).max()
+      expect found.later_compared == later.size
+      expect found.later_agreed == later.count(frame => checksum_count(parties, frame) == 1)
+      expect found.input_mismatch
+        == all_frames
+          .filter(frame => frame <= found.frame and has_mixed_inputs(parties, frame))
+          .max()
     }
   }
 }

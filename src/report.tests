@@ -1,3 +1,4 @@
+import random
 import ./shorthand { rebuild }
 
 fn machine(name: Str, log: Str, first_frame: Int = 0) -> Settled {
@@ -59,6 +60,26 @@ test "a divergence isn't put down to the inputs of a machine that had left" {
   left = machine("cat", "input 0 ann L; input 0 bob U; simulate 0 a")
   machines = [steady("ann", "a b c"), steady("bob", "a b x"), left]
   expect verdict_text(machines).ends_with("so suspect the simulation.")
+}
+
+// A machine that joins at any of the first frames, and stays for a few, with any inputs and
+// checksums.
+fn passer_by(name: Str, edit rng: random.Rng) -> Settled {
+  first_frame = rng.below(3)
+  var log = ""
+  for frame in first_frame..first_frame + rng.below(6) {
+    log.add("input {frame} ann L; input {frame} bob {if rng.below(5) == 0 { "U" } else { "N" }};")
+    log.add("simulate {frame} {if rng.below(5) == 0 { "odd" } else { "usual" }};")
+  }
+
+  machine(name, log, first_frame)
+}
+
+test "a divergence reads the same without the machines that didn't settle its frame" (seed: u64) {
+  var rng = random.new(seed), machines = List<Settled>()
+  for name in ["ann", "bob", "cat", "dan"] { machines.push(passer_by(name, edit rng)) }
+  :diverged(found) = divergence.compare(machines) else return
+  expect verdict_text(machines) == verdict_text(machines.filter(other => other.has(found.frame)))
 }
 
 test "a burst lists each of its corrections, with each input that's blamed" {
