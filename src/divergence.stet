@@ -105,21 +105,28 @@ fn compared_frames(machines: [Settled]) -> List<Int> {
   counts.filter_map((frame, count) => if count >= 2 { frame } else { none }).sorted()
 }
 
-// Whether all the machines that have settled the frame pass this test with each other.
-fn all_alike(machines: [Settled], frame: Int, are_alike: fn(Run, Run) -> Bool) -> Bool {
-  first = machines.first_where(machine => machine.has(frame)) else return true
+// Whether the parties to the divergence that have settled the frame pass this test with each other.
+fn all_alike(
+  machines: [Settled],
+  diverged: Int,
+  frame: Int,
+  are_alike: fn(Run, Run) -> Bool,
+) -> Bool {
+  first = machines.first_where(machine => machine.has_both(diverged, frame)) else return true
   machines.all(
-    other => not other.has(frame) or are_alike(first.final_run(frame), other.final_run(frame))
+    other => not other.has_both(diverged, frame)
+      or are_alike(first.final_run(frame), other.final_run(frame))
   )
 }
 
-fn have_same_checksum(machines: [Settled], frame: Int) -> Bool {
-  all_alike(machines, frame, (a, b) => a.checksum == b.checksum)
+fn have_same_checksum(machines: [Settled], diverged: Int, frame: Int) -> Bool {
+  all_alike(machines, diverged, frame, (a, b) => a.checksum == b.checksum)
 }
 
-fn have_same_inputs(machines: [Settled], frame: Int) -> Bool {
+fn have_same_inputs(machines: [Settled], diverged: Int, frame: Int) -> Bool {
   all_alike(
     machines,
+    diverged,
     frame,
     (a, b) => a.inputs.map(used => used.value) == b.inputs.map(used => used.value),
   )
@@ -134,6 +141,29 @@ spec fn is_shared(machines: [Settled], diverged: Int, frame: Int) -> Bool {
   every machine in machines {
     if has_settled(machine, diverged) { has_settled(machine, frame) }
   }
+}
+
+// The frames that every party to the divergence has settled, as a start and an end.
+fn shared_frames(machines: [Settled], diverged: Int) -> (Int, Int) {
+  proved require any machine in machines { has_settled(machine, diverged) }
+  claim every frame: Int {
+    is_shared(machines, diverged, frame) == (result.0 <= frame < result.1)
+  }
+
+  party = machines.first_where(machine => machine.has(diverged)) else panic("somebody diverged")
+  var start: Int = party.timeline.first_frame, end = party.end
+  for at, machine in machines {
+    invariant every frame: Int {
+      (has_settled(party, frame) and is_shared(machines[..at], diverged, frame))
+        == (start <= frame < end)
+    }
+
+    if not machine.has(diverged) { continue }
+    start = max(start, machine.timeline.first_frame)
+    end = min(end, machine.end)
+  }
+
+  (start, end)
 }
 
 pub fn compare(machines: [Settled]) -> Verdict {
@@ -182,14 +212,15 @@ pub fn compare(machines: [Settled]) -> Verdict {
   }
 
   proof disagreement_is_compared(machines, frame)
-  later = compared.filter(other => other > frame)
+  (start, end) = shared_frames(machines, frame)
+  later = compared.filter(other => frame < other < end)
   :diverged(Divergence {
     frame,
-    last_agreed: compared.last_where(other => other < frame),
-    later_compared: later.size,
-    later_agreed: later.count(other => have_same_checksum(machines, other)),
+    last_agreed: if start < frame { frame - 1 } else { none },
+    later_compared: end - frame - 1,
+    later_agreed: later.count(other => have_same_checksum(machines, frame, other)),
     input_mismatch: compared.last_where(
-      other => other <= frame and not have_same_inputs(machines, other)
+      other => other <= frame and not have_same_inputs(machines, frame, other)
     ),
   })
 }

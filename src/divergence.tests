@@ -38,7 +38,7 @@ test "a machine that left early or joined late hides nothing" {
   expect compare([machine("a"), machine("a b c x"), machine("y d", first_frame: 2)])
     == :diverged(Divergence {
       frame: 2,
-      last_agreed: 0,  // Only one machine has frame 1.
+      last_agreed: none,  // One of the two that differ wasn't there for frame 0 or 1.
       later_compared: 1,
       later_agreed: 0,
       input_mismatch: none,

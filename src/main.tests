@@ -174,7 +174,7 @@ test "a missed rewind is named, once the grace has run out" with scenarios {
     Diverged at frame 0.
       Checksum a0 on bob
       Checksum z0 on cat
-      No earlier frame could be compared.
+      No earlier frame could be compared on all of them.
       They agree on 0 of 1 later settled frame.
       They ran frame 0 with different inputs:
         On bob, bob's was confirmed as "N"

@@ -49,7 +49,7 @@ fn divergence_lines(found: Divergence, machines: [Settled]) -> List<Text> {
   for checksum, names in holders { lines.push("  Checksum {checksum} on {names.join(", ")}") }
   lines.push(match found.last_agreed {
     some(frame) => "  They last agreed on frame {frame}."
-    none => "  No earlier frame could be compared."
+    none => "  No earlier frame could be compared on all of them."
   })
 
   if found.later_compared > 0 {
@@ -58,15 +58,15 @@ fn divergence_lines(found: Divergence, machines: [Settled]) -> List<Text> {
   }
 
   lines + match found.input_mismatch {
-    some(frame) => mismatch_lines(frame, machines)
+    some(frame) => mismatch_lines(found.frame, frame, machines)
     none => ["  Their inputs match on every frame compared up to here, so suspect the simulation."]
   }
 }
 
-fn mismatch_lines(frame: Int, machines: [Settled]) -> List<Text> {
+fn mismatch_lines(diverged: Int, frame: Int, machines: [Settled]) -> List<Text> {
   var lines: List<Text> = ["  They ran frame {frame} with different inputs:"]
   for player, name in machines[0].timeline.players {
-    values = machines.filter_map(machine => if machine.has(frame) {
+    values = machines.filter_map(machine => if machine.has_both(diverged, frame) {
       machine.final_run(frame).inputs[player].value
     } else {
       none
@@ -75,7 +75,7 @@ fn mismatch_lines(frame: Int, machines: [Settled]) -> List<Text> {
     if values.all(value => value == values[0]) { continue }
 
     for machine in machines {
-      if machine.has(frame) {
+      if machine.has_both(diverged, frame) {
         lines.push(
           "    On {machine.timeline.machine}, {name}'s was {input_text(machine, frame, player)}"
         )

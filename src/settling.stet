@@ -90,6 +90,8 @@ pub fn settle(take timeline: Timeline, grace: Int) -> Settled {
 
 pub fn Settled.has(self, frame: Int) -> Bool { @timeline.first_frame <= frame < @end }
 
+pub fn Settled.has_both(self, a: Int, b: Int) -> Bool { @has(a) and @has(b) }
+
 pub fn Settled.final_run(self, frame: Int) -> read Run {
   require @has(frame)
 
