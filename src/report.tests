@@ -62,6 +62,14 @@ test "a divergence isn't put down to the inputs of a machine that had left" {
   expect verdict_text(machines).ends_with("so suspect the simulation.")
 }
 
+test "the simulation isn't blamed for a rewind that was missed before the other machine joined" {
+  var log = "{guessed(0, "x")} input 0 ann L; input 0 bob N;"
+  for frame in 1..20 { log.add(on_time(frame, "x")) }
+  machines = [machine("ann", log), steady("bob", "a", first_frame: 15)]
+  expect verdict_text(machines)
+    .ends_with("Their inputs match on this frame, but they may have differed before it.")
+}
+
 // A machine that joins at any of the first frames, and stays for a few, with any inputs and
 // checksums.
 fn passer_by(name: Str, edit rng: random.Rng) -> Settled {
