@@ -90,6 +90,21 @@ test "a divergence reads the same without the machines that didn't settle its fr
   expect verdict_text(machines) == verdict_text(machines.filter(other => other.has(found.frame)))
 }
 
+test "the simulation is suspected exactly if the same state and inputs gave different results" (
+  seed: u64,
+) {
+  var rng = random.new(seed)
+  ann = passer_by("ann", edit rng)
+  bob = passer_by("bob", edit rng)
+  :diverged(found) = divergence.compare([ann, bob]) else return
+  shared = List
+    .filled_by(found.frame + 1, frame => frame)
+    .filter(frame => ann.has(frame) and bob.has(frame))
+  began_alike = shared.has(found.frame - 1)
+  ran_alike = shared.all(frame => ann.final_run(frame).inputs == bob.final_run(frame).inputs)
+  expect verdict_text([ann, bob]).contains("suspect the simulation") == (began_alike and ran_alike)
+}
+
 test "a burst lists each of its corrections, with each input that's blamed" {
   log = """
     {guessed(90, "a")} {guessed(91, "b")} input 90 ann L; input 90 bob N;
