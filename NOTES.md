@@ -27,5 +27,6 @@
 - Every log has to list the same players, in any order. A machine needn't be a player, so a spectator's log can be compared too.
 - Each pair of machines is compared on the frames that both settled, so a player who leaves doesn't end the comparison.
 - A divergence's details are about the machines that settled its frame. The last agreed frame and the later frames are ones that all of those settled, and only their inputs are compared.
+- The report says to suspect the simulation only if those machines agreed on the frame before, and their inputs match.
 - A file's last line counts as cut off if it isn't JSON, and opens a brace that its last character doesn't close. Any other malformed line is refused.
 - Frame numbers are below 2^53.

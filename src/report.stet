@@ -59,6 +59,9 @@ fn divergence_lines(found: Divergence, machines: [Settled]) -> List<Text> {
 
   lines + match found.input_mismatch {
     some(frame) => mismatch_lines(found.frame, frame, machines)
+    none if found.last_agreed is none => [
+      "  Their inputs match on this frame, but they may have differed before it.",
+    ]
     none => ["  Their inputs match on every frame compared up to here, so suspect the simulation."]
   }
 }
