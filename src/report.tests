@@ -127,6 +127,20 @@ test "a burst lists each of its corrections, with each input that's blamed" {
   expect machine_lines(machine("cat", log, first_frame: 90), 15).join("\n") == expected
 }
 
+test "a replay that the log ends in changed nothing that was shown" {
+  log = """
+    input 0 ann L; guess 0 bob N; simulate 0 a; {on_time(1, "b")}
+    guess 0 bob R; rewind 0; simulate 0 x; input 0 bob N; rewind 0
+    """
+  expected = """
+    Machine ann showed frames 0-1, and settled 0.
+      Frame 0 isn't settled: the log ends before its replay.
+      1 late input, of which 1 matched the guess
+      1 rewind, of which 0 changed what was shown
+    """
+  expect machine_lines(machine("ann", log), 15).join("\n") == expected
+}
+
 test "a log that ends in a replay says so" {
   expect machine_lines(machine("ann", "{on_time(0, "a")} rewind 0"), 15)[1]
     == "  Frame 0 isn't settled: the log ends before its replay."
