@@ -108,11 +108,9 @@ fn Log.correction_since(self, shown: Log) -> Summary? {
   if changed.is_empty() { none } else { (shown.shown_end() - 1, changed, blamed) }
 }
 
-// The log as it was at each point where no replay was under way, and at its end.
+// The log as it was at each point where no replay was under way.
 fn Log.screens(self) -> List<Log> {
-  List
-    .filled_by(@lines.size + 1, count => @before(count))
-    .filter(past => not past.is_replaying() or past.lines.size == @lines.size)
+  List.filled_by(@lines.size + 1, count => @before(count)).filter(past => not past.is_replaying())
 }
 
 fn Log.visible_corrections(self) -> List<Summary> {

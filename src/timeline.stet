@@ -134,7 +134,11 @@ spec fn Timeline.on_screen(self, frame: Int) -> Run {
 pub fn Timeline.replays(self) -> List<Replay> {
   claim @finished_replays.is_prefix_of(result) and is_in_screen_order(result)
   claim result.size == @finished_replays.size + (if @is_replaying() { 1 } else { 0 })
-  claim if @is_replaying() { describes(result[result.size - 1], self, self) }
+
+  // Only a replay that finished can have changed what the player saw.
+  claim every replay in result[@finished_replays.size..] {
+    replay.changed.is_empty() and replay.wrong_guesses.is_empty()
+  }
 
   if @is_replaying() { @finished_replays + [@replay_so_far()] } else { @finished_replays }
 }

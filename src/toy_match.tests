@@ -28,7 +28,7 @@ fn random_presses(edit rng: random.Rng) -> Presses {
 data Screen { states: List<Int> = [1], used: Map<(Int, Int), Int> = Map() }
 
 // The engine redrew its screen after a replay, and the past had changed.
-data Jump { before: Screen, after: Screen }
+data Jump { before: Screen, after: Screen, lines_logged: Int }
 
 type Engine {
   bug_frame: Int?,  // The frame that this machine works out wrongly.
@@ -66,7 +66,7 @@ fn Engine.is_replaying(self) -> Bool { @states.size < @screen.states.size }
 fn Engine.draw(edit self) {
   after = Screen { states: @states, used: @used }
   if @states[..@screen.states.size] != @screen.states {
-    @jumps.push(Jump { before: @screen, after })
+    @jumps.push(Jump { before: @screen, after, lines_logged: @log.size })
   }
 
   @screen = after
@@ -166,13 +166,14 @@ test "in a sound game, every correction is blamed on other players' real presses
   }
 }
 
-test "the corrections are the jumps that the engine drew" (seed: u64) {
+test "the corrections are the jumps that the engine drew, wherever its log ends" (seed: u64) {
   var rng = random.new(seed)
   engine = play(random_presses(edit rng), 0, none, edit rng)
-  found = corrections.visible_corrections(rebuild("ann", engine.log).replays())
-  expect found.size == engine.jumps.size
+  kept = each(engine.log.size, rng.below(engine.log.size))
+  found = corrections.visible_corrections(rebuild("ann", engine.log[..kept]).replays())
+  expect found.size == engine.jumps.count(jump => jump.lines_logged <= kept)
   for at, correction in found {
-    Jump { before, after } = engine.jumps[at]
+    Jump { before, after, .. } = engine.jumps[at]
     shown = List.filled_by(before.states.size - 1, frame => frame)
     expect correction.screen_frame == shown.last()
     expect correction.changed
