@@ -19,7 +19,7 @@
 - A frame's first simulation counts as seen, even if the game was catching up and didn't draw it.
 - A correction is visible even if its changes die out before the frame that's on screen, since the player saw frames that didn't stand.
 - A rewind that interrupts a replay is counted as part of it. Only the difference between the replay's start and its end counts, and not what it ran on the way.
-- If a log ends in a replay, that replay counts as far as it got.
+- If a log ends in a replay, that replay counts as a rewind, but as no correction, since it wasn't drawn. The frames that it ran still replace their earlier results.
 - An input is late by the number of frames, from its own on, that had been shown when it first came.
 - A late input counts as matching if it equals the last guess that was on screen for it, even if it came during a replay.
 - The state before a log's first frame is taken to be confirmed, and a rewind to before that frame is refused.

@@ -130,7 +130,7 @@ spec fn Timeline.on_screen(self, frame: Int) -> Run {
   @displaced.get(frame) else @frames[frame - @first_frame].latest
 }
 
-// Every replay, in order. If the log ends in one, that counts as far as it got.
+// Every replay, in order. If the log ends in one, that was never drawn, so it changed nothing.
 pub fn Timeline.replays(self) -> List<Replay> {
   claim @finished_replays.is_prefix_of(result) and is_in_screen_order(result)
   claim result.size == @finished_replays.size + (if @is_replaying() { 1 } else { 0 })
@@ -140,16 +140,17 @@ pub fn Timeline.replays(self) -> List<Replay> {
     replay.changed.is_empty() and replay.wrong_guesses.is_empty()
   }
 
-  if @is_replaying() { @finished_replays + [@replay_so_far()] } else { @finished_replays }
+  if not @is_replaying() { return @finished_replays }
+  @finished_replays + [Replay { screen_frame: @shown_end() - 1 }]
 }
 
 // How many of the late inputs matched the guess. That isn't known as one arrives, since a replay
-// under way may yet be interrupted. Each of the others was put right, or is still wrong.
+// under way may yet be interrupted. Each of the others was put right, or is still wrong on screen.
 pub fn Timeline.right_guesses(self) -> Int {
-  put_right = @replays().sum(replay => replay.wrong_guesses.size)
+  put_right = @finished_replays.sum(replay => replay.wrong_guesses.size)
   still_wrong = @confirmed.count(
     (slot, real) => @frames.get(slot.0 - @first_frame) is some(frame)
-      and frame.latest.inputs[slot.1].value != real.value
+      and (@displaced.get(slot.0) else frame.latest).inputs[slot.1].value != real.value
   )
   @late_inputs - put_right - still_wrong
 }
@@ -391,7 +392,7 @@ fn Timeline.wrong_guesses(self, frame: Int, shown: Run) -> List<WrongGuess> {
   found
 }
 
-fn Timeline.replay_so_far(self) -> Replay {
+fn Timeline.describe_replay(self) -> Replay {
   claim describes(result, self, self)
 
   var changed = List<Int>(), wrong_guesses = List<WrongGuess>()
@@ -434,7 +435,7 @@ fn Timeline.simulate(edit self, frame: FrameNumber, checksum: Str) {
     previous = replace(edit replayed.latest, run)
     if not @displaced.has(frame) { @displaced[frame] = previous }
     if frame == @shown_end() - 1 {
-      @finished_replays.push(@replay_so_far())
+      @finished_replays.push(@describe_replay())
       @displaced.clear()
     }
   }

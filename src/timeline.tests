@@ -72,9 +72,9 @@ test "a rewind that interrupts a replay is part of it" {
   expect rebuilt.replays() == [Replay { screen_frame: 1, changed: [0, 1] }]
 }
 
-test "a log that ends in a replay counts it as far as it got" {
+test "a log that ends in a replay counts it, with no changes" {
   rebuilt = rebuild("{guessed} {second} rewind 0; simulate 0 x{each("", "; rewind 0")}")
-  expect rebuilt.replays() == [Replay { screen_frame: 1, changed: [0] }]
+  expect rebuilt.replays() == [Replay { screen_frame: 1 }]
 }
 
 test "a rewind that undoes no frame changes nothing" {
