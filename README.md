@@ -33,7 +33,7 @@ Build it with `stet release -o out/diverged`.
         At frame 3, frames 2-3 changed
           ann's input for frame 2 came 2 frames late: guessed "idle", was "right"
 
-`frames` lists the rebuilt frames, for every machine or for one `--machine`. A `?` marks an input that was a guess when the frame ran.
+`frames` lists the rebuilt frames, for every machine or for one `--machine`. A `?` marks an input that was a guess when the frame ran. A value is quoted if it has a `?`, a quote, a space or a control character.
 
     $ out/diverged frames examples/ann.jsonl --from 2 --to 4
     Machine ann

@@ -1,4 +1,5 @@
 // Lists a machine's frames: what it first showed, and what finally stood.
+import json
 import printf
 import unicode
 import ./settling { Settled }
@@ -34,10 +35,17 @@ fn inputs_text(players: [Text], run: Run) -> Text {
   var parts = List<Text>()
   for player, used in run.inputs {
     mark = if used.is_guess { "?" } else { "" }
-    parts.push("{players[player]}={used.value}{mark}")
+    parts.push("{players[player]}={value_text(used.value)}{mark}")
   }
 
   parts.join(" ")
+}
+
+// A value is quoted if it could be misread as a guess, or as more than one input.
+fn value_text(value: Str) -> Text {
+  needs_quotes =
+    value.char_list().any(c => c is '?' | '"' or c.is_space() or c.is_unsafe_to_print())
+  if needs_quotes { json.quote(value) } else { value }
 }
 
 fn status(settled: Settled, number: Int) -> Text {
