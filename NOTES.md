@@ -3,9 +3,12 @@
 ## Open questions about the spec
 - **What do a studio's logs look like?** The spec gives no format, so README.md defines one. It needs a checksum for every simulation of every frame.
 - **Which guess is "the guess", if a frame was guessed twice?** We take the one that was on screen when the rewind began: that of the frame's first run, or of the last replay that finished. So a late input that matches the first guess, but not the one that a finished replay put in its place, can be blamed: it did make the game jump again.
-- **Is the screen redrawn between two whole replays, if no new frame runs between them?** A log doesn't say. We assume so, as a stalled game still draws, so each can be a correction even if the second undoes the first.
+- **Is the screen redrawn between two whole replays, if no new frame runs between them?** A log doesn't say. We assume so, as a stalled game still draws, so each can be a correction even if the second undoes the first. For an engine that replays after each packet and draws later, that reports jumps that nobody saw, and can blame an input that matched the last guess drawn. The alternative is to count replays as one until a new frame runs.
 - **Is a frame settled if its wrong guess was never replayed?** Its inputs are all confirmed, but the log may just have ended before the rewind. We hold it back until the machine has shown more than `--grace` new frames since the real input came. After that it's compared, since a missed rewind is a real way to diverge.
 - **Does a disagreement that heals count as "lasting"?** We take lasting to mean that no rewind removed it. So it's reported even if later frames agree, and the report says that they do.
+- **Should the comparison go on after a player leaves?** It does only if the other machines log a real input for that player on each later frame. If they keep guessing, or one input line is lost, no later frame is settled, and `report` can exit with 0 having compared a small part of the match. It says which frames it compared. The alternatives are a line for a player's leaving, or an exit code for a partial comparison.
+- **Can a log begin in the middle of play?** We take the state before its first frame to be confirmed. If it was really built on a wrong guess, the rewind that mends it is refused, and a log that ends before that rewind shows a false divergence at its first frame. The alternative is for the start line to say which frames were confirmed.
+- **Which damaged lines should be forgiven?** Only a file's last line, if it isn't JSON, and opens a brace that its last character doesn't close. So a whole last event with junk after it is dropped with the same warning, even if it held the divergence. A cut-off line in the middle of a joined file is refused, and so is a line of zero bytes. The alternative is to forgive exactly a line that ends too soon, at the end of any machine's log.
 
 ## Rules that must always hold
 1. An ordinary rewind is never reported as a divergence. A frame's checksum is compared only if its inputs, and those of every frame before it, were all confirmed, and no rewind of it is still due.
@@ -25,8 +28,7 @@
 - The state before a log's first frame is taken to be confirmed, and a rewind to before that frame is refused.
 - A guess for an input that's already confirmed is refused, unless it has the same value.
 - Every log has to list the same players, in any order. A machine needn't be a player, so a spectator's log can be compared too.
-- Each pair of machines is compared on the frames that both settled, so a player who leaves doesn't end the comparison.
+- Each pair of machines is compared on the frames that both settled, so one short log doesn't end the comparison of the others.
 - A divergence's details are about the machines that settled its frame. The last agreed frame and the later frames are ones that all of those settled, and only their inputs are compared.
 - The report says to suspect the simulation only if those machines agreed on the frame before, and their inputs match.
-- A file's last line counts as cut off if it isn't JSON, and opens a brace that its last character doesn't close. Any other malformed line is refused.
 - Frame numbers are below 2^53.

@@ -55,15 +55,15 @@ Each machine writes one JSON object a line, in the order that its simulation met
 
 | Line | Meaning |
 |-|-|
-| `{"type":"start","machine":"ann","players":["ann","bob"]}` | Begins a machine's log. Add `"first_frame"` if it isn't 0. |
+| `{"type":"start","machine":"ann","players":["ann","bob"]}` | Begins a machine's log. Add `"first_frame"` if it isn't 0. The state before that frame mustn't rest on a guess. |
 | `{"type":"input","frame":3,"player":"bob","value":"left"}` | A real input became known, from a local player or the network. It may be repeated. |
 | `{"type":"guess","frame":3,"player":"bob","value":"idle"}` | A guess, which holds for that frame until a new guess or the real input comes. |
 | `{"type":"simulate","frame":3,"checksum":"d2ef51d4"}` | The next frame ran, with an input or a guess for every player. The checksum is of the state after it. |
 | `{"type":"rewind","frame":3}` | The machine went back, and frame 3 runs next. |
 
-Values and checksums are strings, and are compared exactly. A last line that a crash cut off is ignored, with a warning.
+Values and checksums are strings, and are compared exactly. A file's last line that a crash cut off is ignored, with a warning, so give such a log a file of its own. If a player leaves, keep logging an `input` for them, or no later frame can settle.
 
-The match is held in memory. An hour of four players at 60 frames a second (420 MB of logs) took 2.5 seconds and under 1 GB.
+The match is held in memory. An hour of four players at 60 frames a second (420 MB of logs) took 2.5 seconds and under 1 GB. Every pair of machines is compared, so hundreds of logs take much longer for their size.
 
 ## What's proved, and what's tested
 The proofs start from the events in a log, and end at the values that the report is worded from. They cover runs that don't panic or run out of memory. The claims share three one-line helpers with the code, which are only tested: `Timeline.shown_end`, `frame` and `is_replaying`.
@@ -72,7 +72,8 @@ Proved:
 - **Inputs.** An input is confirmed by its own line and no other, and then keeps its value and its first arrival. A frame runs with each real input that has come, and otherwise with the latest guess. An input is counted as late exactly if its frame had been shown.
 - **Replays.** A replay's checksum replaces that frame's result and no other's. A frame's first run is kept as what was seen, and no event changes it.
 - **Settling.** A machine's settled frames are exactly those before its first frame that has an unconfirmed input, was undone, or is still due a rewind. The reason that's given for that frame is true of it.
-- **The verdict.** A divergence is only found at a frame that two machines settled with different final checksums. If there is such a frame, the first one is found. The last agreed frame, and the number of later ones, go by the frames that were settled on every machine that settled that one. If there is no divergence, the frames reported as agreed are exactly those that two or more machines settled, and there's no verdict exactly if there are none. `report` chooses its exit code of 1, 0 or 3 to match.
+- **The verdict.** A divergence is only found at a frame that two machines settled with different final checksums. If there is such a frame, the first one is found. Otherwise the frames reported as agreed are exactly those that two or more machines settled, and there's no verdict exactly if there are none. `report` chooses its exit code of 1, 0 or 3 to match.
+- **Around a divergence.** The last agreed frame, and the later frames that are counted, are ones that every machine listed for the divergence has settled.
 - **Corrections.** However often a replay is interrupted, it records a frame as changed exactly if it leaves it with another checksum than it had before the rewind. Each finished replay with such a frame is one correction, and no other replay is.
 - **Blame.** A replay's wrong guesses are exactly those that were on screen before its rewind, and that it replaced with a different real input. Each quotes that guess, that input and its delay. So an input that matched the guess on screen is never blamed. A correction blames only its own replay's wrong guesses, and exactly those that the rule above names. It blames none only if every change came before every wrong guess.
 - **Bursts.** Every correction is in exactly one burst, in order. A burst ends where the next correction is more than the gap away, and nowhere else.
@@ -81,7 +82,7 @@ Proved:
 Only tested:
 - Reading a line as an event, forgiving a line that was cut off, and naming the file and line of a refusal.
 - That every line, every log, `--grace` and `--gap` reach the proved functions, and that `main` exits with the code that `report` chose.
-- The count of late inputs that matched, how many frames after a divergence agree, the hint about different inputs, and that no input is blamed twice.
+- The count of late inputs that matched, how many frames after a divergence agree, the hints about its cause, and that no input is blamed twice.
 - All that's printed.
 
 Besides examples, the tests compare the analysis and the refusals with a slow model on random logs. They play matches in a toy rollback engine, with planted bugs, interrupted replays and cut logs, and compare the corrections with what that engine drew. A script runs a long match through the built program. None of the logs came from a real game.
