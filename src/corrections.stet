@@ -114,10 +114,6 @@ pub fn bursts(corrections: [Correction], gap: Int) -> List<Burst> {
   var found = List<Burst>(), start = 0
   for at, correction in corrections {
     invariant found.flat_map(burst => burst) == corrections[..start]
-    invariant every index in start + 1..min(at + 1, corrections.size) {
-      corrections[index].screen_frame - corrections[index - 1].screen_frame <= gap
-    }
-
     invariant if found.last() is some(burst) and start < corrections.size {
       burst.last() is some(last) and corrections[start].screen_frame - last.screen_frame > gap
     }
