@@ -147,6 +147,96 @@ test "a replay that ends as it began is no correction, and its input matched" wi
   })
 }
 
+// Ann replays after each packet. The first makes her guess "R" for bob's frame 1, which was "N".
+const first_packet = """
+  input 0 ann L; guess 0 bob N; simulate 0 a; input 1 ann L; guess 1 bob N; simulate 1 b;
+  input 0 bob R; guess 1 bob R; rewind 0; simulate 0 x; simulate 1 y;
+  """
+
+// Reports on this log of ann's, beside one of bob's that has every input in time.
+fn expect_report(log: Str, ann_part: Str) {
+  on_time = "input 0 ann L; input 0 bob R; simulate 0 x; input 1 ann L; input 1 bob N; simulate 1 z"
+  bob_part = """
+    Machine bob showed frames 0-1, and settled 2.
+      0 late inputs, of which 0 matched the guess
+      0 rewinds, of which 0 changed what was shown
+    """
+  write_file("ann", log_text("ann", log))
+  write_file("bob", log_text("bob", on_time))
+  expect run_command("report ann bob") == CommandResult { stdout: "{ann_part}\n\n{bob_part}\n" }
+}
+
+test "a guess that's replaced before the next new frame was never seen" with scenarios {
+  log = """
+    {first_packet} input 1 bob N; rewind 1; simulate 1 z;
+    input 2 ann L; guess 2 bob N; simulate 2 w
+    """
+  expected = """
+    No divergence in frames 0-1, settled on two or more machines.
+
+    Machine ann showed frames 0-2, and settled 2.
+      Frame 2 isn't settled: bob's input was never confirmed.
+      2 late inputs, of which 1 matched the guess
+      1 rewind, of which 1 changed what was shown
+      Burst of 1 correction at frame 1
+        At frame 1, frames 0-1 changed
+          bob's input for frame 0 came 2 frames late: guessed "N", was "R"
+    """
+  with_logs(() => expect_report(log, expected))
+}
+
+test "a guess that stands when a new frame runs was seen" with scenarios {
+  log = """
+    {first_packet} input 2 ann L; guess 2 bob R; simulate 2 v;
+    input 1 bob N; guess 2 bob N; rewind 1; simulate 1 z; simulate 2 w
+    """
+  expected = """
+    No divergence in frames 0-1, settled on two or more machines.
+
+    Machine ann showed frames 0-2, and settled 2.
+      Frame 2 isn't settled: bob's input was never confirmed.
+      2 late inputs, of which 0 matched the guess
+      2 rewinds, of which 2 changed what was shown
+      Burst of 2 corrections at frames 1-2
+        At frame 1, frames 0-1 changed
+          bob's input for frame 0 came 2 frames late: guessed "N", was "R"
+        At frame 2, frames 1-2 changed
+          bob's input for frame 1 came 2 frames late: guessed "R", was "N"
+    """
+  with_logs(() => expect_report(log, expected))
+}
+
+test "rewinds after the last new frame are one, and may undo each other" with scenarios {
+  log = """
+    input 0 ann L; guess 0 bob N; simulate 0 a; input 1 ann L; guess 1 bob N; simulate 1 b;
+    guess 1 bob R; rewind 1; simulate 1 y; input 0 bob N; input 1 bob N; rewind 1; simulate 1 b
+    """
+  expected = """
+    No verdict. No frame is settled on more than one machine.
+
+    Machine ann showed frames 0-1, and settled 2.
+      2 late inputs, of which 2 matched the guess
+      1 rewind, of which 0 changed what was shown
+
+    """
+  with_logs(() => {
+    expect run_command("report -", input: log_text("ann", log))
+      == CommandResult { exit_code: 3, stdout: expected }
+  })
+}
+
+test "rewinds make no correction if the log ends before the last is replayed" with scenarios {
+  expected = """
+    No divergence in frame 0, settled on two or more machines.
+
+    Machine ann showed frames 0-1, and settled 1.
+      Frame 1 isn't settled: the log ends before its replay.
+      2 late inputs, of which 1 matched the guess
+      1 rewind, of which 0 changed what was shown
+    """
+  with_logs(() => expect_report("{first_packet} input 1 bob N; rewind 1", expected))
+}
+
 test "a divergence says which machines had which checksum, and exits with 1" with scenarios {
   expected = """
     Diverged at frame 1.
