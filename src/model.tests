@@ -108,9 +108,18 @@ fn Log.correction_since(self, shown: Log) -> Summary? {
   if changed.is_empty() { none } else { (shown.shown_end() - 1, changed, blamed) }
 }
 
-// The log as it was at each point where no replay was under way.
+// The log as it was after each new frame, and at its end unless a replay was under way.
 fn Log.screens(self) -> List<Log> {
-  List.filled_by(@lines.size + 1, count => @before(count)).filter(past => not past.is_replaying())
+  var screens = List<Log>()
+  for frame in @first_frame..@shown_end() { screens.push(@before(@runs(frame)[0] + 1)) }
+  if not @is_replaying() { screens.push(self) }
+  screens
+}
+
+// All the rewinds that follow the same new frame are one.
+fn Log.rewind_count(self) -> Int {
+  rewinds = List.filled_by(@lines.size, at => at).filter(at => @lines[at] is :rewind(_))
+  Set.of(rewinds.map(at => @before(at).shown_end())).size
 }
 
 fn Log.visible_corrections(self) -> List<Summary> {
@@ -219,6 +228,7 @@ test "one machine's frames and corrections match the model" (seed: u64) {
     )
   )
   expect summaries == log.visible_corrections()
+  expect machine.timeline.replays().size == log.rewind_count()
 
   late = log.late_inputs()
   expect machine.timeline.late_inputs == late.size

@@ -79,7 +79,7 @@ pub type Timeline {
   // Unless a replay is under way, the latest runs are the ones on screen.
   claim if @next_frame == @first_frame + @frames.size { @displaced.is_empty() }
 
-  // The replays are in the order of the frames on screen.
+  // There's at most one replay for each frame on screen, and they're in order.
   claim is_in_screen_order(@finished_replays)
   claim every replay in @finished_replays { replay.screen_frame < @first_frame + @frames.size }
 
@@ -89,7 +89,7 @@ pub type Timeline {
   }
 
 spec fn is_in_screen_order(replays: [Replay]) -> Bool {
-  every at in 1..replays.size { replays[at - 1].screen_frame <= replays[at].screen_frame }
+  every at in 1..replays.size { replays[at - 1].screen_frame < replays[at].screen_frame }
 }
 
 // Each of the run's inputs is the one that was confirmed, or a guess for one that didn't come in
@@ -242,11 +242,14 @@ pub fn Timeline.apply(edit self, event: events.Event) {
 
   claim every index, before in old @frames { @frames[index].seen == before.seen }
 
-  // The screen doesn't change until a replay is over, however often it's interrupted.
-  claim if @is_replaying() {
-    @shown_end() == (old self).shown_end() and every frame in @first_frame..@shown_end() {
-      @on_screen(frame) == (old self).on_screen(frame)
-    }
+  // The screen changes only with a new frame, however many replays run before that.
+  claim every frame in @first_frame..@shown_end() {
+    @on_screen(frame)
+      == if @shown_end() == (old self).shown_end() {
+        (old self).on_screen(frame)
+      } else {
+        @frame(frame).latest
+      }
   }
 
   // When a replay is over, it's recorded against that screen. No record changes afterward.

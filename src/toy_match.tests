@@ -27,11 +27,12 @@ fn random_presses(edit rng: random.Rng) -> Presses {
 // The state before each frame, and the buttons that each frame ran with.
 data Screen { states: List<Int> = [1], used: Map<(Int, Int), Int> = Map() }
 
-// The engine redrew its screen after a replay, and the past had changed.
+// The engine redrew its screen, and the past had changed.
 data Jump { before: Screen, after: Screen, lines_logged: Int }
 
 type Engine {
   bug_frame: Int?,  // The frame that this machine works out wrongly.
+  last_line: Int?,  // The length that its log will be cut to.
   known: Map<(Int, Int), Int> = Map(),
   used: Map<(Int, Int), Int> = Map(),
   states: List<Int> = [1],  // The state before each frame.
@@ -50,15 +51,21 @@ fn Engine.run_frame(edit self) {
   var state = @states[frame]
   for player in 0..players.size {
     button = @known.get((frame, player)) else (@used.get((frame - 1, player)) else 0)
-    if not @known.has((frame, player)) { @log.push(:guess(input(frame, player, button))) }
+    if not @known.has((frame, player)) { @record(:guess(input(frame, player, button))) }
     @used[(frame, player)] = button
     state = (state * 31 + button) % 1_000_000_007
   }
 
   if @bug_frame == frame { state += 1 }
   @states.push(state)
-  @log.push(:simulate(events.Simulate { frame, checksum: "{state}" }))
-  if not @is_replaying() { @draw() }
+  @record(:simulate(events.Simulate { frame, checksum: "{state}" }))
+}
+
+// The engine draws each new frame, and once more as its log ends, unless it's replaying then.
+fn Engine.record(edit self, take event: Event) {
+  @log.push(event)
+  has_new_frame = @states.size > @screen.states.size
+  if has_new_frame or (@last_line == @log.size and not @is_replaying()) { @draw() }
 }
 
 fn Engine.is_replaying(self) -> Bool { @states.size < @screen.states.size }
@@ -81,8 +88,8 @@ fn Engine.repair(edit self, max_frames: Int = frame_count) {
   })
 
   if wrong.min() is some(frame) and frame < @states.size - 1 {
-    @log.push(:rewind(events.Rewind { frame }))
     @states.truncate(frame + 1)
+    @record(:rewind(events.Rewind { frame }))
   }
 
   for _ in 0..max_frames {
@@ -92,7 +99,13 @@ fn Engine.repair(edit self, max_frames: Int = frame_count) {
 
 // Inputs come late and out of order, and the engine sometimes puts a rewind off for a tick or two.
 // At other times it starts a replay at once, which the next input may interrupt.
-fn play(presses: Presses, local: Int, bug_frame: Int?, edit rng: random.Rng) -> Engine {
+fn play(
+  presses: Presses,
+  local: Int,
+  bug_frame: Int?,
+  edit rng: random.Rng,
+  last_line: Int? = none,
+) -> Engine {
   var arrivals = List.filled(frame_count + max_delay, List<(Int, Int)>())
   for frame in 0..frame_count {
     for player in 0..players.size {
@@ -101,11 +114,11 @@ fn play(presses: Presses, local: Int, bug_frame: Int?, edit rng: random.Rng) -> 
     }
   }
 
-  var engine = Engine { bug_frame }
+  var engine = Engine { bug_frame, last_line }
   for tick, slots in arrivals {
     for (frame, player) in slots {
       engine.known[(frame, player)] = presses[player][frame]
-      engine.log.push(:input(input(frame, player, presses[player][frame])))
+      engine.record(:input(input(frame, player, presses[player][frame])))
       if rng.below(4) == 0 { engine.repair(max_frames: rng.below(4)) }
     }
 
@@ -168,8 +181,11 @@ test "in a sound game, every correction is blamed on other players' real presses
 
 test "the corrections are the jumps that the engine drew, wherever its log ends" (seed: u64) {
   var rng = random.new(seed)
-  engine = play(random_presses(edit rng), 0, none, edit rng)
-  kept = each(engine.log.size, rng.below(engine.log.size))
+  presses = random_presses(edit rng)
+  var rehearsal = copy rng
+  size = play(presses, 0, none, edit rehearsal).log.size
+  kept = each(size, rehearsal.below(size))
+  engine = play(presses, 0, none, edit rng, last_line: kept)
   found = corrections.visible_corrections(rebuild("ann", engine.log[..kept]).replays())
   expect found.size == engine.jumps.count(jump => jump.lines_logged <= kept)
   for at, correction in found {
