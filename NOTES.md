@@ -2,8 +2,6 @@
 
 ## Open questions about the spec
 - **What do a studio's logs look like?** The spec gives no format, so README.md defines one. It needs a checksum for every simulation of every frame.
-- **Which guess is "the guess", if a frame was guessed twice?** We take the one that was on screen when the rewind began: that of the frame's first run, or of the last replay that finished. So a late input that matches the first guess, but not the one that a finished replay put in its place, can be blamed: it did make the game jump again.
-- **Is the screen redrawn between two whole replays, if no new frame runs between them?** A log doesn't say. We assume so, as a stalled game still draws, so each can be a correction even if the second undoes the first. For an engine that replays after each packet and draws later, that reports jumps that nobody saw, and can blame an input that matched the last guess drawn. The alternative is to count replays as one until a new frame runs.
 - **Is a frame settled if its wrong guess was never replayed?** Its inputs are all confirmed, but the log may just have ended before the rewind. We hold it back until the machine has shown more than `--grace` new frames since the real input came. After that it's compared, since a missed rewind is a real way to diverge.
 - **Does a disagreement that heals count as "lasting"?** We take lasting to mean that no rewind removed it. So it's reported even if later frames agree, and the report says that they do.
 - **Should the comparison go on after a player leaves?** It does only if the other machines log a real input for that player on each later frame. If they keep guessing, or one input line is lost, no later frame is settled, and `report` can exit with 0 having compared a small part of the match. It says which frames it compared. The alternatives are a line for a player's leaving, or an exit code for a partial comparison.
@@ -14,15 +12,15 @@
 1. An ordinary rewind is never reported as a divergence. A frame's checksum is compared only if its inputs, and those of every frame before it, were all confirmed, and no rewind of it is still due.
 2. The divergence that's reported is the first one, and none among the settled frames is missed.
 3. A replay replaces a frame's result, and never erases what the player first saw.
-4. A late input that matched the guess is never blamed for a visible correction.
+4. A late input that matched the guess that the player saw is never blamed for a visible correction, however many replays ran between two new frames.
 5. Every visible correction is in exactly one burst, and a rewind that left every frame as it was is in none.
 6. A log that contradicts itself is refused, with its file and line, and gets no verdict.
 
 ## Other rules
 - A frame's first simulation counts as seen, even if the game was catching up and didn't draw it.
 - A correction is visible even if its changes die out before the frame that's on screen, since the player saw frames that didn't stand.
-- A rewind that interrupts a replay is counted as part of it. Only the difference between the replay's start and its end counts, and not what it ran on the way.
-- If a log ends in a replay, that replay counts as a rewind, but as no correction, since it wasn't drawn. The frames that it ran still replace their earlier results.
+- An input that matches a frame's first guess is still blamed if a replay put another guess in its place, and a new frame then ran on that.
+- If a log ends in a replay, the rewinds since its last new frame count as a rewind, but as no correction. The frames that they ran still replace their earlier results.
 - An input is late by the number of frames, from its own on, that had been shown when it first came.
 - A late input counts as matching if it equals the last guess that was on screen for it, even if it came during a replay.
 - The state before a log's first frame is taken to be confirmed, and a rewind to before that frame is refused.

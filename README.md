@@ -47,8 +47,9 @@ Build it with `stet release -o out/diverged`.
 ## What the words mean
 - A frame is **settled** on a machine if every input for it and for the frames before it was confirmed, and no replay of them is still due. A right guess needs no replay. A wrong one holds the frame back until it's replayed, or until the machine has shown more than `--grace` (10) new frames since the real input came, which counts as a missed rewind.
 - The machines **diverged** at the first frame that two of them settled with different checksums.
-- A **visible correction** is a rewind whose replay finished, and left a frame with a different checksum than it had before the rewind. Corrections no more than `--gap` (15) frames apart are one **burst**.
-- A late input is **blamed** if it differs from the guess that was on screen before the rewind, and the replay changed that frame. If only a later frame changed, it's blamed unless that frame had a wrong guess of its own. When no late input explains a correction, look for a changed guess, or a replay that isn't deterministic.
+- All of a machine's rewinds between one new frame and the next count as **one rewind**, and so do those after its last new frame. A log doesn't say when the screen was drawn, so several redraws of a stalled game are reported as one.
+- A **visible correction** is such a rewind, if its last replay finished, and left a frame with a different checksum than it had before the first. Corrections no more than `--gap` (15) frames apart are one **burst**.
+- A late input is **blamed** if it differs from the guess that was on screen, which is the one that stood at the last new frame before the rewind, and the replay changed that frame. If only a later frame changed, it's blamed unless that frame had a wrong guess of its own. When no late input explains a correction, look for a changed guess, or a replay that isn't deterministic.
 
 ## The log format
 Each machine writes one JSON object a line, in the order that its simulation met the events. Logs may be joined into one file. Other fields, such as a timestamp, are ignored.
@@ -74,8 +75,8 @@ Proved:
 - **Settling.** A machine's settled frames are exactly those before its first frame that has an unconfirmed input, was undone, or is still due a rewind. The reason that's given for that frame is true of it.
 - **The verdict.** A divergence is only found at a frame that two machines settled with different final checksums. If there is such a frame, the first one is found. Otherwise the frames reported as agreed are exactly those that two or more machines settled, and there's no verdict exactly if there are none. `report` chooses its exit code of 1, 0 or 3 to match.
 - **Around a divergence.** The last agreed frame, and the later frames that are counted, are ones that every machine listed for the divergence has settled.
-- **Corrections.** However often a replay is interrupted, it records a frame as changed exactly if it leaves it with another checksum than it had before the rewind. Each finished replay with such a frame is one correction, and no other replay is.
-- **Blame.** A replay's wrong guesses are exactly those that were on screen before its rewind, and that it replaced with a different real input. Each quotes that guess, that input and its delay. So an input that matched the guess on screen is never blamed. A correction blames only its own replay's wrong guesses, and exactly those that the rule above names. It blames none only if every change came before every wrong guess.
+- **Corrections.** However many rewinds follow a new frame, they're recorded as one. It records a frame as changed exactly if the last replay leaves it with another checksum than it had at that new frame, and records none if the log ends in a replay. Each rewind with such a frame is one correction, and no other is.
+- **Blame.** A rewind's wrong guesses are exactly those that stood at the last new frame before it, and that it replaced with a different real input. Each quotes that guess, that input and its delay. So an input that matched the guess on screen is never blamed. A correction blames only its own rewind's wrong guesses, and exactly those that the rule above names. It blames none only if every change came before every wrong guess.
 - **Bursts.** Every correction is in exactly one burst, in order. A burst ends where the next correction is more than the gap away, and nowhere else.
 - **Refusals.** An input, guess, rewind or simulation is refused exactly if it contradicts that machine's log so far. The command then exits with 2, and never gets to printing a result. A machine's log is refused if an earlier one has its name, or other players.
 

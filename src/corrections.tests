@@ -30,10 +30,14 @@ test "a wrong guess is blamed for a delayed effect" {
   expect blame("input 0 bob R; rewind 0; simulate 0 a; simulate 1 y") == [[0]]
 }
 
-test "an input is judged against the guess that the last whole replay left on screen" {
+test "an input is judged against the guess that stood at the last new frame" {
   reguessed = "input 0 bob R; guess 1 bob R; rewind 0; simulate 0 x; simulate 1 y;"
-  expect blame("{reguessed} input 1 bob R; rewind 1; simulate 1 z") == [[0], []]
-  expect blame("{reguessed} input 1 bob N; rewind 1; simulate 1 z") == [[0], [1]]
+  expect blame("{reguessed} input 1 bob R; rewind 1; simulate 1 z") == [[0, 1]]
+  expect blame("{reguessed} input 1 bob N; rewind 1; simulate 1 z") == [[0]]
+
+  drawn = "{reguessed} input 2 ann L; input 2 bob N; simulate 2 c;"
+  expect blame("{drawn} input 1 bob R; rewind 1; simulate 1 z; simulate 2 c") == [[0], []]
+  expect blame("{drawn} input 1 bob N; rewind 1; simulate 1 z; simulate 2 c") == [[0], [1]]
 }
 
 // A replay runs frame 0 on a new guess, and the real input comes before it gets any further.

@@ -110,10 +110,10 @@ test "a burst lists each of its corrections, with each input that's blamed" {
     {guessed(90, "a")} {guessed(91, "b")} input 90 ann L; input 90 bob N;
     {guessed(92, "c")} input 91 bob R; rewind 90; simulate 90 x; simulate 91 b; simulate 92 y;
     {guessed(93, "d")} input 92 ann U; rewind 92; simulate 92 z; simulate 93 d;
-    rewind 93; simulate 93 d
+    {guessed(94, "e")} rewind 94; simulate 94 e
     """
   expected = """
-    Machine cat showed frames 90-93, and settled 1.
+    Machine cat showed frames 90-94, and settled 1.
       Frame 91 isn't settled: ann's input was never confirmed.
       4 late inputs, of which 1 matched the guess
       3 rewinds, of which 2 changed what was shown

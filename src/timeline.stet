@@ -26,8 +26,8 @@ pub type WrongGuess {
 }
   claim @guess != @real and @frames_late >= 1
 
-// What a rewind did, from the start of its replay to the end. One that interrupts a replay is part
-// of it, as nothing was drawn in between.
+// What the rewinds between one new frame and the next did, from before the first of them to after
+// the last. They count as one, as nothing was drawn in between.
 pub type Replay {
   pub readonly screen_frame: Int,                     // The newest frame that had been shown.
   pub readonly changed: List<Int> = [],               // The frames left with a different checksum.
@@ -54,9 +54,10 @@ pub type Timeline {
   pub readonly next_frame: Int,
   pub readonly confirmed: Map<Slot, Confirmed> = Map(),
   guesses: Map<Slot, Text> = Map(),
-  // For each frame that the replay under way has run, the run that stood when that replay began.
+  has_rewound: Bool = false,  // Since the last new frame.
+  // For each frame that has been replayed since the last new frame, the run that stood then.
   displaced: Map<Int, Run> = Map(),
-  finished_replays: List<Replay> = [],
+  drawn_replays: List<Replay> = [],  // Those that a new frame has followed.
   pub readonly late_inputs: Int = 0,
 }
   claim @first_frame <= @next_frame <= @first_frame + @frames.size
@@ -76,12 +77,14 @@ pub type Timeline {
   // An input is late if its frame had been shown when it came.
   claim @late_inputs == @confirmed.count((slot, real) => @first_frame <= slot.0 < real.shown_end)
 
-  // Unless a replay is under way, the latest runs are the ones on screen.
-  claim if @next_frame == @first_frame + @frames.size { @displaced.is_empty() }
+  // Until a rewind, the latest runs are the ones on screen.
+  claim if not @has_rewound {
+    @next_frame == @first_frame + @frames.size and @displaced.is_empty()
+  }
 
   // There's at most one replay for each frame on screen, and they're in order.
-  claim is_in_screen_order(@finished_replays)
-  claim every replay in @finished_replays { replay.screen_frame < @first_frame + @frames.size }
+  claim is_in_screen_order(@drawn_replays)
+  claim every replay in @drawn_replays { replay.screen_frame < @first_frame + @frames.size - 1 }
 
   // A confirmed input keeps its value and its first arrival, whatever comes later.
   claim every method {
@@ -108,7 +111,7 @@ pub fn Timeline.new(start: events.Start) -> Timeline {
   claim result.players.is_sorted() and is_permutation(result.players, start.players)
   claim result.first_frame == start.first_frame and result.frames.is_empty()
   claim result.confirmed.is_empty() and result.guesses.is_empty()
-  claim result.finished_replays.is_empty()
+  claim result.drawn_replays.is_empty() and not result.has_rewound
 
   Timeline {
     machine: start.machine,
@@ -130,27 +133,43 @@ spec fn Timeline.on_screen(self, frame: Int) -> Run {
   @displaced.get(frame) else @frames[frame - @first_frame].latest
 }
 
-// Every replay, in order. If the log ends in one, that was never drawn, so it changed nothing.
+// Every replay, in order. One after the last new frame counts as drawn, unless the log ends in it.
 pub fn Timeline.replays(self) -> List<Replay> {
-  claim @finished_replays.is_prefix_of(result) and is_in_screen_order(result)
-  claim result.size == @finished_replays.size + (if @is_replaying() { 1 } else { 0 })
+  claim @drawn_replays.is_prefix_of(result) and is_in_screen_order(result)
+  claim result.size == @drawn_replays.size + (if @has_rewound { 1 } else { 0 })
 
   // Only a replay that finished can have changed what the player saw.
-  claim every replay in result[@finished_replays.size..] {
-    replay.changed.is_empty() and replay.wrong_guesses.is_empty()
+  claim every replay in result[@drawn_replays.size..] {
+    if @is_replaying() {
+      replay.changed.is_empty() and replay.wrong_guesses.is_empty()
+    } else {
+      describes(replay, self, self)
+    }
   }
 
-  if not @is_replaying() { return @finished_replays }
-  @finished_replays + [Replay { screen_frame: @shown_end() - 1 }]
+  if not @has_rewound { return @drawn_replays }
+  last = if @is_replaying() {
+    Replay { screen_frame: @shown_end() - 1 }
+  } else {
+    @describe_replay()
+  }
+
+  @drawn_replays + [last]
 }
 
-// How many of the late inputs matched the guess. That isn't known as one arrives, since a replay
-// under way may yet be interrupted. Each of the others was put right, or is still wrong on screen.
+// The run of this frame that the player is left with when the log ends.
+fn Timeline.last_drawn(self, frame: Int) -> read Run {
+  if @is_replaying() and @displaced.get(frame) is some(run) { return run }
+  @frame(frame).latest
+}
+
+// How many of the late inputs matched the guess. That isn't known as one arrives, since a guess may
+// be replaced before it's drawn. Each of the others was put right, or is still wrong on screen.
 pub fn Timeline.right_guesses(self) -> Int {
-  put_right = @finished_replays.sum(replay => replay.wrong_guesses.size)
+  put_right = @replays().sum(replay => replay.wrong_guesses.size)
   still_wrong = @confirmed.count(
-    (slot, real) => @frames.get(slot.0 - @first_frame) is some(frame)
-      and (@displaced.get(slot.0) else frame.latest).inputs[slot.1].value != real.value
+    (slot, real) => @first_frame <= slot.0 < @shown_end()
+      and @last_drawn(slot.0).inputs[slot.1].value != real.value
   )
   @late_inputs - put_right - still_wrong
 }
@@ -252,13 +271,18 @@ pub fn Timeline.apply(edit self, event: events.Event) {
       }
   }
 
-  // When a replay is over, it's recorded against that screen. No record changes afterward.
-  claim (old @finished_replays).is_prefix_of(@finished_replays)
-  claim if succeeds and ((old self).is_replaying() or event is :rewind(_)) and not @is_replaying() {
-    @finished_replays.size == (old @finished_replays).size + 1
-      and describes(@finished_replays[@finished_replays.size - 1], old self, self)
+  // A rewind is remembered until the next new frame.
+  claim @has_rewound
+    == (@shown_end() == (old self).shown_end()
+      and (old @has_rewound or (succeeds and event is :rewind(_))))
+
+  // Then all such rewinds are recorded as one, against that screen. No record changes afterward.
+  claim (old @drawn_replays).is_prefix_of(@drawn_replays)
+  claim if old @has_rewound and @shown_end() > (old self).shown_end() {
+    @drawn_replays.size == (old @drawn_replays).size + 1
+      and describes(@drawn_replays[@drawn_replays.size - 1], old self, self)
   } else {
-    @finished_replays == old @finished_replays
+    @drawn_replays == old @drawn_replays
   }
 
   match event {
@@ -297,9 +321,7 @@ fn Timeline.guess(edit self, input: events.Input) {
 
 fn Timeline.rewind(edit self, frame: FrameNumber) {
   if not (@first_frame <= frame <= @next_frame) { fail Contradiction.rewind_out_of_range(frame) }
-
-  // A rewind that undoes no frame is over at once.
-  if frame == @shown_end() { @finished_replays.push(Replay { screen_frame: frame - 1 }) }
+  @has_rewound = true
   @next_frame = frame
 }
 
@@ -431,16 +453,18 @@ fn Timeline.simulate(edit self, frame: FrameNumber, checksum: Str) {
   run = Run { inputs: @inputs_for(frame), checksum }
 
   if frame == @shown_end() {
+    if @has_rewound {
+      @drawn_replays.push(@describe_replay())
+      @displaced.clear()
+      @has_rewound = false
+    }
+
     @frames.push(Frame { seen: run, latest: run, run_count: 1 })
   } else {
     edit replayed = @frames[frame - @first_frame]
     replayed.run_count += 1
     previous = replace(edit replayed.latest, run)
     if not @displaced.has(frame) { @displaced[frame] = previous }
-    if frame == @shown_end() - 1 {
-      @finished_replays.push(@describe_replay())
-      @displaced.clear()
-    }
   }
 
   @next_frame += 1

@@ -59,9 +59,8 @@ test "a replay records the frames that changed, and the guesses that it put righ
 }
 
 test "a wrong guess is put right only once" {
-  rebuilt = rebuild(
-    "{guessed} input 0 bob R; rewind 0; simulate 0 x; input 0 bob R; rewind 0; simulate 0 x"
-  )
+  mended = "input 0 bob R; rewind 0; simulate 0 x;"
+  rebuilt = rebuild("{guessed} {mended} {second} {mended} simulate 1 b")
   expect rebuilt.replays().map(replay => replay.wrong_guesses.size) == [1, 0]
   expect rebuilt.late_inputs == 1
 }
