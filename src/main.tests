@@ -350,6 +350,23 @@ test "the frames reported as agreed leave out those that only one machine has" w
   })
 }
 
+// Ann's log has lost the line that confirmed bob's input for this frame.
+fn log_with_lost_input(lost: Int, frame_count: Int) -> Text {
+  guessed = "input {lost} ann L; guess {lost} bob N; simulate {lost} q;"
+  log_text("ann", quiet_frames(0, lost) + guessed + quiet_frames(lost + 1, frame_count - lost - 1))
+}
+
+test "a match that was mostly not compared gets no verdict" with scenarios {
+  with_logs(() => {
+    write_file("ann", log_with_lost_input(100, 1300))
+    write_file("bob", log_text("bob", quiet_frames(0, 1300).replace("900 q", "900 x")))
+    outcome = run_command("report ann bob")
+    expect outcome.exit_code == 3
+    expect outcome.stdout.lines()[0]
+      == "No verdict. No divergence in frames 0-99, but 1,200 frames that two or more machines showed couldn't be compared."
+  })
+}
+
 test "a log can't control the terminal" with scenarios {
   escape = "\u{1b}"
   hostile = log_text("{escape}[2J", "input 0 ann {escape}; input 0 bob N; simulate 0 {escape}")
