@@ -34,6 +34,23 @@ pub spec fn is_compared(machines: [Settled], frame: Int) -> Bool {
   machines.count(machine => machine.timeline.first_frame <= frame < machine.end) >= 2
 }
 
+// Two or more machines showed the frame, but it can't be compared.
+spec fn is_uncompared(machines: [Settled], frame: Int) -> Bool {
+  not is_compared(machines, frame)
+    and machines.count(
+      machine => machine.timeline.first_frame <= frame < machine.timeline.shown_end()
+    ) >= 2
+}
+
+// There are more than `tail` such frames.
+pub spec fn too_many_uncompared(machines: [Settled], tail: Int) -> Bool {
+  any frames: [Int] {
+    frames.size > tail
+      and frames.all_distinct(frame => frame)
+      and every frame in frames { is_uncompared(machines, frame) }
+  }
+}
+
 // A machine can't differ from itself, so it takes two to disagree.
 proof fn disagreement_is_compared(machines: [Settled], frame: Int) {
   require disagree(machines, frame)

@@ -21,7 +21,8 @@ type Command =
   | frames(logs: LogFiles, FramesOptions)  // list what each machine first showed, and what stood
 
 data ReportOptions {
-  gap: FrameCount = 15,  // corrections this many frames apart, or fewer, are in one burst
+  gap: FrameCount = 15,    // corrections this many frames apart, or fewer, are in one burst
+  tail: FrameCount = 120,  // give no verdict if more frames than this couldn't be compared
 }
 
 data FramesOptions {
@@ -35,7 +36,7 @@ type FrameCount = Int where it >= 0
 
 Options is cli.Cli { command as "COMMAND", grace as "--grace FRAMES" }
 
-ReportOptions is cli.Cli { gap as "--gap FRAMES" }
+ReportOptions is cli.Cli { gap as "--gap FRAMES", tail as "--tail FRAMES" }
 
 FramesOptions is cli.Cli {
   machine as "--machine NAME", from as "--from FRAME", to as "--to FRAME"
@@ -85,18 +86,18 @@ fn print(text: Str) {
 }
 
 // What a script may conclude from the exit code of `report`.
-spec fn is_right_exit_code(code: u8, machines: [Settled]) -> Bool {
+spec fn is_right_exit_code(code: u8, machines: [Settled], tail: Int) -> Bool {
   if any frame: Int { divergence.disagree(machines, frame) } {
     code == 1
   } else if any frame: Int { divergence.is_compared(machines, frame) } {
-    code == 0
+    code == if divergence.too_many_uncompared(machines, tail) { 3 } else { 0 }
   } else {
     code == 3
   }
 }
 
 fn print_report(machines: [Settled], options: ReportOptions) -> u8 {
-  claim if succeeds { is_right_exit_code(result, machines) }
+  claim if succeeds { is_right_exit_code(result, machines, options.tail) }
 
   verdict = divergence.compare(machines)
   print(report.render(verdict, machines, options.gap))
@@ -121,9 +122,9 @@ fn list_frames(machines: [Settled], options: FramesOptions) -> u8 {
 }
 
 fn run(options: Options) -> u8 {
-  claim if succeeds and options.command is :report(_, _) {
+  claim if succeeds and options.command is :report(_, wanted) {
     any read_machines(_, grace) returned machines {
-      grace == options.grace and is_right_exit_code(result, machines)
+      grace == options.grace and is_right_exit_code(result, machines, wanted.tail)
     }
   }
 
