@@ -4,7 +4,6 @@
 - **What do a studio's logs look like?** The spec gives no format, so README.md defines one. It needs a checksum for every simulation of every frame.
 - **Is a frame settled if its wrong guess was never replayed?** Its inputs are all confirmed, but the log may just have ended before the rewind. We hold it back until the machine has shown more than `--grace` new frames since the real input came. After that it's compared, since a missed rewind is a real way to diverge.
 - **Does a disagreement that heals count as "lasting"?** We take lasting to mean that no rewind removed it. So it's reported even if later frames agree, and the report says that they do.
-- **Should the comparison go on after a player leaves?** It does only if the other machines log a real input for that player on each later frame. If they keep guessing, or one input line is lost, no later frame is settled, and `report` can exit with 0 having compared a small part of the match. It says which frames it compared. The alternatives are a line for a player's leaving, or an exit code for a partial comparison.
 - **Can a log begin in the middle of play?** We take the state before its first frame to be confirmed. If it was really built on a wrong guess, the rewind that mends it is refused, and a log that ends before that rewind shows a false divergence at its first frame. The alternative is for the start line to say which frames were confirmed.
 - **Which damaged lines should be forgiven?** Only a file's last line, if it isn't JSON, and opens a brace that its last character doesn't close. So a whole last event with junk after it is dropped with the same warning, even if it held the divergence. A cut-off line in the middle of a joined file is refused, and so is a line of zero bytes. The alternative is to forgive exactly a line that ends too soon, at the end of any machine's log.
 
@@ -15,6 +14,7 @@
 4. A late input that matched the guess that the player saw is never blamed for a visible correction, however many replays ran between two new frames.
 5. Every visible correction is in exactly one burst, and a rewind that left every frame as it was is in none.
 6. A log that contradicts itself is refused, with its file and line, and gets no verdict.
+7. `report` never exits with 0 if more than `--tail` frames that two machines showed went uncompared.
 
 ## Other rules
 - A frame's first simulation counts as seen, even if the game was catching up and didn't draw it.
@@ -27,6 +27,7 @@
 - A guess for an input that's already confirmed is refused, unless it has the same value.
 - Every log has to list the same players, in any order. A machine needn't be a player, so a spectator's log can be compared too.
 - Each pair of machines is compared on the frames that both settled, so one short log doesn't end the comparison of the others.
+- A frame counts toward `--tail` only if no two machines settled it. So a match can pass though one of three machines settled little, and frames that only one machine showed never count.
 - A divergence's details are about the machines that settled its frame. The last agreed frame and the later frames are ones that all of those settled, and only their inputs are compared.
 - The report says to suspect the simulation only if those machines agreed on the frame before, and their inputs match.
 - Frame numbers are below 2^53.

@@ -42,7 +42,7 @@ Build it with `stet release -o out/diverged`.
         3     2  d2ef51d4    ann=right bob=idle?  74ac03a9  ann=right bob=left   settled, corrected
         4     2  6d1ed4e6    ann=right bob=idle?  9bab0229  ann=right bob=left?  settled, corrected
 
-`report` exits with 0 if no divergence was found, with 1 if one was, and with 3 if no frame could be compared. Both commands exit with 2 for a bad option, a log that's unreadable or contradicts itself, or lost output.
+`report` exits with 0 if no divergence was found, with 1 if one was, and with 3 if there's no verdict. That's when no frame could be compared, or when none diverged but more than `--tail` (120) frames that two or more machines showed couldn't be compared. Both commands exit with 2 for a bad option, a log that's unreadable or contradicts itself, or lost output.
 
 ## What the words mean
 - A frame is **settled** on a machine if every input for it and for the frames before it was confirmed, and no replay of them is still due. A right guess needs no replay. A wrong one holds the frame back until it's replayed, or until the machine has shown more than `--grace` (10) new frames since the real input came, which counts as a missed rewind.
@@ -73,7 +73,7 @@ Proved:
 - **Inputs.** An input is confirmed by its own line and no other, and then keeps its value and its first arrival. A frame runs with each real input that has come, and otherwise with the latest guess. An input is counted as late exactly if its frame had been shown.
 - **Replays.** A replay's checksum replaces that frame's result and no other's. A frame's first run is kept as what was seen, and no event changes it.
 - **Settling.** A machine's settled frames are exactly those before its first frame that has an unconfirmed input, was undone, or is still due a rewind. The reason that's given for that frame is true of it.
-- **The verdict.** A divergence is only found at a frame that two machines settled with different final checksums. If there is such a frame, the first one is found. Otherwise the frames reported as agreed are exactly those that two or more machines settled, and there's no verdict exactly if there are none. `report` chooses its exit code of 1, 0 or 3 to match.
+- **The verdict.** A divergence is only found at a frame that two machines settled with different final checksums. If there is such a frame, the first one is found. Otherwise the frames reported as agreed are exactly those that two or more machines settled. There's then no verdict exactly if there are none, or if more than `--tail` frames that two or more machines showed aren't among them, and that count is exact. `report` chooses its exit code of 1, 0 or 3 to match.
 - **Around a divergence.** The last agreed frame, and the later frames that are counted, are ones that every machine listed for the divergence has settled.
 - **Corrections.** However many rewinds follow a new frame, they're recorded as one. It records a frame as changed exactly if the last replay leaves it with another checksum than it had at that new frame, and records none if the log ends in a replay. Each rewind with such a frame is one correction, and no other is.
 - **Blame.** A rewind's wrong guesses are exactly those that stood at the last new frame before it, and that it replaced with a different real input. Each quotes that guess, that input and its delay. So an input that matched the guess on screen is never blamed. A correction blames only its own rewind's wrong guesses, and exactly those that the rule above names. It blames none only if every change came before every wrong guess.

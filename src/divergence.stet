@@ -2,7 +2,11 @@
 import ./settling { Settled }
 import ./timeline { Run }
 
-pub type Verdict = agreed(frames: List<Int>) | diverged(Divergence) | nothing_compared
+pub type Verdict =
+  | agreed(frames: List<Int>)
+  | diverged(Divergence)
+  | too_little_compared(agreed: List<Int>, uncompared: Int)
+  | nothing_compared
 
 // The parties to a divergence are the machines that settled its frame. The rest is about them
 // alone.
@@ -51,6 +55,23 @@ pub spec fn too_many_uncompared(machines: [Settled], tail: Int) -> Bool {
   }
 }
 
+// A list that has each such frame once is as long as any list of them can be.
+proof fn counts_uncompared(machines: [Settled], all: [Int]) {
+  require all.all_distinct(frame => frame)
+  require every frame: Int { all.has(frame) == is_uncompared(machines, frame) }
+  claim every limit: Int { too_many_uncompared(machines, limit) == (all.size > limit) }
+
+  prove every frame in all { is_uncompared(machines, frame) }
+  prove every frames: [Int] {
+    if frames.all_distinct(frame => frame)
+        and every frame in frames { is_uncompared(machines, frame) } {
+      frames.size <= all.size
+    }
+  } by {
+    pigeonhole(frames, frame => frame, all)
+  }
+}
+
 // A machine can't differ from itself, so it takes two to disagree.
 proof fn disagreement_is_compared(machines: [Settled], frame: Int) {
   require disagree(machines, frame)
@@ -96,23 +117,26 @@ fn first_disagreement(machines: [Settled]) -> Int? {
   earliest
 }
 
-// The frames that at least two machines have settled, in order.
-fn compared_frames(machines: [Settled]) -> List<Int> {
-  claim every frame: Int { result.has(frame) == is_compared(machines, frame) }
+// The frames that at least two of these spans cover, in order. Each span is a start and an end.
+fn overlap(spans: [(Int, Int)]) -> List<Int> {
+  claim every frame: Int {
+    result.has(frame) == (spans.count(span => span.0 <= frame < span.1) >= 2)
+  }
+
   claim every at in 1..result.size { result[at - 1] < result[at] }
+  claim result.all_distinct(frame => frame)
 
   var counts = Map<Int, Int>()
-  for at, machine in machines {
+  for at, (start, end) in spans {
     invariant every any_frame: Int {
-      (counts.get(any_frame) else 0)
-        == machines[..at].count(done => done.timeline.first_frame <= any_frame < done.end)
+      (counts.get(any_frame) else 0) == spans[..at].count(done => done.0 <= any_frame < done.1)
     }
 
-    for frame in machine.timeline.first_frame..machine.end {
+    for frame in start..end {
       invariant every any_frame: Int {
         (counts.get(any_frame) else 0)
-          == machines[..at].count(done => done.timeline.first_frame <= any_frame < done.end)
-            + (if machine.timeline.first_frame <= any_frame < frame { 1 } else { 0 })
+          == spans[..at].count(done => done.0 <= any_frame < done.1)
+            + (if start <= any_frame < frame { 1 } else { 0 })
       }
 
       counts.increment(frame)
@@ -120,6 +144,27 @@ fn compared_frames(machines: [Settled]) -> List<Int> {
   }
 
   counts.filter_map((frame, count) => if count >= 2 { frame } else { none }).sorted()
+}
+
+// The frames that at least two machines have settled, in order.
+fn compared_frames(machines: [Settled]) -> List<Int> {
+  claim every frame: Int { result.has(frame) == is_compared(machines, frame) }
+  claim every at in 1..result.size { result[at - 1] < result[at] }
+
+  overlap(machines.map(machine => (Int(machine.timeline.first_frame), machine.end)))
+}
+
+// How many frames at least two machines showed, other than those that were compared.
+fn count_uncompared(machines: [Settled], compared: Set<Int>) -> Int {
+  proved require every frame: Int { compared.has(frame) == is_compared(machines, frame) }
+  claim every limit: Int { (result > limit) == too_many_uncompared(machines, limit) }
+
+  shown = overlap(
+    machines.map(machine => (Int(machine.timeline.first_frame), machine.timeline.shown_end()))
+  )
+  uncompared = shown.filter(frame => not compared.has(frame))
+  proof counts_uncompared(machines, uncompared)
+  uncompared.size
 }
 
 // Whether the parties to the divergence that have settled the frame pass this test with each other.
@@ -183,7 +228,8 @@ fn shared_frames(machines: [Settled], diverged: Int) -> (Int, Int) {
   (start, end)
 }
 
-pub fn compare(machines: [Settled]) -> Verdict {
+// Up to `tail` frames may go uncompared, as the last few of any match do.
+pub fn compare(machines: [Settled], tail: Int) -> Verdict {
   // A divergence is a settled frame on which two machines disagree.
   claim if result is :diverged(found) { disagree(machines, found.frame) }
 
@@ -192,14 +238,23 @@ pub fn compare(machines: [Settled]) -> Verdict {
     if disagree(machines, frame) { result is :diverged(found) and found.frame <= frame }
   }
 
-  // There's no verdict exactly if no frame could be compared.
+  // It says that nothing was compared exactly if no frame could be.
   claim (result is :nothing_compared) == every frame: Int { not is_compared(machines, frame) }
 
   // The frames reported as agreed are exactly those that were compared, each once and in order.
-  claim if result is :agreed(frames) {
+  claim if result is :agreed(frames) | :too_little_compared(frames, _) {
     frames.size > 0
       and (every frame: Int { frames.has(frame) == is_compared(machines, frame) })
       and every at in 1..frames.size { frames[at - 1] < frames[at] }
+  }
+
+  // A match passes only if few enough frames went uncompared. Otherwise their exact count is given.
+  claim if result is :agreed(_) { not too_many_uncompared(machines, tail) }
+  claim if result is :too_little_compared(_, count) {
+    count > tail
+      and too_many_uncompared(machines, tail)
+      and too_many_uncompared(machines, count - 1)
+      and not too_many_uncompared(machines, count)
   }
 
   // The last agreed frame is the latest one before the divergence that all of its parties settled.
@@ -225,7 +280,13 @@ pub fn compare(machines: [Settled]) -> Verdict {
 
   compared = compared_frames(machines)
   frame = first_disagreement(machines) else {
-    return if compared.is_empty() { :nothing_compared } else { :agreed(compared) }
+    if compared.is_empty() { return :nothing_compared }
+    uncompared = count_uncompared(machines, Set.of(compared))
+    return if uncompared > tail {
+      :too_little_compared(compared, uncompared)
+    } else {
+      :agreed(compared)
+    }
   }
 
   proof disagreement_is_compared(machines, frame)

@@ -13,7 +13,7 @@ fn machine(checksums: Str, first_frame: Int = 0, then: Str = "") -> Settled {
 }
 
 test "the first disagreement is reported, even if it heals" {
-  expect compare([machine("a b c d e"), machine("a b x d y")]) == :diverged(Divergence {
+  expect compare([machine("a b c d e"), machine("a b x d y")], tail: 0) == :diverged(Divergence {
     frame: 2,
     last_agreed: 1,
     later_compared: 2,
@@ -23,19 +23,20 @@ test "the first disagreement is reported, even if it heals" {
 }
 
 test "a replay's result is compared, and not the first one" {
-  expect compare([machine("a b"), machine("a x", then: "rewind 1; simulate 1 b")])
+  expect compare([machine("a b"), machine("a x", then: "rewind 1; simulate 1 b")], tail: 0)
     == :agreed([0, 1])
-  expect compare([machine("a b"), machine("a b", then: "rewind 1; simulate 1 x")])
+  expect compare([machine("a b"), machine("a b", then: "rewind 1; simulate 1 x")], tail: 0)
     is :diverged(Divergence { frame: 1, .. })
 }
 
 test "a predicted frame isn't compared" {
   predicted = machine("a", then: "input 1 ann L; guess 1 bob N; simulate 1 x")
-  expect compare([machine("a b"), predicted]) == :agreed([0])
+  expect compare([machine("a b"), predicted], tail: 1) == :agreed([0])
+  expect compare([machine("a b"), predicted], tail: 0) == :too_little_compared([0], 1)
 }
 
 test "a machine that left early or joined late hides nothing" {
-  expect compare([machine("a"), machine("a b c x"), machine("y d", first_frame: 2)])
+  expect compare([machine("a"), machine("a b c x"), machine("y d", first_frame: 2)], tail: 0)
     == :diverged(Divergence {
       frame: 2,
       last_agreed: none,  // One of the two that differ wasn't there for frame 0 or 1.
@@ -46,8 +47,9 @@ test "a machine that left early or joined late hides nothing" {
 }
 
 test "logs with no settled frame in common don't count as agreeing" {
-  expect compare([machine("a b")]) == :nothing_compared
-  expect compare([machine("a b"), machine("c", first_frame: 9_000_000_000)]) == :nothing_compared
+  expect compare([machine("a b")], tail: 0) == :nothing_compared
+  expect compare([machine("a b"), machine("c", first_frame: 9_000_000_000)], tail: 0)
+    == :nothing_compared
 }
 
 test "inputs that differ are found, even if the checksums differ only later" {
@@ -55,6 +57,6 @@ test "inputs that differ are found, even if the checksums differ only later" {
     "a",
     then: "input 1 ann L; input 1 bob U; simulate 1 b; input 2 ann L; input 2 bob R; simulate 2 x",
   )
-  expect compare([machine("a b c"), other])
+  expect compare([machine("a b c"), other], tail: 0)
     is :diverged(Divergence { frame: 2, input_mismatch: some(1), .. })
 }

@@ -48,9 +48,10 @@ data Trouble { message: Text }
 const trouble_code: u8 = 2
 
 table exit_code(verdict: Verdict) -> u8 {
-  :agreed(_)        => 0
-  :diverged(_)      => 1
-  :nothing_compared => 3
+  :agreed(_)                 => 0
+  :diverged(_)               => 1
+  :too_little_compared(_, _) => 3
+  :nothing_compared          => 3
 }
 
 fn print_message(message: Str) { Log.line("diverged: {system.unquoted_line(message)}") }
@@ -99,7 +100,7 @@ spec fn is_right_exit_code(code: u8, machines: [Settled], tail: Int) -> Bool {
 fn print_report(machines: [Settled], options: ReportOptions) -> u8 {
   claim if succeeds { is_right_exit_code(result, machines, options.tail) }
 
-  verdict = divergence.compare(machines)
+  verdict = divergence.compare(machines, options.tail)
   print(report.render(verdict, machines, options.gap))
   exit_code(verdict)
 }

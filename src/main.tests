@@ -367,6 +367,50 @@ test "a match that was mostly not compared gets no verdict" with scenarios {
   })
 }
 
+test "--tail says how many frames may go uncompared" with scenarios {
+  (tail, exit_code, verdict) = each(
+    (
+      2,
+      u8(3),
+      "No verdict. No divergence in frames 0-1, but 3 frames that two or more machines showed couldn't be compared.",
+    ),
+    (3, u8(0), "No divergence in frames 0-1, settled on two or more machines."),
+  )
+  expected = """
+    {verdict}
+
+    Machine ann showed frames 0-5, and settled 2.
+      Frame 2 isn't settled: bob's input was never confirmed.
+      0 late inputs, of which 0 matched the guess
+      0 rewinds, of which 0 changed what was shown
+
+    Machine bob showed frames 0-4, and settled 5.
+      0 late inputs, of which 0 matched the guess
+      0 rewinds, of which 0 changed what was shown
+
+    """
+  with_logs(() => {
+    write_file("ann", log_with_lost_input(2, 6))
+    write_file("bob", log_text("bob", quiet_frames(0, 5).replace("4 q", "4 X")))
+    expect run_command("report ann bob --tail {tail}")
+      == CommandResult { exit_code, stdout: expected }
+  })
+}
+
+test "the tail is 120 frames, unless it's given as 0 or more" with scenarios {
+  with_logs(() => {
+    write_file("ann", log_with_lost_input(1, 122))
+    for (frame_count, exit_code) in [(121, 0), (122, 3)] {
+      write_file("bob", log_text("bob", quiet_frames(0, frame_count)))
+      expect run_command("report ann bob").exit_code == exit_code
+    }
+
+    write_file("bob", log_text("bob", quiet_frames(0, 2)))
+    expect run_command("report ann bob --tail 0").stdout.contains("in frame 0, but 1 frame that")
+    expect run_command("report ann bob --tail -1").exit_code == 2
+  })
+}
+
 test "a log can't control the terminal" with scenarios {
   escape = "\u{1b}"
   hostile = log_text("{escape}[2J", "input 0 ann {escape}; input 0 bob N; simulate 0 {escape}")

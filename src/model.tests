@@ -252,11 +252,20 @@ test "the verdict matches the model" (seed: u64) {
   all_frames = List.filled_by(61, frame => frame)
   compared = all_frames.filter(frame => logs.count(log => log.is_settled(frame, 0)) >= 2)
   disputed = all_frames.filter(frame => checksum_count(logs, frame) >= 2)
+  uncompared = all_frames.count(
+    frame => not compared.has(frame) and logs.count(log => not log.runs(frame).is_empty()) >= 2
+  )
+  tail = rng.below(2 * uncompared + 1)
 
-  match divergence.compare(logs.map(log => log.analyze(0))) {
+  match divergence.compare(logs.map(log => log.analyze(0)), tail) {
     :nothing_compared => { expect compared.is_empty() }
     :agreed(frames) => {
       expect frames == compared and not frames.is_empty() and disputed.is_empty()
+      expect uncompared <= tail
+    }
+    :too_little_compared(frames, count) => {
+      expect frames == compared and not frames.is_empty() and disputed.is_empty()
+      expect count == uncompared and count > tail
     }
     :diverged(found) => {
       expect found.frame == disputed.first()

@@ -32,6 +32,10 @@ fn frames_text(frames: [Int]) -> Text {
 fn verdict_lines(verdict: Verdict, machines: [Settled]) -> List<Text> {
   match verdict {
     :agreed(frames) => ["No divergence in {frames_text(frames)}, settled on two or more machines."]
+    :too_little_compared(frames, uncompared) => [
+      "No verdict. No divergence in {frames_text(frames)}, but {uncompared.with_noun("frame")}"
+        + " that two or more machines showed couldn't be compared.",
+    ]
     :nothing_compared => ["No verdict. No frame is settled on more than one machine."]
     :diverged(found) => divergence_lines(found, machines)
   }

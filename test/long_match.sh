@@ -46,6 +46,14 @@ test "$(head -n 1 report)" = "Diverged at frame $bug_frame."
 test "$(grep -c 'Burst of 1 correction' report)" = $((4 * (frames / 20 - 1)))
 test "$(grep -c 'came 3 frames late' report)" = $((4 * 3 * (frames / 20 - 1)))
 
+# One lost line hides the divergence, and the match mustn't pass.
+grep -v '"input","frame":100,"player":"p2"' p1.jsonl > lost.jsonl
+code=0
+"$PROGRAM" report lost.jsonl p4.jsonl > report || code=$?
+test "$code" = 3
+head -n 1 report | tr -d , |
+  grep -q "^No verdict. No divergence in frames 0-99 but $((frames - 100)) frames "
+
 "$PROGRAM" frames p1.jsonl > table
 test "$(grep -c ' settled' table)" = $((frames - 3))
 test "$(grep -c 'corrected' table)" = $((3 * (frames / 20 - 1)))
