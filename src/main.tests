@@ -439,3 +439,49 @@ test "a damaged log gets a report or a refusal, and never both" (position: u16, 
     }
   })
 }
+
+fn two_frames(bob_input: Str, last_checksum: Str) -> Text {
+  "input 0 ann L; input 0 bob {bob_input}; simulate 0 a;"
+    + "input 1 ann L; input 1 bob {bob_input}; simulate 1 {last_checksum}"
+}
+
+test "a crashed log may have another joined after it, and may end in zero bytes" with scenarios {
+  ann = log_text("ann", two_frames("N", "b")) + `{"type":"inp`
+  bob = log_text("bob", two_frames("R", "z")).trim() + "\u{0}".repeat(4)
+  expected = """
+    Diverged at frame 1.
+      Checksum b on ann
+      Checksum z on bob
+      They last agreed on frame 0.
+      They ran frame 1 with different inputs:
+        On ann, bob's was confirmed as "N"
+        On bob, bob's was confirmed as "R"
+
+    Machine ann showed frames 0-1, and settled 2.
+      0 late inputs, of which 0 matched the guess
+      0 rewinds, of which 0 changed what was shown
+
+    Machine bob showed frames 0-1, and settled 2.
+      0 late inputs, of which 0 matched the guess
+      0 rewinds, of which 0 changed what was shown
+
+    """
+  with_logs(() => {
+    write_file("match", "{ann}\n{bob}")
+    expect run_command("report match") == CommandResult {
+      exit_code: 1,
+      stdout: expected,
+      stderr: "diverged: match:8: the last line is cut off, and was ignored\n",
+    }
+  })
+}
+
+test "a whole last event with junk after it is refused" with scenarios {
+  with_logs(() => {
+    write_file("ann", log_text("ann", two_frames("N", "b")))
+    write_file("bob", log_text("bob", two_frames("N", "z")).trim() + " x")
+    outcome = run_command("report ann bob")
+    expect (outcome.exit_code, outcome.stdout) == (2, "")
+    expect outcome.stderr.starts_with("diverged: bob:7: must be JSON")
+  })
+}
