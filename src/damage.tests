@@ -1,0 +1,132 @@
+// Draws damaged files, and checks exactly which lines count, which are ignored and which refused.
+import json
+import random
+import ./logs { BadLine, LogFile }
+
+// A file that's accepted has a count of inputs for each machine, and the lines that were ignored.
+type Outcome = accepted(inputs: List<Int>, ignored: List<Int>) | refused(line: Int)
+
+fn read_lines(lines: [List<u8>]) -> Outcome {
+  var file = LogFile([])
+  loaded = {
+    for line in lines { file.add_line(line) }
+    file.finish()
+  } catch BadLine(bad) {
+    return :refused(bad.number)
+  }
+
+  var ignored = List<Int>()
+  if loaded.cut_off_line is some(number) { ignored.push(number) }
+  :accepted(loaded.timelines.map(machine => Int(machine.confirmed.size)), ignored)
+}
+
+fn start_line(number: Int) -> Text {
+  `{"type":"start","players":["ann"],"machine":"m` + "{number}\"}"
+}
+
+// It has each kind of JSON value, and nothing in it is an event but the whole.
+fn input_line(number: Int) -> Text {
+  `{"net":{"ms":-1.5e+3,"hops":[{"a":"\"{"},true,false,null]},"type":"input","player":"ann",`
+    + `"value":"é} \\\u00e9😀","frame":`
+    + "{number}}"
+}
+
+type Kind = start | input | empty | cut_off | garbled
+
+data Line { kind: Kind, has_zeros: Bool, bytes: List<u8> }
+
+fn random_line(number: Int, edit rng: random.Rng) -> Line {
+  start = start_line(number)
+  input = input_line(number)
+  whole = if rng.below(2) == 0 { start } else { input }
+  cut = whole.bytes[..1 + rng.below(whole.size - 1)]
+  junk = [" x", "}", ",", `{"ty`, "\u{0}x"][rng.below(5)]
+  (kind, text): (Kind, List<u8>) = match if number == 1 and rng.below(8) > 0 {
+    0
+  } else {
+    rng.below(16)
+  } {
+    0..=4 => (:start, concat([start]))
+    5..=7 => (:input, concat([input]))
+    8..=9 => (:empty, [])
+    10..=12 => (:cut_off, concat([cut]))
+    13 => (:garbled, concat([whole, junk]))
+    14 => (:garbled, concat([cut, if rng.below(2) == 0 { start } else { input }]))
+    else => (:garbled, concat([["\u{0}", "x", "["][rng.below(3)], whole]))
+  }
+
+  padding = ["", "", "", " \t\r", "\u{0}", " \u{0}\u{0} \u{0}\r"][rng.below(6)]
+  Line { kind, has_zeros: padding.has(0), bytes: concat([text, padding]) }
+}
+
+fn expected_outcome(lines: [Line]) -> Outcome {
+  var inputs = List<Int>(), ignored = List<Int>()
+  for at, line in lines {
+    if line.kind is :start { inputs.push(0) }
+    if line.kind is :empty and not line.has_zeros { continue }
+
+    next_kind = lines[at + 1..].first_where(later => later.kind is not :empty)?.kind
+    is_last = next_kind is none or next_kind == :start
+    is_crashed = line.kind is :cut_off or line.has_zeros
+    if inputs.is_empty() or line.kind is :garbled or (is_crashed and not is_last) {
+      return :refused(at + 1)
+    }
+
+    if line.kind is :input { inputs[inputs.size - 1] += 1 }
+    if line.kind is :cut_off { ignored.push(at + 1) }
+  }
+
+  if inputs.is_empty() { :refused(1) } else { :accepted(inputs, ignored) }
+}
+
+test "only what a crash leaves at a log's end is forgiven, and no event is lost" (seed: u64) {
+  var rng = random.new(seed), lines = List<Line>()
+  for number in 1..=1 + rng.below(7) { lines.push(random_line(number, edit rng)) }
+  expect read_lines(lines.map(line => line.bytes)) == expected_outcome(lines)
+}
+
+test "a cut-off line with an event run on to it is refused, wherever the cut is" {
+  line = input_line(2)
+  joined = concat([line.bytes[..each(1..=line.size)], each(start_line(3), input_line(3))])
+  expect read_lines([concat([start_line(1)]), joined]) == :refused(2)
+}
+
+// Searches for a way to go on that makes the line an object, if it's at most four levels deep.
+fn can_be_completed(line: [u8]) -> Bool {
+  if not line.trim().starts_with(`{`) { return false }
+  var values: List<List<u8>> = [
+    [],
+    [0x80, '"'],
+    [0xa0, 0x80, '"'],
+    [0x80, 0x80, '"'],
+    [0x90, 0x80, 0x80, '"'],
+    [0x80, 0x80, 0x80, '"'],
+  ]
+  for value in ["true", "false", "null", "0", `"\u0000"`, `n"`] {
+    for at in 0..value.size { values.push(concat([value[at..]])) }
+  }
+
+  closers = "} }} ]} }}} ]}} }]} ]]} }}}} ]}}} }]}} ]]}} }}]} ]}]} }]]} ]]]}".words().list()
+  options = json.Options { allow_duplicates: true }
+  for value in values {
+    for member in ["", ":0"] {
+      for closer in closers {
+        _ = json.parse_with(concat([line, value, member, closer]), options) catch _ { continue }
+        return true
+      }
+    }
+  }
+
+  false
+}
+
+test "a last line is ignored exactly if more bytes could make it an object" (seed: u64) {
+  var rng = random.new(seed), line = input_line(2).into_bytes()
+  line.truncate(1 + rng.below(line.size - 1))
+  at = max(line.size - 1 - rng.below(each(3, line.size)), 0)
+  marks = `{}[]":,\ 0.e-tu`
+  line[at] = if rng.below(3) == 0 { u8(1 + rng.below(255)) } else { marks[rng.below(marks.size)] }
+
+  outcome = read_lines([concat([start_line(1)]), line])
+  expect (outcome == :accepted([0], [2])) == can_be_completed(line.trim())
+}
