@@ -5,7 +5,7 @@
 - **Is a frame settled if its wrong guess was never replayed?** Its inputs are all confirmed, but the log may just have ended before the rewind. We hold it back until the machine has shown more than `--grace` new frames since the real input came. After that it's compared, since a missed rewind is a real way to diverge.
 - **Does a disagreement that heals count as "lasting"?** We take lasting to mean that no rewind removed it. So it's reported even if later frames agree, and the report says that they do.
 - **Can a log begin in the middle of play?** We take the state before its first frame to be confirmed. If it was really built on a wrong guess, the rewind that mends it is refused, and a log that ends before that rewind shows a false divergence at its first frame. The alternative is for the start line to say which frames were confirmed.
-- **Which damaged lines should be forgiven?** Only a file's last line, if it isn't JSON, and opens a brace that its last character doesn't close. So a whole last event with junk after it is dropped with the same warning, even if it held the divergence. A cut-off line in the middle of a joined file is refused, and so is a line of zero bytes. The alternative is to forgive exactly a line that ends too soon, at the end of any machine's log.
+- **Should zero bytes with a start line run on to them be forgiven?** `cat` makes such a line from a log that ends in zero bytes. We refuse it, as we do a cut-off line with a start line run on to it. The alternative is to end the earlier log at the last zero byte.
 
 ## Rules that must always hold
 1. An ordinary rewind is never reported as a divergence. A frame's checksum is compared only if its inputs, and those of every frame before it, were all confirmed, and no rewind of it is still due.
@@ -15,6 +15,7 @@
 5. Every visible correction is in exactly one burst, and a rewind that left every frame as it was is in none.
 6. A log that contradicts itself is refused, with its file and line, and gets no verdict.
 7. `report` never exits with 0 if more than `--tail` frames that two machines showed went uncompared.
+8. A whole event is never dropped: it counts, or the log is refused.
 
 ## Other rules
 - A frame's first simulation counts as seen, even if the game was catching up and didn't draw it.
@@ -25,6 +26,8 @@
 - A late input counts as matching if it equals the last guess that was on screen for it, even if it came during a replay.
 - The state before a log's first frame is taken to be confirmed, and a rewind to before that frame is refused.
 - A guess for an input that's already confirmed is refused, unless it has the same value.
+- A last line that's cut off just after an inner object is refused if that object reads as an event, since it may be one that was run on.
+- A cut-off line or zero bytes before a file's first start line are refused, as they end no machine's log.
 - Every log has to list the same players, in any order. A machine needn't be a player, so a spectator's log can be compared too.
 - Each pair of machines is compared on the frames that both settled, so one short log doesn't end the comparison of the others.
 - A frame counts toward `--tail` only if no two machines settled it. So a match can pass though one of three machines settled little, and frames that only one machine showed never count.

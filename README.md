@@ -62,7 +62,9 @@ Each machine writes one JSON object a line, in the order that its simulation met
 | `{"type":"simulate","frame":3,"checksum":"d2ef51d4"}` | The next frame ran, with an input or a guess for every player. The checksum is of the state after it. |
 | `{"type":"rewind","frame":3}` | The machine went back, and frame 3 runs next. |
 
-Values and checksums are strings, and are compared exactly. A file's last line that a crash cut off is ignored, with a warning, so give such a log a file of its own. If a player leaves, keep logging an `input` for them, or no later frame can settle.
+Values and checksums are strings, and are compared exactly. If a player leaves, keep logging an `input` for them, or no later frame can settle.
+
+A machine's log ends at the end of its file, or before the next start line. Zero bytes and blank space at its end are passed over. If its last line is then the beginning of a JSON object, as when a crash cut it off, that line is ignored, with a warning. Every other damaged line is refused. That includes a cut-off line or zero bytes with a start line run on, so put a line break between logs when you join them.
 
 The match is held in memory. An hour of four players at 60 frames a second (420 MB of logs) took 2.5 seconds and under 1 GB. Every pair of machines is compared, so hundreds of logs take much longer for their size.
 
@@ -81,9 +83,9 @@ Proved:
 - **Refusals.** An input, guess, rewind or simulation is refused exactly if it contradicts that machine's log so far. The command then exits with 2, and never gets to printing a result. A machine's log is refused if an earlier one has its name, or other players.
 
 Only tested:
-- Reading a line as an event, forgiving a line that was cut off, and naming the file and line of a refusal.
+- Reading a line as an event, deciding which damaged lines are forgiven, that no whole event is dropped, and naming the file and line of a refusal.
 - That every line, every log, `--grace` and `--gap` reach the proved functions, and that `main` exits with the code that `report` chose.
 - The count of late inputs that matched, how many frames after a divergence agree, the hints about its cause, and that no input is blamed twice.
 - All that's printed.
 
-Besides examples, the tests compare the analysis and the refusals with a slow model on random logs. They play matches in a toy rollback engine, with planted bugs, interrupted replays and cut logs, and compare the corrections with what that engine drew. A script runs a long match through the built program. None of the logs came from a real game.
+Besides examples, the tests compare the analysis and the refusals with slow models, on random logs and on damaged files. They play matches in a toy rollback engine, with planted bugs, interrupted replays and cut logs, and compare the corrections with what that engine drew. A script runs a long match through the built program. None of the logs came from a real game.

@@ -15,9 +15,7 @@ fn read_lines(lines: [List<u8>]) -> Outcome {
     return :refused(bad.number)
   }
 
-  var ignored = List<Int>()
-  if loaded.cut_off_line is some(number) { ignored.push(number) }
-  :accepted(loaded.timelines.map(machine => Int(machine.confirmed.size)), ignored)
+  :accepted(loaded.timelines.map(machine => Int(machine.confirmed.size)), loaded.cut_off_lines)
 }
 
 fn start_line(number: Int) -> Text {

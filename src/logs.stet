@@ -1,10 +1,11 @@
 // Turns the lines of a match's logs into one timeline for each machine.
-import json
+import ./cut_off { is_cut_off }
 import ./events { Event }
 import ./timeline { Contradiction, Timeline }
 
 pub type Problem =
   | malformed(reason: Text)
+  | zero_bytes
   | no_start
   | repeated_machine(machine: Text)
   | different_players(other_machine: Text)
@@ -15,6 +16,7 @@ pub data BadLine { number: Int, problem: Problem }
 pub fn Problem.message(self) -> Text {
   match self {
     :malformed(reason) => reason
+    :zero_bytes => "there are zero bytes here, before the end of the log"
     :no_start => "a log has to begin with a start line"
     :repeated_machine(machine) => "there is already a log for the machine {machine}"
     :different_players(other) => "these aren't the players in the log of {other}"
@@ -35,10 +37,14 @@ pub type LogFile {
   timelines: List<Timeline>,
   earlier_machines: Size,  // How many of the timelines came from other files.
   line_number: Int = 0,
-  cut_off: BadLine? = none,  // A half-written line, which is forgiven only if it's the last.
+  // A cut-off line, or one that ends in zero bytes. It's refused if its machine's log goes on.
+  crash: BadLine? = none,
+  cut_off_lines: List<Int> = [],
 }
 
-pub data Loaded { timelines: List<Timeline>, cut_off_line: Int? }
+pub data Loaded { timelines: List<Timeline>, cut_off_lines: List<Int> }
+
+const padding = ascii_set(" \t\n\r\u{c}\u{0}")
 
 pub fn LogFile.new(take earlier: List<Timeline>) -> LogFile {
   LogFile { earlier_machines: earlier.size, timelines: earlier }
@@ -48,20 +54,30 @@ pub fn LogFile.add_line(edit self, raw_line: [u8]) {
   // A contradiction is never passed over, and a refusal gives the number of the line at fault.
   claim @line_number == old @line_number + 1
   claim if succeeds { Timeline.apply never failed }
-  claim if fails BadLine(bad) { bad.number == @line_number or old @cut_off == bad }
+  claim if fails BadLine(bad) { bad.number == @line_number or old @crash == bad }
 
   @line_number += 1
-  line = raw_line.trim()
-  if line.is_empty() { return }
-  if @cut_off is some(earlier) { fail earlier }
+  line = raw_line.trim_end_chars(padding)
+  if not line.is_empty() { @add_text(line.trim_start()) }
+  if raw_line[line.size..].has(0) { @note_crash(:zero_bytes) }
+}
+
+fn LogFile.add_text(edit self, line: [u8]) {
+  // A line that's accepted is either used as an event, or listed for a warning.
+  claim if succeeds {
+    LogFile.add_event returned _ or @cut_off_lines.has(@line_number)
+  }
 
   event = events.parse(line) catch e {
-    bad = BadLine { number: @line_number, problem: :malformed("{e}") }
-    if not is_half_written(line, e) { fail bad }
-    @cut_off = bad
+    if @crash is some(earlier) { fail earlier }
+    problem = Problem.malformed("{e}")
+    if not is_cut_off(line) { fail BadLine { number: @line_number, problem } }
+    @note_crash(problem)
+    @cut_off_lines.push(@line_number)
     return
   }
 
+  if @crash.take() is some(earlier) and event is not :start(_) { fail earlier }
   @add_event(event) catch e {
     problem = match e {
       Problem(own) => own
@@ -72,12 +88,12 @@ pub fn LogFile.add_line(edit self, raw_line: [u8]) {
   }
 }
 
-// A game that crashes may stop in the middle of a line. If that leaves a brace at its end, the
-// brace is an inner one, and the parser runs out of text.
-fn is_half_written(line: [u8], problem: json.Error) -> Bool {
-  problem.cause == :not_json
-    and line.starts_with(`{`)
-    and (not line.ends_with(`}`) or problem.offset == line.size)
+fn LogFile.note_crash(edit self, take problem: Problem) {
+  if @timelines.size == @earlier_machines {
+    fail BadLine { number: @line_number, problem: :no_start }
+  }
+
+  if @crash is none { @crash = BadLine { number: @line_number, problem } }
 }
 
 fn LogFile.add_event(edit self, event: Event) {
@@ -102,5 +118,5 @@ fn LogFile.start_machine(edit self, take started: Timeline) {
 
 pub fn LogFile.finish(take self) -> Loaded {
   if @timelines.size == @earlier_machines { fail BadLine { number: 1, problem: :no_start } }
-  Loaded { cut_off_line: @cut_off?.number, timelines: take @timelines }
+  Loaded { cut_off_lines: take @cut_off_lines, timelines: take @timelines }
 }

@@ -3,7 +3,7 @@ import ./shorthand { log_text }
 const one_frame = "input 0 ann L; input 0 bob R; simulate 0 a"
 
 fn load(files: [Text]) -> Loaded {
-  var loaded = Loaded { timelines: [], cut_off_line: none }
+  var loaded = Loaded { timelines: [], cut_off_lines: [] }
   for text in files {
     var file = LogFile(loaded.timelines)
     for line in text.lines() { file.add_line(line) }
@@ -53,10 +53,11 @@ test "blank lines count toward a line's number" {
   }
 }
 
-test "a half-written line is forgiven only at the end" {
+test "a half-written line is forgiven only at the end of its log" {
   cut = log_text("ann", one_frame) + `{"type":"rew`
-  expect load([cut]).cut_off_line == 5
-  expect load([cut + "\n" + log_text("bob", "")]) fails BadLine {
+  expect load([cut]).cut_off_lines == [5]
+  expect load([cut + "\n" + log_text("bob", "")]).cut_off_lines == [5]
+  expect load([cut + "\n" + `{"type":"rewind","frame":0}`]) fails BadLine {
     number: 5,
     problem: :malformed(_),
   }
@@ -78,5 +79,5 @@ test "a line may be cut off anywhere, even just after an inner brace" {
   var file = LogFile([])
   for earlier in log_text("ann", one_frame).lines() { file.add_line(earlier) }
   file.add_line(line.bytes[..each(1..line.size)])
-  expect file.finish().cut_off_line == 5
+  expect file.finish().cut_off_lines == [5]
 }

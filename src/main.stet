@@ -68,7 +68,7 @@ fn read_file(name: cli.FileOrDash, take earlier: List<Timeline>) -> List<Timelin
     }
   }
 
-  if loaded.cut_off_line is some(number) {
+  for number in loaded.cut_off_lines {
     print_message("{name.text()}:{number}: the last line is cut off, and was ignored")
   }
 

@@ -476,6 +476,19 @@ test "a crashed log may have another joined after it, and may end in zero bytes"
   })
 }
 
+test "each log in a file may have crashed, but only at its end" with scenarios {
+  ann = log_text("ann", "") + `{"ty` + "\n\u{0}\n"
+  with_logs(() => {
+    expect run_command("frames -", input: ann + log_text("bob", "") + `{`).stderr == """
+      diverged: -:2: the last line is cut off, and was ignored
+      diverged: -:5: the last line is cut off, and was ignored
+
+      """
+    expect run_command("frames -", input: log_text("ann", "") + "\u{0}\n" + `{`)
+      == refusal("-:2: there are zero bytes here, before the end of the log")
+  })
+}
+
 test "a whole last event with junk after it is refused" with scenarios {
   with_logs(() => {
     write_file("ann", log_text("ann", two_frames("N", "b")))
