@@ -76,7 +76,7 @@ Proved:
 - **Replays.** A replay's checksum replaces that frame's result and no other's. A frame's first run is kept as what was seen, and no event changes it.
 - **Settling.** A machine's settled frames are exactly those before its first frame that has an unconfirmed input, was undone, or is still due a rewind. The reason that's given for that frame is true of it.
 - **The verdict.** A divergence is only found at a frame that two machines settled with different final checksums. If there is such a frame, the first one is found. Otherwise the frames reported as agreed are exactly those that two or more machines settled. There's then no verdict exactly if there are none, or if more than `--tail` frames that two or more machines showed aren't among them, and that count is exact. `report` chooses its exit code of 1, 0 or 3 to match.
-- **Around a divergence.** The last agreed frame, and the later frames that are counted, are ones that every machine listed for the divergence has settled.
+- **Around a divergence.** The last agreed frame, and the later frames that are counted, are ones that every machine listed for the divergence has settled. The hint about inputs names the latest frame, up to the divergence, that two of those settled with different inputs, if there is one.
 - **Corrections.** However many rewinds follow a new frame, they're recorded as one. It records a frame as changed exactly if the last replay leaves it with another checksum than it had at that new frame, and records none if the log ends in a replay. Each rewind with such a frame is one correction, and no other is.
 - **Blame.** A rewind's wrong guesses are exactly those that stood at the last new frame before it, and that it replaced with a different real input. Each quotes that guess, that input and its delay. So an input that matched the guess on screen is never blamed. A correction blames only its own rewind's wrong guesses, and exactly those that the rule above names. It blames none only if every change came before every wrong guess.
 - **Bursts.** Every correction is in exactly one burst, in order. A burst ends where the next correction is more than the gap away, and nowhere else.
@@ -85,7 +85,7 @@ Proved:
 Only tested:
 - Reading a line as an event, deciding which damaged lines are forgiven, that no whole event is dropped, and naming the file and line of a refusal.
 - That every line, every log, `--grace` and `--gap` reach the proved functions, and that `main` exits with the code that `report` chose.
-- The count of late inputs that matched, how many frames after a divergence agree, the hints about its cause, and that no input is blamed twice.
+- The count of late inputs that matched, how many frames after a divergence agree, the other hints about its cause, and that no input is blamed twice.
 - All that's printed.
 
 Besides examples, the tests compare the analysis and the refusals with slow models, on random logs and on damaged files. They play matches in a toy rollback engine, with planted bugs, interrupted replays and cut logs, and compare the corrections with what that engine drew. A script runs a long match through the built program. None of the logs came from a real game.

@@ -186,6 +186,8 @@ fn have_same_checksum(machines: [Settled], diverged: Int, frame: Int) -> Bool {
 }
 
 fn have_same_inputs(machines: [Settled], diverged: Int, frame: Int) -> Bool {
+  claim result == not ran_differently(machines, diverged, frame)
+
   all_alike(
     machines,
     diverged,
@@ -203,6 +205,29 @@ spec fn is_shared(machines: [Settled], diverged: Int, frame: Int) -> Bool {
   every machine in machines {
     if has_settled(machine, diverged) { has_settled(machine, frame) }
   }
+}
+
+// Two parties to the divergence settled the frame, and ran it with different inputs.
+spec fn ran_differently(machines: [Settled], diverged: Int, frame: Int) -> Bool {
+  any a in machines {
+    any b in machines {
+      has_settled(a, diverged)
+        and has_settled(a, frame)
+        and has_settled(b, diverged)
+        and has_settled(b, frame)
+        and final_inputs(a, frame) != final_inputs(b, frame)
+    }
+  }
+}
+
+proof fn difference_is_compared(machines: [Settled], diverged: Int, frame: Int) {
+  require ran_differently(machines, diverged, frame)
+  claim is_compared(machines, frame)
+}
+
+spec fn final_inputs(machine: Settled, frame: Int) -> [Text] {
+  run = machine.timeline.frames.get(frame - machine.timeline.first_frame)?.latest else return []
+  run.inputs.map(used => used.value)
 }
 
 // The frames that every party to the divergence has settled, as a start and an end.
@@ -278,6 +303,18 @@ pub fn compare(machines: [Settled], tail: Int) -> Verdict {
     }
   }
 
+  // The hint names the latest frame, up to the divergence, that ran with different inputs.
+  claim if result is :diverged(found) {
+    (if found.input_mismatch is some(last) {
+      last <= found.frame and ran_differently(machines, found.frame, last)
+    })
+      and every frame: Int {
+        if frame <= found.frame and ran_differently(machines, found.frame, frame) {
+          found.input_mismatch is some(last) and frame <= last
+        }
+      }
+  }
+
   compared = compared_frames(machines)
   frame = first_disagreement(machines) else {
     if compared.is_empty() { return :nothing_compared }
@@ -290,6 +327,12 @@ pub fn compare(machines: [Settled], tail: Int) -> Verdict {
   }
 
   proof disagreement_is_compared(machines, frame)
+  prove every other: Int {
+    if ran_differently(machines, frame, other) { is_compared(machines, other) }
+  } by {
+    difference_is_compared(machines, frame, other)
+  }
+
   (start, end) = shared_frames(machines, frame)
   later = compared.filter(other => frame < other < end)
   :diverged(Divergence {

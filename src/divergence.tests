@@ -52,6 +52,17 @@ test "logs with no settled frame in common don't count as agreeing" {
     == :nothing_compared
 }
 
+test "the latest frame with different inputs is named, up to the divergence" {
+  var log = ""
+  for frame, checksum in "a b x y".words().list() {
+    log.add("input {frame} ann L; input {frame} bob {if frame == 2 { "R" } else { "U" }};")
+    log.add("simulate {frame} {checksum};")
+  }
+
+  expect compare([machine("a b c d"), machine("", then: log)], tail: 0)
+    is :diverged(Divergence { frame: 2, input_mismatch: some(1), .. })
+}
+
 test "inputs that differ are found, even if the checksums differ only later" {
   other = machine(
     "a",
