@@ -61,7 +61,6 @@ proof fn counts_uncompared(machines: [Settled], all: [Int]) {
   require every frame: Int { all.has(frame) == is_uncompared(machines, frame) }
   claim every limit: Int { too_many_uncompared(machines, limit) == (all.size > limit) }
 
-  prove every frame in all { is_uncompared(machines, frame) }
   prove every frames: [Int] {
     if frames.all_distinct(frame => frame)
         and every frame in frames { is_uncompared(machines, frame) } {
@@ -128,6 +127,7 @@ fn overlap(spans: [(Int, Int)]) -> List<Int> {
 
   var counts = Map<Int, Int>()
   for at, (start, end) in spans {
+    // Each frame's count is that of the spans so far that cover it.
     invariant every any_frame: Int {
       (counts.get(any_frame) else 0) == spans[..at].count(done => done.0 <= any_frame < done.1)
     }
@@ -218,11 +218,6 @@ spec fn ran_differently(machines: [Settled], diverged: Int, frame: Int) -> Bool 
         and final_inputs(a, frame) != final_inputs(b, frame)
     }
   }
-}
-
-proof fn difference_is_compared(machines: [Settled], diverged: Int, frame: Int) {
-  require ran_differently(machines, diverged, frame)
-  claim is_compared(machines, frame)
 }
 
 spec fn final_inputs(machine: Settled, frame: Int) -> [Text] {
@@ -329,8 +324,6 @@ pub fn compare(machines: [Settled], tail: Int) -> Verdict {
   proof disagreement_is_compared(machines, frame)
   prove every other: Int {
     if ran_differently(machines, frame, other) { is_compared(machines, other) }
-  } by {
-    difference_is_compared(machines, frame, other)
   }
 
   (start, end) = shared_frames(machines, frame)
