@@ -128,3 +128,12 @@ test "a last line is ignored exactly if more bytes could make it an object" (see
   outcome = read_lines([concat([start_line(1)]), line])
   expect (outcome == :accepted([0], [2])) == can_be_completed(line.trim())
 }
+
+test "a last line is refused if its very last byte is out of place" {
+  before = `{"a":` + each("", "t", "1", "1.", "[", "\{", `"b`, `"\`, `"\u0`, `"b"`)
+  for byte in u8(1)..=255 {
+    line = concat([before, [byte]])
+    is_ignored = read_lines([concat([start_line(1)]), line]) == :accepted([0], [2])
+    expect (line, is_ignored) == (line, can_be_completed(line.trim()))
+  }
+}
