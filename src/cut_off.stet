@@ -17,6 +17,8 @@ fn begins_an_object(line: [u8]) -> Bool {
 }
 
 fn ends_too_soon(text: [u8]) -> Bool {
+  // The parser gives the same error for a string that ends in a control character.
+  if text.last() is some(byte) and byte < ' ' { return false }
   _ = json.parse(text) catch e { return e.cause == :not_json and e.offset == text.size }
   false
 }
