@@ -89,7 +89,7 @@ test "a cut-off line with an event run on to it is refused, wherever the cut is"
   expect read_lines([concat([start_line(1)]), joined]) == :refused(2)
 }
 
-// Searches for a way to go on that makes the line an object, if it's at most four levels deep.
+// Searches for a way to go on that makes the line an object, if it's at most five levels deep.
 fn can_be_completed(line: [u8]) -> Bool {
   if not line.trim().starts_with(`{`) { return false }
   var values: List<List<u8>> = [
@@ -104,7 +104,8 @@ fn can_be_completed(line: [u8]) -> Bool {
     for at in 0..value.size { values.push(concat([value[at..]])) }
   }
 
-  closers = "} }} ]} }}} ]}} }]} ]]} }}}} ]}}} }]}} ]]}} }}]} ]}]} }]]} ]]]}".words().list()
+  var closers: List<Text> = ["}"]
+  for at in 0..15 { closers.append(["}" + closers[at], "]" + closers[at]]) }
   options = json.Options { allow_duplicates: true }
   for value in values {
     for member in ["", ":0"] {
