@@ -5,7 +5,6 @@
 - **Is a frame settled if its wrong guess was never replayed?** Its inputs are all confirmed, but the log may just have ended before the rewind. We hold it back until the machine has shown more than `--grace` new frames since the real input came. After that it's compared, since a missed rewind is a real way to diverge.
 - **Does a disagreement that heals count as "lasting"?** We take lasting to mean that no rewind removed it. So it's reported even if later frames agree, and the report says that they do.
 - **Can a log begin in the middle of play?** We take the state before its first frame to be confirmed. If it was really built on a wrong guess, the rewind that mends it is refused, and a log that ends before that rewind shows a false divergence at its first frame. The alternative is for the start line to say which frames were confirmed.
-- **Should zero bytes with a start line run on to them be forgiven?** `cat` makes such a line from a log that ends in zero bytes. We refuse it, as we do a cut-off line with a start line run on to it. The alternative is to end the earlier log at the last zero byte.
 
 ## Rules that must always hold
 1. An ordinary rewind is never reported as a divergence. A frame's checksum is compared only if its inputs, and those of every frame before it, were all confirmed, and no rewind of it is still due.
@@ -16,6 +15,9 @@
 6. A log that contradicts itself is refused, with its file and line, and gets no verdict.
 7. `report` never exits with 0 if more than `--tail` frames that two machines showed went uncompared.
 8. A whole event is never dropped: it counts, or the log is refused.
+9. `summary` counts every visible correction under exactly one cause, so the causes add up to the corrections that `report` lists, whatever `--top` and `--gap` are.
+10. `summary` never gives another verdict or exit code than `report`.
+11. A player whose late inputs all matched the guess is never named as a cause.
 
 ## Other rules
 - A frame's first simulation counts as seen, even if the game was catching up and didn't draw it.
@@ -33,4 +35,8 @@
 - A frame counts toward `--tail` only if no two machines settled it. So a match can pass though one of three machines settled little, and frames that only one machine showed never count.
 - A divergence's details are about the machines that settled its frame. The last agreed frame and the later frames are ones that all of those settled, and only their inputs are compared.
 - The report says to suspect the simulation only if those machines agreed on the frame before, and their inputs match.
+- In `summary`, lateness is a count of frames, so it has commas, as in "worst 1,200".
+- `summary` counts an input as late even if its frame never settled. One that never came isn't late, and nor is one for a frame before the log's first.
+- A machine's compared frames include those at and after a divergence.
+- Names are put in order by their bytes as logged, before control characters are replaced. Two names that then look alike are still counted apart.
 - Frame numbers are below 2^53.
