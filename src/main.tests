@@ -489,6 +489,15 @@ test "each log in a file may have crashed, but only at its end" with scenarios {
   })
 }
 
+test "zero bytes with a start line run on are refused" with scenarios {
+  joined = log_text("ann", two_frames("N", "b")) + "\u{0}\u{0}" + log_text("bob", "")
+  with_logs(() => {
+    outcome = run_command("report -", input: joined)
+    expect (outcome.exit_code, outcome.stdout) == (2, "")
+    expect outcome.stderr.starts_with("diverged: -:8: must be JSON")
+  })
+}
+
 test "a whole last event with junk after it is refused" with scenarios {
   with_logs(() => {
     write_file("ann", log_text("ann", two_frames("N", "b")))
