@@ -8,6 +8,7 @@ import ./frame_table
 import ./logs { BadLine, LogFile }
 import ./report
 import ./settling { Settled }
+import ./summary
 import ./timeline { Timeline }
 
 // Finds where the machines in an online match diverged, from their rollback logs.
@@ -17,8 +18,9 @@ data Options {
 }
 
 type Command =
-  | report(logs: LogFiles, ReportOptions)  // give the first divergence, and each machine's bursts
-  | frames(logs: LogFiles, FramesOptions)  // list what each machine first showed, and what stood
+  | report(logs: LogFiles, ReportOptions)   // give the first divergence, and each machine's bursts
+  | summary(logs: LogFiles, ReportOptions)  // give the verdict, and sum up the match
+  | frames(logs: LogFiles, FramesOptions)   // list what each machine first showed, and what stood
 
 data ReportOptions {
   gap: FrameCount = 15,    // corrections this many frames apart, or fewer, are in one burst
@@ -86,7 +88,7 @@ fn print(text: Str) {
   io.with_stdout(add => add(text)) catch e { fail Trouble { message: "output was lost: {e}" } }
 }
 
-// What a script may conclude from the exit code of `report`.
+// What a script may conclude from the exit code of `report` or `summary`.
 spec fn is_right_exit_code(code: u8, machines: [Settled], tail: Int) -> Bool {
   if any frame: Int { divergence.disagree(machines, frame) } {
     code == 1
@@ -102,6 +104,14 @@ fn print_report(machines: [Settled], options: ReportOptions) -> u8 {
 
   verdict = divergence.compare(machines, options.tail)
   print(report.render(verdict, machines, options.gap))
+  exit_code(verdict)
+}
+
+fn print_summary(machines: [Settled], options: ReportOptions) -> u8 {
+  claim if succeeds { is_right_exit_code(result, machines, options.tail) }
+
+  verdict = divergence.compare(machines, options.tail)
+  print(summary.render(verdict, machines))
   exit_code(verdict)
 }
 
@@ -123,7 +133,7 @@ fn list_frames(machines: [Settled], options: FramesOptions) -> u8 {
 }
 
 fn run(options: Options) -> u8 {
-  claim if succeeds and options.command is :report(_, wanted) {
+  claim if succeeds and options.command is :report(_, wanted) | :summary(_, wanted) {
     any read_machines(_, grace) returned machines {
       grace == options.grace and is_right_exit_code(result, machines, wanted.tail)
     }
@@ -131,6 +141,7 @@ fn run(options: Options) -> u8 {
 
   match options.command {
     :report(names, wanted) => print_report(read_machines(names, options.grace), wanted)
+    :summary(names, wanted) => print_summary(read_machines(names, options.grace), wanted)
     :frames(names, wanted) => list_frames(read_machines(names, options.grace), wanted)
   }
 }

@@ -93,7 +93,7 @@ test "a contradiction after a divergence still gets no verdict" with scenarios {
   bad = each(Contradictory.all)
   with_logs(() => {
     write_file("cat", log_text("cat", ann_log.replace("a0", "zz") + bad.lines))
-    expect run_command("report bob cat") == refusal("cat:14: {bad.message}")
+    expect run_command("{each("report", "summary")} bob cat") == refusal("cat:14: {bad.message}")
   })
 }
 
@@ -411,12 +411,37 @@ test "the tail is 120 frames, unless it's given as 0 or more" with scenarios {
   })
 }
 
+test "summary has report's verdict, exit code and overview of each machine" with scenarios {
+  (args, exit_code) = each(
+    ("ann bob", u8(0)),
+    ("cat bob idle", u8(3)),
+    ("cat bob --grace 0", u8(1)),
+    ("ann dan --tail 1", u8(0)),
+    ("ann dan --tail 0", u8(3)),
+  )
+  missed = "input 0 ann L; guess 0 bob U; simulate 0 z0; input 0 bob N; {quiet_frames(1, 1)}"
+  with_logs(() => {
+    write_file("cat", log_text("cat", missed))
+    write_file("dan", log_text("dan", ann_log))
+    write_file("idle", log_text("idle", ""))
+    full = run_command("report {args}")
+    brief = run_command("summary {args}")
+    expect (full.exit_code, brief.exit_code) == (exit_code, exit_code)
+    expect brief.stdout.cut_text("\n\n").0 == full.stdout.cut_text("\n\n").0
+
+    overview = full.stdout.lines()
+      .filter(line => not ["  Burst", "    At", "      "].any(start => line.starts_with(start)))
+    expect brief.stdout.lines().filter(line => overview.has(line) and line != "")
+      == overview.filter(line => line != "")
+  })
+}
+
 test "a log can't control the terminal" with scenarios {
   escape = "\u{1b}"
   hostile = log_text("{escape}[2J", "input 0 ann {escape}; input 0 bob N; simulate 0 {escape}")
   with_logs(() => {
     outcome = run_command(
-      each("report ann -", "frames -", "report - cat"),
+      each("report ann -", "summary ann -", "frames -", "report - cat"),
       input: hostile + each("", hostile),
     )
     expect not (outcome.stdout + outcome.stderr).contains(escape)

@@ -4,7 +4,7 @@ import printf
 import ./corrections { Burst, Correction }
 import ./divergence { Divergence, Verdict }
 import ./settling { Holdup, Settled }
-import ./timeline { Timeline }
+import ./timeline { Replay, Timeline }
 
 pub fn render(verdict: Verdict, machines: [Settled], gap: Int) -> Text {
   var lines = verdict_lines(verdict, machines)
@@ -13,7 +13,11 @@ pub fn render(verdict: Verdict, machines: [Settled], gap: Int) -> Text {
     lines.append(machine_lines(machine, gap))
   }
 
-  // Names and checksums come from players' machines, and mustn't control the terminal.
+  printable(lines)
+}
+
+// Names and checksums come from players' machines, and mustn't control the terminal.
+pub fn printable(lines: [Text]) -> Text {
   lines.map(line => printf.replace_control_chars(line) + "\n").join("")
 }
 
@@ -29,7 +33,7 @@ fn frames_text(frames: [Int]) -> Text {
   "{frames.size.with_commas()} of {span(first, last)}"
 }
 
-fn verdict_lines(verdict: Verdict, machines: [Settled]) -> List<Text> {
+pub fn verdict_lines(verdict: Verdict, machines: [Settled]) -> List<Text> {
   match verdict {
     :agreed(frames) => ["No divergence in {frames_text(frames)}, settled on two or more machines."]
     :too_little_compared(frames, uncompared) => [
@@ -101,6 +105,14 @@ fn input_text(machine: Settled, frame: Int, player: Int) -> Text {
 }
 
 fn machine_lines(machine: Settled, gap: Int) -> List<Text> {
+  replays = machine.timeline.replays()
+  visible = corrections.visible_corrections(replays)
+  overview_lines(machine, replays, visible)
+    + corrections.bursts(visible, gap).flat_map(burst => burst_lines(burst, machine.timeline))
+}
+
+// A machine's lines down to its rewinds.
+pub fn overview_lines(machine: Settled, replays: [Replay], visible: [Correction]) -> List<Text> {
   rebuilt = machine.timeline
   if rebuilt.frames.is_empty() { return ["Machine {rebuilt.machine} showed no frames."] }
 
@@ -111,14 +123,11 @@ fn machine_lines(machine: Settled, gap: Int) -> List<Text> {
     lines.push("  Frame {machine.end} isn't settled: {holdup_text(holdup, rebuilt)}.")
   }
 
-  replays = rebuilt.replays()
-  visible = corrections.visible_corrections(replays)
   late = rebuilt.late_inputs.with_noun("late input")
   lines.push("  {late}, of which {rebuilt.right_guesses().with_commas()} matched the guess")
   lines.push(
     "  {replays.size.with_noun("rewind")}, of which {visible.size.with_commas()} changed what was shown"
   )
-  for burst in corrections.bursts(visible, gap) { lines.append(burst_lines(burst, rebuilt)) }
 
   lines
 }
