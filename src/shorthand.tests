@@ -18,9 +18,16 @@ pub fn events_of(log: Str) -> List<Event> {
   })
 }
 
-// Rebuilds one machine's side of a match between ann and bob.
-pub fn rebuild(log: Str, machine: Str = "ann", first_frame: Int = 0) -> Timeline {
-  var rebuilt = Timeline(events.Start { machine, players: ["bob", "ann"], first_frame })
+fn names(players: Str) -> List<events.Word> { players.words().map(name => events.Word(name)) }
+
+// Rebuilds one machine's side of a match, which is between ann and bob unless others are named.
+pub fn rebuild(
+  log: Str,
+  machine: Str = "ann",
+  first_frame: Int = 0,
+  players: Str = "bob ann",
+) -> Timeline {
+  var rebuilt = Timeline(events.Start { machine, players: names(players), first_frame })
   for event in events_of(log) { rebuilt.apply(event) }
   rebuilt
 }

@@ -1,16 +1,40 @@
 // Words the summary: the report's verdict, and then a few lines that sum up each machine's match.
-import ./corrections
+import ./causes { Cause }
+import ./corrections { Correction }
 import ./divergence { Verdict }
 import ./report
 import ./settling { Settled }
 
 pub fn render(verdict: Verdict, machines: [Settled]) -> Text {
-  var lines = report.verdict_lines(verdict, machines)
+  var all_visible = List<Correction>(), sections = List<Text>()
   for machine in machines {
     replays = machine.timeline.replays()
-    lines.push("")
-    lines.append(report.overview_lines(machine, replays, corrections.visible_corrections(replays)))
+    visible = corrections.visible_corrections(replays)
+    sections.push("")
+    sections.append(report.overview_lines(machine, replays, visible))
+    if not machine.timeline.frames.is_empty() { sections.append(detail_lines(machine, visible)) }
+    all_visible.append(visible)
   }
 
-  report.printable(lines)
+  // Every machine has the same players, in the same order.
+  totals = ["", "All machines: {all_visible.size.with_noun("correction")}"]
+    + cause_lines(all_visible, machines[0].timeline.players, indent: "  ")
+  report.printable(report.verdict_lines(verdict, machines) + totals + sections)
+}
+
+fn detail_lines(machine: Settled, visible: [Correction]) -> List<Text> {
+  cause_lines(visible, machine.timeline.players, indent: "    ")
+}
+
+fn cause_lines(visible: [Correction], players: [Text], indent: Str) -> List<Text> {
+  causes.count_by_cause(visible)
+    .map(tally => "{indent}{tally.count.with_commas()} {cause_text(tally.cause, players)}")
+}
+
+fn cause_text(cause: Cause, players: [Text]) -> Text {
+  match cause {
+    :alone(player) => "from {players[player]} alone"
+    :several => "from several players"
+    :unexplained => "that no late input explains"
+  }
 }

@@ -1,0 +1,64 @@
+import ./shorthand { rebuild }
+import ./timeline { Timeline }
+
+// What the summary says about these machines, line by line.
+fn lines_of(timelines: [Timeline]) -> List<Text> {
+  machines = timelines.map(rebuilt => settling.settle(rebuilt, 10))
+  render(divergence.compare(machines, tail: 120), machines).lines().map(line => Text(line))
+}
+
+// Each frame is shown on guesses, and corrected at once. Its entry lists whose guesses were wrong.
+fn corrected(machine: Str, players: Str, wrong_by_frame: [Str]) -> Timeline {
+  var log = ""
+  for frame, wrong in wrong_by_frame {
+    for player in players.words() { log.add("guess {frame} {player} N;") }
+    log.add("simulate {frame} guessed;")
+    for player in players.words() {
+      log.add("input {frame} {player} {if wrong.words().has(player) { "R" } else { "N" }};")
+    }
+
+    log.add("rewind {frame}; simulate {frame} real;")
+  }
+
+  rebuild(log, machine, players: players)
+}
+
+test "players are listed by most corrections and then by their names' bytes, before other causes" {
+  wrong: List<Str> = [
+    "", "", "", "", "ann Zed", "ann émil", "Zed bob", "émil", "ann", "Zed", "bob", "bob",
+  ]
+  expect lines_of([corrected("tv", "émil bob idle ann Zed", wrong)])[2..10] == [
+    "All machines: 12 corrections",
+    "  2 from bob alone",
+    "  1 from Zed alone",
+    "  1 from ann alone",
+    "  1 from émil alone",
+    "  3 from several players",
+    "  4 that no late input explains",
+    "",
+  ]
+}
+
+test "the machines' causes add up, whatever order their logs list the players in" {
+  lines = lines_of([
+    corrected("one", "ann bob", ["ann", "ann", "bob"]),
+    corrected("two", "bob ann", ["bob", "bob"]),
+  ])
+  expect lines[2..6]
+    == ["All machines: 5 corrections", "  3 from bob alone", "  2 from ann alone", ""]
+  expect lines.filter(line => line.starts_with("    ") and line.ends_with("alone"))
+    == ["    2 from ann alone", "    1 from bob alone", "    2 from bob alone"]
+}
+
+test "several inputs of one player are one cause" {
+  log = """
+    input 0 ann L; guess 0 bob N; simulate 0 a; input 1 ann L; guess 1 bob N; simulate 1 b;
+    input 0 bob R; input 1 bob R; rewind 0; simulate 0 x; simulate 1 y
+    """
+  expect lines_of([rebuild(log)])[2..5] == ["All machines: 1 correction", "  1 from bob alone", ""]
+}
+
+test "a machine that showed no frames gets one line, even if it rewound" {
+  expect lines_of([rebuild(each("", "input 0 bob N; rewind 0"))])[1..]
+    == ["", "All machines: 0 corrections", "", "Machine ann showed no frames."]
+}
