@@ -154,6 +154,30 @@ fn compared_frames(machines: [Settled]) -> List<Int> {
   overlap(machines.map(machine => (Int(machine.timeline.first_frame), machine.end)))
 }
 
+// For each machine, how many of its settled frames at least one other machine has settled too.
+pub fn compared_counts(machines: [Settled]) -> List<Int> {
+  claim result.size == machines.size
+  claim every at, machine in machines {
+    result[at] == range_list(machine.timeline.first_frame, machine.end)
+      .count(frame => is_compared(machines, frame))
+  }
+
+  compared = Set.of(compared_frames(machines))
+  machines.map(machine => count_settled(machine, compared))
+}
+
+fn count_settled(machine: Settled, frames: Set<Int>) -> Int {
+  claim result
+    == range_list(machine.timeline.first_frame, machine.end).count(frame => frames.has(frame))
+
+  var count = 0
+  for frame in machine.timeline.first_frame..machine.end {
+    if frames.has(frame) { count += 1 }
+  }
+
+  count
+}
+
 // How many frames at least two machines showed, other than those that were compared.
 fn count_uncompared(machines: [Settled], compared: Set<Int>) -> Int {
   proved require every frame: Int { compared.has(frame) == is_compared(machines, frame) }

@@ -71,3 +71,10 @@ test "inputs that differ are found, even if the checksums differ only later" {
   expect compare([machine("a b c"), other], tail: 0)
     is :diverged(Divergence { frame: 2, input_mismatch: some(1), .. })
 }
+
+test "a machine's compared frames are those that another settled too, even after a divergence" {
+  unsettled = machine("", then: "input 0 ann L; guess 0 bob R; simulate 0 a")
+  machines = [machine("a b c d e"), machine("a x"), machine("d e f", first_frame: 3), unsettled]
+  expect compared_counts(machines) == [4, 2, 2, 0]
+  expect compared_counts([machine("a b")]) == [0]
+}

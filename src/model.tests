@@ -284,6 +284,18 @@ test "the verdict matches the model" (seed: u64) {
   }
 }
 
+test "each machine's compared frames match the model" (seed: u64) {
+  var rng = random.new(seed), logs = List<Log>()
+  for _ in 0..1 + rng.below(4) { logs.push(random_log(edit rng)) }
+  counts = divergence.compared_counts(logs.map(log => log.analyze(0)))
+  for at, log in logs {
+    others = logs[..at] + logs[at + 1..]
+    expect counts[at] == List
+      .filled_by(61, frame => frame)
+      .count(frame => log.is_settled(frame, 0) and others.any(other => other.is_settled(frame, 0)))
+  }
+}
+
 test "a line is refused, with its number, exactly if the model refuses it" (seed: u64) {
   var rng = random.new(seed), file = LogFile([])
   log = random_log(edit rng)

@@ -7,12 +7,16 @@ import ./settling { Settled }
 
 pub fn render(verdict: Verdict, machines: [Settled]) -> Text {
   var all_visible = List<Correction>(), sections = List<Text>()
-  for machine in machines {
+  compared = divergence.compared_counts(machines)
+  for at, machine in machines {
     replays = machine.timeline.replays()
     visible = corrections.visible_corrections(replays)
     sections.push("")
     sections.append(report.overview_lines(machine, replays, visible))
-    if not machine.timeline.frames.is_empty() { sections.append(detail_lines(machine, visible)) }
+    if not machine.timeline.frames.is_empty() {
+      sections.append(detail_lines(machine, visible, compared[at]))
+    }
+
     all_visible.append(visible)
   }
 
@@ -22,8 +26,9 @@ pub fn render(verdict: Verdict, machines: [Settled]) -> Text {
   report.printable(report.verdict_lines(verdict, machines) + totals + sections)
 }
 
-fn detail_lines(machine: Settled, visible: [Correction]) -> List<Text> {
+fn detail_lines(machine: Settled, visible: [Correction], compared: Int) -> List<Text> {
   cause_lines(visible, machine.timeline.players, indent: "    ")
+    + ["  {compared.with_noun("frame")} compared with another machine"]
 }
 
 fn cause_lines(visible: [Correction], players: [Text], indent: Str) -> List<Text> {

@@ -62,3 +62,15 @@ test "a machine that showed no frames gets one line, even if it rewound" {
   expect lines_of([rebuild(each("", "input 0 bob N; rewind 0"))])[1..]
     == ["", "All machines: 0 corrections", "", "Machine ann showed no frames."]
 }
+
+test "a machine that the verdict never checked has no compared frames" {
+  unchecked = rebuild("input 0 ann N; guess 0 bob N; simulate 0 real", "tv")
+  lines =
+    lines_of([corrected("ann", "ann bob", ["", ""]), corrected("bob", "ann bob", [""]), unchecked])
+  expect lines[0].starts_with("No divergence in frame 0")
+  expect lines.filter(line => line.contains("compared")) == [
+    "  1 frame compared with another machine",
+    "  1 frame compared with another machine",
+    "  0 frames compared with another machine",
+  ]
+}
