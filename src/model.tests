@@ -5,6 +5,7 @@ import random
 import ./corrections
 import ./divergence
 import ./events { Event }
+import ./lateness { Lateness }
 import ./logs { BadLine, LogFile }
 import ./settling { Settled }
 import ./timeline { Timeline }
@@ -233,6 +234,38 @@ test "one machine's frames and corrections match the model" (seed: u64) {
   late = log.late_inputs()
   expect machine.timeline.late_inputs == late.size
   expect machine.timeline.right_guesses() == late.count(is_match => is_match)
+}
+
+// The least lateness that at least this many in 100 of the delays are within.
+fn least_within(delays: [Int], percent: Int) -> Int {
+  var limit = 0
+  while 100 * delays.count(delay => delay <= limit) < percent * delays.size { limit += 1 }
+  limit
+}
+
+fn Log.lateness(self, player: Int) -> Lateness? {
+  var delays = List<Int>()
+  for frame in @first_frame..@shown_end() {
+    arrival = @arrival(frame, players[player]) else continue
+    if @runs(frame)[0] < arrival { delays.push(@before(arrival).shown_end() - frame) }
+  }
+
+  Lateness {
+    player,
+    inputs: delays.size,
+    blamed: @visible_corrections().sum(found => found.2.count(slot => slot.1 == player)),
+    median: least_within(delays, 50),
+    p95: least_within(delays, 95),
+    worst: try delays.max(),
+  }
+}
+
+test "each player's lateness matches the model" (seed: u64) {
+  var rng = random.new(seed)
+  log = random_log(edit rng)
+  rebuilt = log.analyze(0).timeline
+  expect lateness.by_player(rebuilt, corrections.visible_corrections(rebuilt.replays()))
+    == [0, 1].filter_map(player => log.lateness(player))
 }
 
 // How many different checksums these machines settled the frame with.

@@ -2,6 +2,7 @@
 import ./causes { Cause }
 import ./corrections { Correction }
 import ./divergence { Verdict }
+import ./lateness { Lateness }
 import ./report
 import ./settling { Settled }
 
@@ -27,8 +28,10 @@ pub fn render(verdict: Verdict, machines: [Settled]) -> Text {
 }
 
 fn detail_lines(machine: Settled, visible: [Correction], compared: Int) -> List<Text> {
-  cause_lines(visible, machine.timeline.players, indent: "    ")
+  players = machine.timeline.players
+  cause_lines(visible, players, indent: "    ")
     + ["  {compared.with_noun("frame")} compared with another machine"]
+    + lateness.by_player(machine.timeline, visible).map(found => lateness_line(found, players))
 }
 
 fn cause_lines(visible: [Correction], players: [Text], indent: Str) -> List<Text> {
@@ -42,4 +45,10 @@ fn cause_text(cause: Cause, players: [Text]) -> Text {
     :several => "from several players"
     :unexplained => "that no late input explains"
   }
+}
+
+fn lateness_line(found: Lateness, players: [Text]) -> Text {
+  "  {players[found.player]}: {found.inputs.with_noun("late input")}, {found.blamed.with_commas()} blamed;"
+    + " frames late: median {found.median.with_commas()}, 95% {found.p95.with_commas()},"
+    + " worst {found.worst.with_commas()}"
 }

@@ -74,3 +74,12 @@ test "a machine that the verdict never checked has no compared frames" {
     "  0 frames compared with another machine",
   ]
 }
+
+test "each player with a late input has a line, in order of name, whether blamed or not" {
+  lines = lines_of([corrected("tv", "cat ann Zed", ["cat", "cat ann"])])
+  expect lines.filter(line => line.contains("frames late")) == [
+    "  Zed: 2 late inputs, 0 blamed; frames late: median 1, 95% 1, worst 1",
+    "  ann: 2 late inputs, 1 blamed; frames late: median 1, 95% 1, worst 1",
+    "  cat: 2 late inputs, 2 blamed; frames late: median 1, 95% 1, worst 1",
+  ]
+}
