@@ -128,3 +128,27 @@ pub fn bursts(corrections: [Correction], gap: Int) -> List<Burst> {
 
   found
 }
+
+// A burst's worst correction changed this many frames.
+spec fn has_depth(burst: Burst, depth: Int) -> Bool {
+  (any correction in burst { correction.changed.size == depth })
+    and every correction in burst { correction.changed.size <= depth }
+}
+
+// The correction that changed the most frames, and the earliest of those if they tie.
+pub fn worst_of(burst: Burst) -> read Correction {
+  proved require burst.size > 0
+  claim has_depth(burst, result.changed.size)
+  claim burst.first_where(correction => correction.changed.size == result.changed.size) == result
+
+  burst.max_by(correction => correction.changed.size) else panic("a burst isn't empty")
+}
+
+// Puts the bursts with the deepest corrections first, and of those the ones with more corrections.
+// The sort is stable, so those that still tie stay in the order that they came.
+pub fn worst_first(found: [Burst]) -> List<Burst> {
+  proved require every burst in found { burst.size > 0 }
+  claim is_permutation(result, found)
+
+  found.sorted_by(burst => (-worst_of(burst).changed.size, -burst.size))
+}

@@ -60,3 +60,27 @@ test "a burst ends when the next correction is more than the gap away" {
   expect bursts(corrections, 6).map(burst => burst.size) == [4]
   expect bursts([], 5) == []
 }
+
+// A burst that begins at this frame, whose corrections each changed this many frames.
+fn burst_at(first: Int, depths: [Int]) -> Burst {
+  List.filled_by(depths.size, at => Correction {
+    screen_frame: first + at,
+    changed: List.filled_by(depths[at], frame => frame),
+    blamed: [],
+  })
+}
+
+test "a burst's worst correction changed the most frames, and is the earliest that did" {
+  expect worst_of(burst_at(10, [1, 3, 2, 3])).screen_frame == 11
+}
+
+test "bursts rank by their worst correction, then by more corrections, then by which came first" {
+  found = [
+    burst_at(10, [1, 1, 1]),
+    burst_at(20, [2]),
+    burst_at(30, [1, 2]),
+    burst_at(40, [2]),
+    burst_at(50, [3]),
+  ]
+  expect worst_first(found).map(burst => burst[0].screen_frame) == [50, 30, 20, 40, 10]
+}

@@ -18,13 +18,18 @@ data Options {
 }
 
 type Command =
-  | report(logs: LogFiles, ReportOptions)   // give the first divergence, and each machine's bursts
-  | summary(logs: LogFiles, ReportOptions)  // give the verdict, and sum up the match
-  | frames(logs: LogFiles, FramesOptions)   // list what each machine first showed, and what stood
+  | report(logs: LogFiles, ReportOptions)  // give the first divergence, and each machine's bursts
+  // give the verdict, and sum up the match
+  | summary(logs: LogFiles, ReportOptions, SummaryOptions)
+  | frames(logs: LogFiles, FramesOptions)  // list what each machine first showed, and what stood
 
 data ReportOptions {
   gap: FrameCount = 15,    // corrections this many frames apart, or fewer, are in one burst
   tail: FrameCount = 120,  // give no verdict if more frames than this couldn't be compared
+}
+
+data SummaryOptions {
+  top: BurstCount = 3,  // list this many of each machine's worst bursts
 }
 
 data FramesOptions {
@@ -35,10 +40,13 @@ data FramesOptions {
 
 type LogFiles = List<cli.FileOrDash> where it.size > 0
 type FrameCount = Int where it >= 0
+type BurstCount = Int where it >= 0
 
 Options is cli.Cli { command as "COMMAND", grace as "--grace FRAMES" }
 
 ReportOptions is cli.Cli { gap as "--gap FRAMES", tail as "--tail FRAMES" }
+
+SummaryOptions is cli.Cli { top as "--top COUNT" }
 
 FramesOptions is cli.Cli {
   machine as "--machine NAME", from as "--from FRAME", to as "--to FRAME"
@@ -107,11 +115,11 @@ fn print_report(machines: [Settled], options: ReportOptions) -> u8 {
   exit_code(verdict)
 }
 
-fn print_summary(machines: [Settled], options: ReportOptions) -> u8 {
+fn print_summary(machines: [Settled], options: ReportOptions, top: BurstCount) -> u8 {
   claim if succeeds { is_right_exit_code(result, machines, options.tail) }
 
   verdict = divergence.compare(machines, options.tail)
-  print(summary.render(verdict, machines))
+  print(summary.render(verdict, machines, options.gap, top))
   exit_code(verdict)
 }
 
@@ -133,7 +141,7 @@ fn list_frames(machines: [Settled], options: FramesOptions) -> u8 {
 }
 
 fn run(options: Options) -> u8 {
-  claim if succeeds and options.command is :report(_, wanted) | :summary(_, wanted) {
+  claim if succeeds and options.command is :report(_, wanted) | :summary(_, wanted, _) {
     any read_machines(_, grace) returned machines {
       grace == options.grace and is_right_exit_code(result, machines, wanted.tail)
     }
@@ -141,7 +149,8 @@ fn run(options: Options) -> u8 {
 
   match options.command {
     :report(names, wanted) => print_report(read_machines(names, options.grace), wanted)
-    :summary(names, wanted) => print_summary(read_machines(names, options.grace), wanted)
+    :summary(names, wanted, listing) =>
+      print_summary(read_machines(names, options.grace), wanted, listing.top)
     :frames(names, wanted) => list_frames(read_machines(names, options.grace), wanted)
   }
 }

@@ -305,8 +305,26 @@ test "the gap is 15 frames, unless it's given" with scenarios {
   log = "{quiet_frames(0, 1)} rewind 0; simulate 0 x; {quiet_frames(1, distance)}"
     + "rewind {distance}; simulate {distance} x"
   with_logs(() => {
-    expect run_command("report -", input: log_text("ann", log)).stdout.count("Burst of")
+    expect run_command("{each("report", "summary")} -", input: log_text("ann", log)).stdout
+        .count("Burst of")
       == burst_count
+  })
+}
+
+test "summary lists 3 bursts, unless --top is given as 0 or more" with scenarios {
+  var log = ""
+  for frame in 0..5 {
+    log.add("{quiet_frames(frame, 1)} rewind {frame}; simulate {frame} x;")
+  }
+
+  (option, listed) = each(("", 3), ("--top 0", 0), ("--top 4", 4), ("--top {Int.max_value()}", 5))
+  with_logs(() => {
+    write_file("ann", log_text("ann", log))
+    page = run_command("summary ann --gap 0 {option}").stdout
+    expect page.contains("\n  5 bursts\n") and page.count("Burst of") == listed
+    expect page.count("5 that no late input explains") == 2
+    expect run_command("summary ann --top -1").exit_code == 2
+    expect run_command("report ann --top 1").exit_code == 2
   })
 }
 

@@ -141,10 +141,13 @@ fn holdup_text(holdup: Holdup, rebuilt: Timeline) -> Text {
   }
 }
 
-fn burst_lines(burst: Burst, rebuilt: Timeline) -> List<Text> {
+pub fn burst_title(burst: Burst) -> Text {
   during = span(burst[0].screen_frame, burst[burst.size - 1].screen_frame)
-  ["  Burst of {burst.size.with_noun("correction")} at {during}"]
-    + burst.flat_map(correction => correction_lines(correction, rebuilt))
+  "Burst of {burst.size.with_noun("correction")} at {during}"
+}
+
+fn burst_lines(burst: Burst, rebuilt: Timeline) -> List<Text> {
+  ["  {burst_title(burst)}"] + burst.flat_map(correction => correction_lines(correction, rebuilt))
 }
 
 fn correction_lines(correction: Correction, rebuilt: Timeline) -> List<Text> {

@@ -1,12 +1,12 @@
 // Words the summary: the report's verdict, and then a few lines that sum up each machine's match.
 import ./causes { Cause }
-import ./corrections { Correction }
+import ./corrections { Burst, Correction }
 import ./divergence { Verdict }
 import ./lateness { Lateness }
 import ./report
 import ./settling { Settled }
 
-pub fn render(verdict: Verdict, machines: [Settled]) -> Text {
+pub fn render(verdict: Verdict, machines: [Settled], gap: Int, top: Int) -> Text {
   var all_visible = List<Correction>(), sections = List<Text>()
   compared = divergence.compared_counts(machines)
   for at, machine in machines {
@@ -16,6 +16,7 @@ pub fn render(verdict: Verdict, machines: [Settled]) -> Text {
     sections.append(report.overview_lines(machine, replays, visible))
     if not machine.timeline.frames.is_empty() {
       sections.append(detail_lines(machine, visible, compared[at]))
+      sections.append(burst_lines(corrections.bursts(visible, gap), top, machine.timeline.players))
     }
 
     all_visible.append(visible)
@@ -51,4 +52,17 @@ fn lateness_line(found: Lateness, players: [Text]) -> Text {
   "  {players[found.player]}: {found.inputs.with_noun("late input")}, {found.blamed.with_commas()} blamed;"
     + " frames late: median {found.median.with_commas()}, 95% {found.p95.with_commas()},"
     + " worst {found.worst.with_commas()}"
+}
+
+fn burst_lines(bursts: [Burst], top: Int, players: [Text]) -> List<Text> {
+  ["  {bursts.size.with_noun("burst")}"]
+    + corrections.worst_first(bursts).first_items(top).map(burst => burst_line(burst, players))
+}
+
+fn burst_line(burst: Burst, players: [Text]) -> Text {
+  worst = corrections.worst_of(burst)
+  names = causes.blamed_players(worst).map(player => players[player])
+  blame = if names.is_empty() { "unexplained" } else { "blamed on {names.join(", ")}" }
+  "    {report.burst_title(burst)}, worst at frame {worst.screen_frame}:"
+    + " {worst.changed.size.with_noun("frame")} changed, {blame}"
 }

@@ -4,7 +4,9 @@ import ./timeline { Timeline }
 // What the summary says about these machines, line by line.
 fn lines_of(timelines: [Timeline]) -> List<Text> {
   machines = timelines.map(rebuilt => settling.settle(rebuilt, 10))
-  render(divergence.compare(machines, tail: 120), machines).lines().map(line => Text(line))
+  render(divergence.compare(machines, tail: 120), machines, gap: 15, top: 3)
+    .lines()
+    .map(line => Text(line))
 }
 
 // Each frame is shown on guesses, and corrected at once. Its entry lists whose guesses were wrong.
@@ -81,5 +83,13 @@ test "each player with a late input has a line, in order of name, whether blamed
     "  Zed: 2 late inputs, 0 blamed; frames late: median 1, 95% 1, worst 1",
     "  ann: 2 late inputs, 1 blamed; frames late: median 1, 95% 1, worst 1",
     "  cat: 2 late inputs, 2 blamed; frames late: median 1, 95% 1, worst 1",
+  ]
+}
+
+test "a burst's line names only the players blamed for its worst correction" {
+  (wrong, blame) = each(("cat ann", "blamed on ann, cat"), ("", "unexplained"))
+  expect lines_of([corrected("tv", "cat bob ann", [wrong, "bob"])]).last_items(2) == [
+    "  1 burst",
+    "    Burst of 2 corrections at frames 0-1, worst at frame 0: 1 frame changed, {blame}",
   ]
 }
