@@ -1,19 +1,29 @@
 // Lets a test write a log briefly, as "input 0 ann L; guess 0 bob R; simulate 0 c0; rewind 0".
+// An input or a guess may be for a range of frames, as in "input 0-5 ann L".
 import json
 import ./events { Event }
 import ./timeline { Timeline }
 
 fn number(word: Str) -> Int { word.to_int() else panic("not a number: {word}") }
 
+fn inputs(frames: Str, player: Str, value: Str) -> List<events.Input> {
+  (first, last) = frames.cut('-')
+  List.filled_by(number(last else first) - number(first) + 1, at => events.Input {
+    frame: number(first) + at,
+    player,
+    value,
+  })
+}
+
 pub fn events_of(log: Str) -> List<Event> {
-  log.split(';').filter(step => not step.is_blank()).map(step => match step.words().list() {
-    ["input", frame, player, value] =>
-      Event.input(events.Input { frame: number(frame), player, value })
-    ["guess", frame, player, value] =>
-      Event.guess(events.Input { frame: number(frame), player, value })
-    ["rewind", frame] => Event.rewind(events.Rewind { frame: number(frame) })
-    ["simulate", frame, checksum] =>
-      Event.simulate(events.Simulate { frame: number(frame), checksum })
+  log.split(';').filter(step => not step.is_blank()).flat_map(step => match step.words().list() {
+    ["input", frames, player, value] => inputs(frames, player, value).map(real => Event.input(real))
+    ["guess", frames, player, value] =>
+      inputs(frames, player, value).map(guess => Event.guess(guess))
+    ["rewind", frame] => [Event.rewind(events.Rewind { frame: number(frame) })]
+    ["simulate", frame, checksum] => [
+      Event.simulate(events.Simulate { frame: number(frame), checksum }),
+    ]
     else => panic("not a step: {step}")
   })
 }
@@ -33,8 +43,8 @@ pub fn rebuild(
 }
 
 // The same log in full, as its machine would write it.
-pub fn log_text(machine: Str, log: Str, first_frame: Int = 0) -> Text {
-  start = Event.start(events.Start { machine, players: ["ann", "bob"], first_frame })
+pub fn log_text(machine: Str, log: Str, first_frame: Int = 0, players: Str = "ann bob") -> Text {
+  start = Event.start(events.Start { machine, players: names(players), first_frame })
   var text = "{json.encode(start)}\n"
   for event in events_of(log) { text.add("{json.encode(event)}\n") }
   text
