@@ -8,6 +8,7 @@ import ./events { Event }
 import ./lateness { Lateness }
 import ./logs { BadLine, LogFile }
 import ./settling { Settled }
+import ./summary
 import ./timeline { Timeline }
 
 const players: List<events.Word> = ["ann", "bob"]
@@ -161,9 +162,9 @@ fn Log.accepts(self, line: Event) -> Bool {
   }
 }
 
-fn random_log(edit rng: random.Rng) -> Log {
+fn random_log(edit rng: random.Rng, max_steps: Int = 60) -> Log {
   var log = Log { first_frame: rng.below(2), lines: [] }
-  for _ in 0..rng.below(60) {
+  for _ in 0..rng.below(max_steps) {
     next = log.next_frame()
     frame = rng.below(next + 2)
     player = players[rng.below(2)]
@@ -326,6 +327,79 @@ test "each machine's compared frames match the model" (seed: u64) {
     expect counts[at] == List
       .filled_by(61, frame => frame)
       .count(frame => log.is_settled(frame, 0) and others.any(other => other.is_settled(frame, 0)))
+  }
+}
+
+fn blamed_names(correction: Summary) -> List<Text> {
+  [0, 1]
+    .filter(player => correction.2.any(slot => slot.1 == player))
+    .map(player => Text(players[player]))
+}
+
+fn cause_lines(found: [Summary]) -> List<Text> {
+  blames = found.map(correction => blamed_names(correction))
+  ann = (blames.count(names => names == ["ann"]), "from ann alone")
+  bob = (blames.count(names => names == ["bob"]), "from bob alone")
+  several = (blames.count(names => names.size >= 2), "from several players")
+  nobody = (blames.count(names => names.is_empty()), "that no late input explains")
+  rows = if bob.0 > ann.0 { [bob, ann, several, nobody] } else { [ann, bob, several, nobody] }
+  rows.filter(row => row.0 > 0).map(row => "{row.0} {row.1}")
+}
+
+fn deepest(burst: [Summary]) -> Summary {
+  burst.first_where(one => burst.all(other => other.1.size <= one.1.size)) else panic("it's empty")
+}
+
+// Picks the worst of the bursts that are left, `top` times.
+fn burst_lines(found: [Summary], gap: Int, top: Int) -> List<Text> {
+  var left = List<List<Summary>>()
+  for at, correction in found {
+    if at == 0 or correction.0 - found[at - 1].0 > gap { left.push([]) }
+    left[left.size - 1].push(correction)
+  }
+
+  var lines: List<Text> = [left.size.with_noun("burst")]
+  for _ in 0..min(top, left.size) {
+    ranks = left.map(burst => (deepest(burst).1.size, burst.size))
+    burst = left.remove(
+      ranks.find_where(rank => ranks.all(other => other <= rank)) else panic("none is left")
+    )
+    (first, last, worst) = (burst[0].0, burst[burst.size - 1].0, deepest(burst))
+    during = if first == last { "frame {first}" } else { "frames {first}-{last}" }
+    names = blamed_names(worst).join(", ")
+    lines.push(
+      "Burst of {burst.size.with_noun("correction")} at {during}, worst at frame {worst.0}: "
+        + "{worst.1.size.with_noun("frame")} changed, {if names == "" { "unexplained" } else { "blamed on {names}" }}"
+    )
+  }
+
+  lines
+}
+
+test "a summary's causes and bursts match the model, whatever the gap and the top" (seed: u64) {
+  var rng = random.new(seed), logs = List<Log>()
+  for _ in 0..1 + rng.below(3) { logs.push(random_log(edit rng, max_steps: 150)) }
+  (gap, top) = (rng.below(4), rng.below(5))
+  machines = logs.map(log => log.analyze(0))
+  page = summary.render(divergence.compare(machines, 0), machines, gap, top)
+  parts = page.split_text("\n\n").map(part => part.lines().map(line => Text(line.trim())))
+
+  found = logs.map(log => log.visible_corrections())
+  all = found.flat_map(own => own)
+  expect parts.size == 2 + logs.size
+  expect parts[1] == ["All machines: {all.size.with_noun("correction")}"] + cause_lines(all)
+  for at, log in logs {
+    lines = parts[2 + at]
+    if log.shown_end() == log.first_frame {
+      expect lines.size == 1
+      continue
+    }
+
+    rewinds = lines.find_where(line => line.ends_with("what was shown")) else panic("no rewinds")
+    compared = lines.find_where(line => line.contains("compared with")) else panic("no frames")
+    expect lines[rewinds + 1..compared] == cause_lines(found[at])
+    expect lines[compared + 1..].filter(line => not line.contains("frames late"))
+      == burst_lines(found[at], gap, top)
   }
 }
 

@@ -93,3 +93,28 @@ test "a burst's line names only the players blamed for its worst correction" {
     "    Burst of 2 corrections at frames 0-1, worst at frame 0: 1 frame changed, {blame}",
   ]
 }
+
+test "counts have commas, and frame numbers don't" {
+  var log = "input 1000-2199 ann L; guess 1000-2199 bob N;"
+  for frame in 1000..2200 { log.add("simulate {frame} guessed;") }
+  log.add("input 1000-2199 bob R; rewind 1000;")
+  for frame in 1000..2200 { log.add("simulate {frame} real;") }
+  expect lines_of([rebuild(log, "ann", 1000), rebuild(log, "tv", 1000)]).last_items(4) == [
+    "  1,200 frames compared with another machine",
+    "  bob: 1,200 late inputs, 1,200 blamed; frames late: median 600, 95% 1,140, worst 1,200",
+    "  1 burst",
+    "    Burst of 1 correction at frame 2199, worst at frame 2199: 1,200 frames changed, blamed on bob",
+  ]
+}
+
+test "a player's name can't control the terminal" {
+  name = "\u{1b}[2J"
+  page = lines_of([corrected("tv", "ann {name}", [name])]).join("\n")
+  expect not page.contains("\u{1b}") and page.count("\u{fffd}[2J") == 4
+}
+
+test "a player whose late inputs all matched is never named, even when their frames changed" {
+  lines = lines_of([corrected("tv", "ann bob cat", ["ann", "", "ann cat"])])
+  expect lines.filter(line => line.contains("bob"))
+    == ["  bob: 3 late inputs, 0 blamed; frames late: median 1, 95% 1, worst 1"]
+}

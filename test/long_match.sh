@@ -46,6 +46,21 @@ test "$(head -n 1 report)" = "Diverged at frame $bug_frame."
 test "$(grep -c 'Burst of 1 correction' report)" = $((4 * (frames / 20 - 1)))
 test "$(grep -c 'came 3 frames late' report)" = $((4 * 3 * (frames / 20 - 1)))
 
+# The summary has the same verdict, and fits on a page.
+with_commas() { echo "$1" | sed -e :a -e 's/\(.*[0-9]\)\([0-9]\{3\}\)/\1,\2/;ta'; }
+rewinds=$((frames / 20 - 1))
+late="$(with_commas $((frames - 3))) late inputs, $(with_commas $rewinds) blamed"
+code=0
+"$PROGRAM" summary p1.jsonl p2.jsonl p3.jsonl p4.jsonl > summary || code=$?
+test "$code" = 1
+test "$(sed '/^$/q' summary)" = "$(sed '/^$/q' report)"
+test "$(wc -l < summary)" -le 66
+grep -qx "All machines: $(with_commas $((4 * rewinds))) corrections" summary
+grep -qx "  $(with_commas $((4 * rewinds))) from several players" summary
+test "$(grep -cx "  $(with_commas $((frames - 3))) frames compared with another machine" summary)" = 4
+test "$(grep -cx "  p.: $late; frames late: median 3, 95% 3, worst 3" summary)" = 12
+test "$(grep -cx "  $(with_commas $rewinds) bursts" summary)" = 4
+
 # One lost line hides the divergence, and the match mustn't pass.
 grep -v '"input","frame":100,"player":"p2"' p1.jsonl > lost.jsonl
 code=0
