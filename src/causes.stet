@@ -59,6 +59,30 @@ fn sort_key(tally: Tally) -> (Int, Int, Int) {
   }
 }
 
+fn count_each(visible: [Correction]) -> Map<Cause, Int> {
+  claim every cause: Cause {
+    (result.get(cause) else 0) == visible.count(correction => is_cause(cause, correction))
+  }
+
+  claim every _, count in result { count > 0 }
+  claim every correction in visible {
+    any cause, _ in result { is_cause(cause, correction) }
+  }
+
+  claim result.values().sum() == visible.size
+
+  var counts = Map<Cause, Int>()
+  for at, correction in visible {
+    invariant every cause: Cause {
+      (counts.get(cause) else 0) == visible[..at].count(done => is_cause(cause, done))
+    }
+
+    counts.increment(cause_of(correction))
+  }
+
+  counts
+}
+
 pub fn count_by_cause(visible: [Correction]) -> List<Tally> {
   // Each cause that there is has its exact count, and no other is listed.
   claim every tally in result {
@@ -84,7 +108,7 @@ pub fn count_by_cause(visible: [Correction]) -> List<Tally> {
     }
   }
 
-  var counts = Map<Cause, Int>()
-  for correction in visible { counts.increment(cause_of(correction)) }
-  counts.map((cause, count) => Tally { cause, count }).sorted_by(tally => sort_key(tally))
+  count_each(visible)
+    .map((cause, count) => Tally { cause, count })
+    .sorted_by(tally => sort_key(tally))
 }

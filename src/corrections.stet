@@ -129,26 +129,41 @@ pub fn bursts(corrections: [Correction], gap: Int) -> List<Burst> {
   found
 }
 
-// A burst's worst correction changed this many frames.
-spec fn has_depth(burst: Burst, depth: Int) -> Bool {
-  (any correction in burst { correction.changed.size == depth })
-    and every correction in burst { correction.changed.size <= depth }
+// The most frames that any one of the burst's corrections changed.
+spec fn depth(burst: Burst) -> Int {
+  claim every correction in burst { correction.changed.size <= result }
+  claim burst.size == 0 or any correction in burst { correction.changed.size == result }
+
+  burst.map(correction => correction.changed.size).max() else 0
 }
 
 // The correction that changed the most frames, and the earliest of those if they tie.
 pub fn worst_of(burst: Burst) -> read Correction {
   proved require burst.size > 0
-  claim has_depth(burst, result.changed.size)
-  claim burst.first_where(correction => correction.changed.size == result.changed.size) == result
+  claim result.changed.size == depth(burst)
+  claim burst.first_where(correction => correction.changed.size == depth(burst)) == result
 
   burst.max_by(correction => correction.changed.size) else panic("a burst isn't empty")
 }
 
+spec fn is_worse(a: Burst, b: Burst) -> Bool {
+  depth(a) > depth(b) or (depth(a) == depth(b) and a.size > b.size)
+}
+
 // Puts the bursts with the deepest corrections first, and of those the ones with more corrections.
-// The sort is stable, so those that still tie stay in the order that they came.
 pub fn worst_first(found: [Burst]) -> List<Burst> {
   proved require every burst in found { burst.size > 0 }
   claim is_permutation(result, found)
+  claim every at in 1..result.size { not is_worse(result[at], result[at - 1]) }
+
+  // Those that still tie stay in the order that they came.
+  claim every later in 0..result.size {
+    every earlier in 0..later {
+      is_worse(result[earlier], result[later]) or any j in 0..found.size {
+        any i in 0..j { found[i] == result[earlier] and found[j] == result[later] }
+      }
+    }
+  }
 
   found.sorted_by(burst => (-worst_of(burst).changed.size, -burst.size))
 }

@@ -38,6 +38,22 @@ fn percentile(sorted: [Int], percent: Int) -> Int {
   sorted[(sorted.size * percent).ceil_div(100) - 1]
 }
 
+spec fn is_blamed(input: LateInput, visible: [Correction]) -> Bool {
+  any correction in visible {
+    any wrong in correction.blamed { wrong.frame == input.frame and wrong.player == input.player }
+  }
+}
+
+fn blamed_slots(visible: [Correction]) -> Set<Slot> {
+  claim every input: LateInput {
+    result.has((input.frame, input.player)) == is_blamed(input, visible)
+  }
+
+  Set.of(
+    visible.flat_map(correction => correction.blamed).map(wrong => (wrong.frame, wrong.player))
+  )
+}
+
 // The figures are those of these inputs.
 spec fn sums_up(found: Lateness, inputs: [LateInput]) -> Bool {
   delays = inputs.map(input => input.frames_late)
@@ -50,6 +66,7 @@ spec fn sums_up(found: Lateness, inputs: [LateInput]) -> Bool {
 fn lateness_of(player: Int, inputs: [LateInput], blamed: Set<Slot>) -> Lateness {
   proved require inputs.size > 0
   claim result.player == player and sums_up(result, inputs)
+  claim result.blamed == inputs.count(input => blamed.has((input.frame, input.player)))
 
   delays = inputs.map(input => input.frames_late).sorted()
   Lateness {
@@ -69,15 +86,26 @@ pub fn by_player(rebuilt: Timeline, visible: [Correction]) -> List<Lateness> {
     found.inputs > 0 and sums_up(found, late.filter(input => input.player == found.player))
   }
 
+  claim every found in result {
+    found.blamed == late
+      .filter(input => input.player == found.player)
+      .count(input => is_blamed(input, visible))
+  }
+
   claim every input in late {
     any found in result { found.player == input.player }
   }
 
   claim every at in 1..result.size { result[at - 1].player < result[at].player }
 
-  blamed = Set.of(
-    visible.flat_map(correction => correction.blamed.map(wrong => (wrong.frame, wrong.player)))
-  )
+  blamed = blamed_slots(visible)
   groups = late_inputs(rebuilt).group_by(input => input.player)
-  groups.keys().sorted().map(player => lateness_of(player, groups[player], blamed))
+  prove every player, inputs in groups {
+    inputs.count(input => blamed.has((input.frame, input.player)))
+      == late.filter(input => input.player == player).count(input => is_blamed(input, visible))
+  }
+
+  players = groups.keys().sorted()
+  prove every at in 1..players.size { players[at - 1] < players[at] }
+  players.map(player => lateness_of(player, groups[player], blamed))
 }

@@ -55,11 +55,15 @@ fn lateness_line(found: Lateness, players: [Text]) -> Text {
 }
 
 fn burst_lines(bursts: [Burst], top: Int, players: [Text]) -> List<Text> {
+  proved require every burst in bursts { burst.size > 0 }
+
   ["  {bursts.size.with_noun("burst")}"]
     + corrections.worst_first(bursts).first_items(top).map(burst => burst_line(burst, players))
 }
 
 fn burst_line(burst: Burst, players: [Text]) -> Text {
+  proved require burst.size > 0
+
   worst = corrections.worst_of(burst)
   names = causes.blamed_players(worst).map(player => players[player])
   blame = if names.is_empty() { "unexplained" } else { "blamed on {names.join(", ")}" }
