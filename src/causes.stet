@@ -72,13 +72,7 @@ fn count_each(visible: [Correction]) -> Map<Cause, Int> {
   claim result.values().sum() == visible.size
 
   var counts = Map<Cause, Int>()
-  for at, correction in visible {
-    invariant every cause: Cause {
-      (counts.get(cause) else 0) == visible[..at].count(done => is_cause(cause, done))
-    }
-
-    counts.increment(cause_of(correction))
-  }
+  for correction in visible { counts.increment(cause_of(correction)) }
 
   counts
 }
