@@ -33,6 +33,27 @@ Build it with `stet release -o out/diverged`.
         At frame 3, frames 2-3 changed
           ann's input for frame 2 came 2 frames late: guessed "idle", was "right"
 
+`summary` takes the same logs and options, and begins with the same verdict. Then it says whose inputs made the game jump, how late they ran, and which bursts to look at first. It lists each machine's worst `--top` (3) bursts.
+
+    $ out/diverged summary examples/ann.jsonl examples/bob.jsonl
+    Diverged at frame 8.
+    ...
+
+    All machines: 3 corrections
+      2 from bob alone
+      1 from ann alone
+
+    Machine ann showed frames 0-11, and settled 10.
+      Frame 10 isn't settled: bob's input was never confirmed.
+      10 late inputs, of which 8 matched the guess
+      2 rewinds, of which 2 changed what was shown
+        2 from bob alone
+      10 frames compared with another machine
+      bob: 10 late inputs, 2 blamed; frames late: median 2, 95% 2, worst 2
+      1 burst
+        Burst of 2 corrections at frames 4-7, worst at frame 4: 2 frames changed, blamed on bob
+    ...
+
 `frames` lists the rebuilt frames, for every machine or for one `--machine`. A `?` marks an input that was a guess when the frame ran. A value is quoted if it has a `?`, a quote, a space or a control character.
 
     $ out/diverged frames examples/ann.jsonl --from 2 --to 4
@@ -42,7 +63,7 @@ Build it with `stet release -o out/diverged`.
         3     2  d2ef51d4    ann=right bob=idle?  74ac03a9  ann=right bob=left   settled, corrected
         4     2  6d1ed4e6    ann=right bob=idle?  9bab0229  ann=right bob=left?  settled, corrected
 
-`report` exits with 0 if no divergence was found, with 1 if one was, and with 3 if there's no verdict. That's when no frame could be compared, or when none diverged but more than `--tail` (120) frames that two or more machines showed couldn't be compared. Both commands exit with 2 for a bad option, a log that's unreadable or contradicts itself, or lost output.
+`report` and `summary` exit with 0 if no divergence was found, with 1 if one was, and with 3 if there's no verdict. That's when no frame could be compared, or when none diverged but more than `--tail` (120) frames that two or more machines showed couldn't be compared. Every command exits with 2 for a bad option, a log that's unreadable or contradicts itself, or lost output.
 
 ## What the words mean
 - A frame is **settled** on a machine if every input for it and for the frames before it was confirmed, and no replay of them is still due. A right guess needs no replay. A wrong one holds the frame back until it's replayed, or until the machine has shown more than `--grace` (10) new frames since the real input came, which counts as a missed rewind.
@@ -50,6 +71,10 @@ Build it with `stet release -o out/diverged`.
 - All of a machine's rewinds between one new frame and the next count as **one rewind**, and so do those after its last new frame. A log doesn't say when the screen was drawn, so several redraws of a stalled game are reported as one.
 - A **visible correction** is such a rewind, if its last replay finished, and left a frame with a different checksum than it had before the first. Corrections no more than `--gap` (15) frames apart are one **burst**.
 - A late input is **blamed** if it differs from the guess that was on screen, which is the one that stood at the last new frame before the rewind, and the replay changed that frame. If only a later frame changed, it's blamed unless that frame had a wrong guess of its own. When no late input explains a correction, look for a changed guess, or a replay that isn't deterministic.
+- A correction's **cause** is one player alone if all of its blamed inputs are theirs, several players if they belong to two or more, and otherwise no late input. Players are listed first, by most corrections and then by name. Names are ordered by their bytes.
+- A machine's **compared frames** are those that it and at least one other machine settled. If there are none, the verdict never checked it.
+- A player's **lateness** covers all of their late inputs on that machine, blamed or not, each as late as when it first came. The median is the least lateness that at least half of them are within, and "95%" is the least that at least 95 in 100 are within.
+- A burst's **worst correction** changed the most frames, and is the earliest of any that tie. Bursts rank by that number of frames, then by more corrections, then by which came first.
 
 ## The log format
 Each machine writes one JSON object a line, in the order that its simulation met the events. Logs may be joined into one file. Other fields, such as a timestamp, are ignored.
@@ -66,25 +91,30 @@ Values and checksums are strings, and are compared exactly. If a player leaves, 
 
 A machine's log ends at the end of its file, or before the next start line. Zero bytes and blank space at its end are passed over. If its last line is then the beginning of a JSON object, as when a crash cut it off, that line is ignored, with a warning. Every other damaged line is refused. That includes a cut-off line or zero bytes with a start line run on, so put a line break between logs when you join them.
 
-The match is held in memory. An hour of four players at 60 frames a second (420 MB of logs) took 2.5 seconds and under 1 GB. Every pair of machines is compared, so hundreds of logs take much longer for their size.
+The match is held in memory. An hour of four players at 60 frames a second (420 MB of logs) took about 3 seconds and under 1 GB, for `report` or `summary`. Every pair of machines is compared, so hundreds of logs take much longer for their size.
 
 ## What's proved, and what's tested
-The proofs start from the events in a log, and end at the values that the report is worded from. They cover runs that don't panic or run out of memory. The claims share three one-line helpers with the code, which are only tested: `Timeline.shown_end`, `frame` and `is_replaying`.
+The proofs start from the events in a log, and end at the values that the report and the summary are worded from. They cover runs that don't panic or run out of memory, and take some of the standard library, such as its sorts, on trust. The claims share three one-line helpers with the code, which are only tested: `Timeline.shown_end`, `frame` and `is_replaying`.
 
 Proved:
 - **Inputs.** An input is confirmed by its own line and no other, and then keeps its value and its first arrival. A frame runs with each real input that has come, and otherwise with the latest guess. An input is counted as late exactly if its frame had been shown.
 - **Replays.** A replay's checksum replaces that frame's result and no other's. A frame's first run is kept as what was seen, and no event changes it.
 - **Settling.** A machine's settled frames are exactly those before its first frame that has an unconfirmed input, was undone, or is still due a rewind. The reason that's given for that frame is true of it.
-- **The verdict.** A divergence is only found at a frame that two machines settled with different final checksums. If there is such a frame, the first one is found. Otherwise the frames reported as agreed are exactly those that two or more machines settled. There's then no verdict exactly if there are none, or if more than `--tail` frames that two or more machines showed aren't among them, and that count is exact. `report` chooses its exit code of 1, 0 or 3 to match.
+- **The verdict.** A divergence is only found at a frame that two machines settled with different final checksums. If there is such a frame, the first one is found. Otherwise the frames reported as agreed are exactly those that two or more machines settled. There's then no verdict exactly if there are none, or if more than `--tail` frames that two or more machines showed aren't among them, and that count is exact. `report` and `summary` each choose their exit code of 1, 0 or 3 to match.
 - **Around a divergence.** The last agreed frame, and the later frames that are counted, are ones that every machine listed for the divergence has settled. The hint about inputs names the latest frame, up to the divergence, that two of those settled with different inputs, if there is one.
 - **Corrections.** However many rewinds follow a new frame, they're recorded as one. It records a frame as changed exactly if the last replay leaves it with another checksum than it had at that new frame, and records none if the log ends in a replay. Each rewind with such a frame is one correction, and no other is.
 - **Blame.** A rewind's wrong guesses are exactly those that stood at the last new frame before it, and that it replaced with a different real input. Each quotes that guess, that input and its delay. So an input that matched the guess on screen is never blamed. A correction blames only its own rewind's wrong guesses, and exactly those that the rule above names. It blames none only if every change came before every wrong guess.
 - **Bursts.** Every correction is in exactly one burst, in order. A burst ends where the next correction is more than the gap away, and nowhere else.
+- **Causes.** Each correction has exactly one cause, by the rule above. The causes are listed in order with their exact counts, and those add up to the corrections. A player is named as a cause only if a blamed input of theirs differed from its guess.
+- **Compared frames.** Each machine's count is exact.
+- **Lateness.** There are figures for exactly the players with a late input, in order. Each of those inputs counts once, and the count of blamed ones, the median, the 95% and the worst are as defined above.
+- **Worst bursts.** The ranking has every burst once, in the order above. Each burst's worst correction, and the players blamed for it, are the right ones.
 - **Refusals.** An input, guess, rewind or simulation is refused exactly if it contradicts that machine's log so far. The command then exits with 2, and never gets to printing a result. A machine's log is refused if an earlier one has its name, or other players.
 
 Only tested:
 - Reading a line as an event, deciding which damaged lines are forgiven, that no whole event is dropped, and naming the file and line of a refusal.
-- That every line, every log, `--grace` and `--gap` reach the proved functions, and that `main` exits with the code that `report` chose.
+- That every line, every log, `--grace` and `--gap` reach the proved functions, and that `main` exits with the code that the command chose.
+- That `summary` gives each machine its own figures, adds up all of their corrections, lists the first `--top` bursts, and prints the same verdict as `report`.
 - The count of late inputs that matched, how many frames after a divergence agree, the other hints about its cause, and that no input is blamed twice.
 - All that's printed.
 
