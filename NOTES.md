@@ -1,6 +1,7 @@
 # Notes
 
 ## Open questions about the spec
+- **Should `--mixed` pass over plain text that has a whole event in it?** The ticket passes over all plain text, but rule 8 says that a whole event is never dropped. `[net] ping {"type":"rewind","frame":3}` may be a real event that was written in the middle of another line, and dropping it could change the verdict. So we keep rule 8, and refuse the log at that line. The cost is that a log which only quotes an event in its text is refused too.
 - **What do a studio's logs look like?** The spec gives no format, so README.md defines one. It needs a checksum for every simulation of every frame.
 - **Is a frame settled if its wrong guess was never replayed?** Its inputs are all confirmed, but the log may just have ended before the rewind. We hold it back until the machine has shown more than `--grace` new frames since the real input came. After that it's compared, since a missed rewind is a real way to diverge.
 - **Does a disagreement that heals count as "lasting"?** We take lasting to mean that no rewind removed it. So it's reported even if later frames agree, and the report says that they do.
@@ -18,6 +19,9 @@
 9. `summary` counts every visible correction under exactly one cause, so the causes add up to the corrections that `report` lists, whatever `--top` and `--gap` are.
 10. `summary` never gives another verdict or exit code than `report`.
 11. A player whose late inputs all matched the guess is never named as a cause.
+12. Without `--mixed`, no line of text or other JSON is passed over.
+13. Logs that are accepted without `--mixed` give the same answer with it.
+14. A line that's passed over never changes a verdict, a correction or a frame.
 
 ## Other rules
 - A frame's first simulation counts as seen, even if the game was catching up and didn't draw it.
@@ -30,6 +34,9 @@
 - A guess for an input that's already confirmed is refused, unless it has the same value.
 - A last line that's cut off just after an inner object is refused if that object reads as an event, since it may be one that was run on.
 - A cut-off line or zero bytes before a file's first start line are refused, as they end no machine's log.
+- A byte-order mark before a line's `{` doesn't make it plain text, since an event is read through one.
+- An object that repeats "type" is passed over only if none of its types is one of our five. An event inside another whole object is only a value, and is passed over with it.
+- A file's count of lines that were passed over comes after its warnings, and is given even if a later file is refused.
 - Every log has to list the same players, in any order. A machine needn't be a player, so a spectator's log can be compared too.
 - Each pair of machines is compared on the frames that both settled, so one short log doesn't end the comparison of the others.
 - A frame counts toward `--tail` only if no two machines settled it. So a match can pass though one of three machines settled little, and frames that only one machine showed never count.
