@@ -25,9 +25,7 @@ fn ends_too_soon(text: [u8]) -> Bool {
 
 // If a line is cut where a value could come next, an event that's run on passes for that value.
 fn ends_with_event(line: [u8]) -> Bool {
-  object = last_object(line) else return false
-  _ = events.parse(object) catch _ { return false }
-  true
+  last_object(line) is some(object) and events.is_event(object)
 }
 
 // If the line ends with a closing brace, the object that it closes.

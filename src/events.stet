@@ -23,3 +23,11 @@ pub type Players = List<Word>
 pub Event is Json { tag = :member("type") }
 
 pub fn parse(line: [u8]) -> Event { json.decode<Event>(line) }
+
+pub fn is_event(line: [u8]) -> Bool {
+  _ = parse(line) catch _ { return false }
+  true
+}
+
+// Whether this is the "type" of one of Event's cases.
+pub fn is_type(name: Str) -> Bool { name is "start" | "input" | "guess" | "rewind" | "simulate" }
