@@ -1,11 +1,13 @@
 // Turns the lines of a match's logs into one timeline for each machine.
 import ./cut_off { is_cut_off }
 import ./events { Event }
+import ./other_lines
 import ./timeline { Contradiction, Timeline }
 
 pub type Problem =
   | malformed(reason: Text)
   | zero_bytes
+  | event_in_text
   | no_start
   | repeated_machine(machine: Text)
   | different_players(other_machine: Text)
@@ -17,6 +19,7 @@ pub fn Problem.message(self) -> Text {
   match self {
     :malformed(reason) => reason
     :zero_bytes => "there are zero bytes here, before the end of the log"
+    :event_in_text => "there is an event in this line of text, and it needs a line of its own"
     :no_start => "a log has to begin with a start line"
     :repeated_machine(machine) => "there is already a log for the machine {machine}"
     :different_players(other) => "these aren't the players in the log of {other}"
@@ -36,18 +39,20 @@ pub fn Problem.message(self) -> Text {
 pub type LogFile {
   timelines: List<Timeline>,
   earlier_machines: Size,  // How many of the timelines came from other files.
+  is_mixed: Bool,          // The game's other lines are passed over.
   line_number: Int = 0,
   // A cut-off line, or one that ends in zero bytes. It's refused if its machine's log goes on.
   crash: BadLine? = none,
   cut_off_lines: List<Int> = [],
+  passed_over: Int = 0,
 }
 
-pub data Loaded { timelines: List<Timeline>, cut_off_lines: List<Int> }
+pub data Loaded { timelines: List<Timeline>, cut_off_lines: List<Int>, passed_over: Int }
 
 const padding = ascii_set(" \t\n\r\u{c}\u{0}")
 
-pub fn LogFile.new(take earlier: List<Timeline>) -> LogFile {
-  LogFile { earlier_machines: earlier.size, timelines: earlier }
+pub fn LogFile.new(take earlier: List<Timeline>, is_mixed: Bool = false) -> LogFile {
+  LogFile { earlier_machines: earlier.size, timelines: earlier, is_mixed }
 }
 
 pub fn LogFile.add_line(edit self, raw_line: [u8]) {
@@ -58,18 +63,33 @@ pub fn LogFile.add_line(edit self, raw_line: [u8]) {
 
   @line_number += 1
   line = raw_line.trim_end_chars(padding)
-  if not line.is_empty() { @add_text(line.trim_start()) }
+  if not line.is_empty() {
+    @add_text(line.trim_start(), may_be_other: @is_mixed and not raw_line.has(0))
+  }
+
   if raw_line[line.size..].has(0) { @note_crash(:zero_bytes) }
 }
 
-fn LogFile.add_text(edit self, line: [u8]) {
-  // A line that's accepted is either used as an event, or listed for a warning.
+fn LogFile.add_text(edit self, line: [u8], may_be_other: Bool) {
+  // A line that's accepted is used as an event, listed for a warning, or counted as passed over.
   claim if succeeds {
-    LogFile.add_event returned _ or @cut_off_lines.has(@line_number)
+    LogFile.add_event returned _
+      or @cut_off_lines.has(@line_number)
+      or (may_be_other and @passed_over == old @passed_over + 1)
   }
 
   event = events.parse(line) catch e {
+    kind: other_lines.Kind = if may_be_other { other_lines.kind_of(line) } else { :ours }
+    if kind is :other {
+      @passed_over += 1
+      return
+    }
+
     if @crash is some(earlier) { fail earlier }
+    if kind is :event_in_text {
+      fail BadLine { number: @line_number, problem: :event_in_text }
+    }
+
     problem = Problem.malformed("{e}")
     if not is_cut_off(line) { fail BadLine { number: @line_number, problem } }
     @note_crash(problem)
@@ -118,5 +138,9 @@ fn LogFile.start_machine(edit self, take started: Timeline) {
 
 pub fn LogFile.finish(take self) -> Loaded {
   if @timelines.size == @earlier_machines { fail BadLine { number: 1, problem: :no_start } }
-  Loaded { cut_off_lines: take @cut_off_lines, timelines: take @timelines }
+  Loaded {
+    passed_over: @passed_over,
+    cut_off_lines: take @cut_off_lines,
+    timelines: take @timelines,
+  }
 }

@@ -3,7 +3,7 @@ import ./shorthand { log_text }
 const one_frame = "input 0 ann L; input 0 bob R; simulate 0 a"
 
 fn load(files: [Text]) -> Loaded {
-  var loaded = Loaded { timelines: [], cut_off_lines: [] }
+  var loaded = Loaded { timelines: [], cut_off_lines: [], passed_over: 0 }
   for text in files {
     var file = LogFile(loaded.timelines)
     for line in text.lines() { file.add_line(line) }

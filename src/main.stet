@@ -15,6 +15,7 @@ import ./timeline { Timeline }
 data Options {
   command: Command,
   grace: FrameCount = 10,  // a rewind counts as missed once it's over this many frames late
+  mixed: Bool,             // pass over the other lines in a game's log
 }
 
 type Command =
@@ -66,8 +67,8 @@ table exit_code(verdict: Verdict) -> u8 {
 
 fn print_message(message: Str) { Log.line("diverged: {system.unquoted_line(message)}") }
 
-fn read_file(name: cli.FileOrDash, take earlier: List<Timeline>) -> List<Timeline> {
-  var file = LogFile(earlier)
+fn read_file(name: cli.FileOrDash, take earlier: List<Timeline>, is_mixed: Bool) -> List<Timeline> {
+  var file = LogFile(earlier, is_mixed)
   loaded = {
     io.reader_or_stdin(name.path()).each_line(line => file.add_line(line))
     file.finish()
@@ -82,12 +83,16 @@ fn read_file(name: cli.FileOrDash, take earlier: List<Timeline>) -> List<Timelin
     print_message("{name.text()}:{number}: the last line is cut off, and was ignored")
   }
 
+  if loaded.passed_over > 0 {
+    print_message("{name.text()}: passed over {loaded.passed_over.with_noun("other line")}")
+  }
+
   take loaded.timelines
 }
 
-fn read_machines(names: [cli.FileOrDash], grace: Int) -> List<Settled> {
+fn read_machines(names: [cli.FileOrDash], grace: Int, is_mixed: Bool) -> List<Settled> {
   var timelines = List<Timeline>(), machines = List<Settled>()
-  for name in names { timelines = read_file(name, timelines) }
+  for name in names { timelines = read_file(name, timelines, is_mixed) }
   for rebuilt in take timelines { machines.push(settling.settle(rebuilt, grace)) }
   machines
 }
@@ -142,16 +147,20 @@ fn list_frames(machines: [Settled], options: FramesOptions) -> u8 {
 
 fn run(options: Options) -> u8 {
   claim if succeeds and options.command is :report(_, wanted) | :summary(_, wanted, _) {
-    any read_machines(_, grace) returned machines {
-      grace == options.grace and is_right_exit_code(result, machines, wanted.tail)
+    any read_machines(_, grace, is_mixed) returned machines {
+      grace == options.grace
+        and is_mixed == options.mixed
+        and is_right_exit_code(result, machines, wanted.tail)
     }
   }
 
   match options.command {
-    :report(names, wanted) => print_report(read_machines(names, options.grace), wanted)
+    :report(names, wanted) =>
+      print_report(read_machines(names, options.grace, options.mixed), wanted)
     :summary(names, wanted, listing) =>
-      print_summary(read_machines(names, options.grace), wanted, listing.top)
-    :frames(names, wanted) => list_frames(read_machines(names, options.grace), wanted)
+      print_summary(read_machines(names, options.grace, options.mixed), wanted, listing.top)
+    :frames(names, wanted) =>
+      list_frames(read_machines(names, options.grace, options.mixed), wanted)
   }
 }
 

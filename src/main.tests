@@ -551,6 +551,59 @@ test "a whole last event with junk after it is refused" with scenarios {
   })
 }
 
+test "--mixed gives the answer of the same files without their other lines" with scenarios {
+  command = each("report", "summary", "frames")
+  other = concat([[0xff], " [net] ping\r\n \n", `{"type":"chat"}`, "\n"])
+  mixed = log_text("ann", ann_log).lines().flat_map(line => concat([other, line, "\n"]))
+  with_logs(() => {
+    plain = run_command("{command} ann bob")
+    expect run_command("{command} ann bob --mixed") == plain
+
+    write_file("ann", mixed)
+    expect run_command("{command} ann bob --mixed")
+      == CommandResult { ..plain, stderr: "diverged: ann: passed over 26 other lines\n" }
+    expect run_command("{command} ann bob").exit_code == 2
+  })
+}
+
+test "each file has one count of other lines, after its warnings" with scenarios {
+  with_logs(() => {
+    write_file("cat", log_text("cat", "") + "x\n".repeat(1199) + log_text("dan", "") + "x")
+    expect run_command("frames cat bob - --mixed", input: log_text("ann", "") + "\{\nx").stderr
+      == """
+        diverged: cat: passed over 1,200 other lines
+        diverged: -:2: the last line is cut off, and was ignored
+        diverged: -: passed over 1 other line
+
+        """
+  })
+}
+
+test "--mixed refuses text that has a whole event in it" with scenarios {
+  last = `{"type":"simulate","frame":2,"checksum":"zz"}`
+  with_logs(() => {
+    write_file("bob", log_text("bob", bob_log) + "[net] ping {last}" + each("", "32 ms"))
+    expect run_command("report ann bob --mixed")
+      == refusal("bob:9: there is an event in this line of text, and it needs a line of its own")
+  })
+}
+
+test "--mixed reads a line with a zero byte, a broken object or a bad event as before"
+    with scenarios {
+  line = each("x\u{0}", "\u{0}x", "\{}\u{0}", "\u{0}", "\{x}", `{"a":`, `{"type":"rewind"}`)
+  log = log_text("ann", "") + line + each("", "\n" + `{"type":"rewind","frame":0}`)
+  with_logs(() => {
+    expect run_command("frames - --mixed", input: log) == run_command("frames -", input: log)
+  })
+}
+
+test "--mixed still reads an event after a byte-order mark" with scenarios {
+  joined = "\u{feff}{log_text("ann", ann_log)}\u{feff}{log_text("bob", bob_log)}"
+  with_logs(() => {
+    expect run_command("report - --mixed", input: joined) == run_command("report ann bob")
+  })
+}
+
 // The rest are whole pages from `summary`.
 const ann_example: [u8] = embed "../examples/ann.jsonl"
 const bob_example: [u8] = embed "../examples/bob.jsonl"
