@@ -604,6 +604,166 @@ test "--mixed still reads an event after a byte-order mark" with scenarios {
   })
 }
 
+const corrected_frames = """
+  input 0 ann N; input 0 bob N; simulate 0 a0;
+  input 1 ann N; guess 1 bob N; simulate 1 x1; input 1 bob L; rewind 1; simulate 1 a1;
+  input 2 ann N; input 2 bob L; simulate 2 a2
+  """
+
+const timely_frames = """
+  input 0 ann N; input 0 bob N; simulate 0 a0; input 1 ann N; input 1 bob L; simulate 1 a1;
+  input 2 ann N; input 2 bob L; simulate 2 a2
+  """
+
+// Adds lines to a log, in order, so that each has the given line number.
+fn with_lines(log: Str, added: [(Int, Str)]) -> Text {
+  var lines = log.lines().map(line => "{line}\n")
+  for (number, line) in added { lines.insert(number - 1, "{line}\n") }
+  lines.join("")
+}
+
+const corrected_report = """
+  Machine ann showed frames 0-2, and settled 3.
+    1 late input, of which 0 matched the guess
+    1 rewind, of which 1 changed what was shown
+    Burst of 1 correction at frame 1
+      At frame 1, frame 1 changed
+        bob's input for frame 1 came 1 frame late: guessed "N", was "L"
+  """
+
+test "events are read out of a game's ordinary log" with scenarios {
+  ann = with_lines(log_text("ann", corrected_frames), [
+    (1, "Skyduel 1.4.2 starting"),
+    (2, `[cfg] loaded {"vsync":true}`),
+    (7, ""),
+    (8, `{"type":"chat","text":"gg"}`),
+    (13, "  [net] ping 32 ms"),
+    (16, `{"fps":60}`),
+  ])
+  expected = """
+    No divergence in frames 0-2, settled on two or more machines.
+
+    {corrected_report}
+
+    Machine bob showed frames 0-2, and settled 3.
+      0 late inputs, of which 0 matched the guess
+      0 rewinds, of which 0 changed what was shown
+
+    """
+  with_logs(() => {
+    write_file("ann.log", ann)
+    write_file("bob.log", log_text("bob", timely_frames))
+    expect run_command("report ann.log bob.log --mixed") == CommandResult {
+      stdout: expected,
+      stderr: "diverged: ann.log: passed over 5 other lines\n",
+    }
+  })
+}
+
+test "an object of another type is refused, unless --mixed is given" with scenarios {
+  ann = with_lines(log_text("ann", corrected_frames), [(9, `{"type":"ping","frame":1,"ms":32}`)])
+  expected = """
+    Machine ann
+    frame  runs  first seen  inputs        final  inputs       status
+        0     1  a0          ann=N bob=N   a0     ann=N bob=N  settled
+        1     2  x1          ann=N bob=N?  a1     ann=N bob=L  settled, corrected
+        2     1  a2          ann=N bob=L   a2     ann=N bob=L  settled
+
+    """
+  with_logs(() => {
+    write_file("ann.log", ann)
+    write_file("bob.log", log_text("bob", timely_frames))
+    expect run_command("report ann.log bob.log")
+      == refusal(`ann.log:9: "type": must be start, input, guess, rewind or simulate`)
+    expect run_command("frames ann.log --mixed")
+      == CommandResult { stdout: expected, stderr: "diverged: ann.log: passed over 1 other line\n" }
+  })
+}
+
+test "mixed logs may be joined on standard input" with scenarios {
+  ann = log_text("ann", corrected_frames)
+  bob = with_lines(log_text("bob", timely_frames.replace("a2", "b2")), [(4, `{"type":7}`)])
+  expected = """
+    Diverged at frame 2.
+      Checksum a2 on ann
+      Checksum b2 on bob
+      They last agreed on frame 1.
+      Their inputs match on every frame compared up to here, so suspect the simulation.
+
+    All machines: 1 correction
+      1 from bob alone
+
+    Machine ann showed frames 0-2, and settled 3.
+      1 late input, of which 0 matched the guess
+      1 rewind, of which 1 changed what was shown
+        1 from bob alone
+      3 frames compared with another machine
+      bob: 1 late input, 1 blamed; frames late: median 1, 95% 1, worst 1
+      1 burst
+        Burst of 1 correction at frame 1, worst at frame 1: 1 frame changed, blamed on bob
+
+    Machine bob showed frames 0-2, and settled 3.
+      0 late inputs, of which 0 matched the guess
+      0 rewinds, of which 0 changed what was shown
+      3 frames compared with another machine
+      0 bursts
+
+    """
+  with_logs(() => {
+    expect run_command("summary - --mixed", input: "==> ann.log <==\n{ann}\n==> bob.log <==\n{bob}")
+      == CommandResult {
+        exit_code: 1,
+        stdout: expected,
+        stderr: "diverged: -: passed over 3 other lines\n",
+      }
+  })
+}
+
+test "a cut-off line is forgiven if only other lines follow it" with scenarios {
+  cut = log_text("bob", timely_frames).replace(`me":2,"checksum":"a2"}`, "")
+  expected = """
+    No divergence in frames 0-1, settled on two or more machines.
+
+    {corrected_report}
+
+    Machine bob showed frames 0-1, and settled 2.
+      0 late inputs, of which 0 matched the guess
+      0 rewinds, of which 0 changed what was shown
+
+    """
+  messages = """
+    diverged: bob.log:11: the last line is cut off, and was ignored
+    diverged: bob.log: passed over 2 other lines
+
+    """
+  with_logs(() => {
+    write_file("ann.log", log_text("ann", corrected_frames))
+    write_file("bob.log", "Skyduel 1.4.2 starting\n{cut}Segmentation fault\n")
+    expect run_command("report ann.log bob.log --mixed")
+      == CommandResult { stdout: expected, stderr: messages }
+  })
+}
+
+test "a refusal under --mixed counts every line, and gives no count of other lines" with scenarios {
+  bob = log_text("bob", timely_frames)
+  banner = "Skyduel 1.4.2 starting"
+  bad_event = with_lines(bob, [(1, banner), (3, `{"fps":60}`), (7, `{"type":"rewind"}`)])
+  cut_chat =
+    with_lines(bob, [(2, "[net] connected"), (6, `{"type":"chat","te`), (7, "[net] ping 32 ms")])
+  no_events = "{banner}\n" + `{"type":"chat","text":"anyone here?"}` + "\n"
+  with_logs(() => {
+    write_file("ann.log", log_text("ann", corrected_frames))
+    write_file("bob.log", bad_event)
+    expect run_command("report ann.log bob.log --mixed") == refusal(`bob.log:7: "frame": is needed`)
+    write_file("bob.log", cut_chat)
+    expect run_command("summary ann.log bob.log --mixed")
+      == refusal("bob.log:6: must be JSON, but ends too soon")
+    write_file("bob.log", each(no_events, ""))
+    expect run_command("report ann.log bob.log --mixed")
+      == refusal("bob.log:1: a log has to begin with a start line")
+  })
+}
+
 // The rest are whole pages from `summary`.
 const ann_example: [u8] = embed "../examples/ann.jsonl"
 const bob_example: [u8] = embed "../examples/bob.jsonl"
