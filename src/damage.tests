@@ -1,20 +1,19 @@
 // Draws damaged files, and checks exactly which lines count, which are ignored and which refused.
 import json
 import random
-import ./logs { BadLine, LogFile }
+import ./logs { BadLine, Loaded, LogFile }
 
 // A file that's accepted has a count of inputs for each machine, and the lines that were ignored.
 type Outcome = accepted(inputs: List<Int>, ignored: List<Int>) | refused(line: Int)
 
-fn read_lines(lines: [List<u8>]) -> Outcome {
-  var file = LogFile([])
-  loaded = {
-    for line in lines { file.add_line(line) }
-    file.finish()
-  } catch BadLine(bad) {
-    return :refused(bad.number)
-  }
+fn load(lines: [List<u8>], is_mixed: Bool) -> Loaded {
+  var file = LogFile([], is_mixed)
+  for line in lines { file.add_line(line) }
+  file.finish()
+}
 
+fn read_lines(lines: [List<u8>], is_mixed: Bool = false) -> Outcome {
+  loaded = load(lines, is_mixed) catch BadLine(bad) { return :refused(bad.number) }
   :accepted(loaded.timelines.map(machine => Int(machine.confirmed.size)), loaded.cut_off_lines)
 }
 
@@ -29,7 +28,7 @@ fn input_line(number: Int) -> Text {
     + "{number}}"
 }
 
-type Kind = start | input | empty | cut_off | garbled
+type Kind = start | input | empty | cut_off | garbled | other
 
 data Line { kind: Kind, has_zeros: Bool, bytes: List<u8> }
 
@@ -81,6 +80,44 @@ test "only what a crash leaves at a log's end is forgiven, and no event is lost"
   var rng = random.new(seed), lines = List<Line>()
   for number in 1..=1 + rng.below(7) { lines.push(random_line(number, edit rng)) }
   expect read_lines(lines.map(line => line.bytes)) == expected_outcome(lines)
+}
+
+fn random_other_line(edit rng: random.Rng) -> Line {
+  texts: List<List<u8>> = [
+    concat(["[net] ping 32 ms"]),
+    concat([` [cfg] loaded {"vsync":true}`]),
+    concat([[0xff], "}"]),
+    concat([`{"type":"chat","text":"gg"}`]),
+    concat(["\t", `{"sent":`, input_line(0), "}"]),
+  ]
+  padding = ["", "", "", "", " \r", "\u{0}"][rng.below(6)]
+  Line {
+    kind: :other,
+    has_zeros: padding.has(0),
+    bytes: concat([texts[rng.below(texts.size)], padding]),
+  }
+}
+
+// Under --mixed an other line is as good as a blank one, unless it has a zero byte.
+fn as_read(line: Line, is_mixed: Bool) -> Line {
+  if line.kind is not :other { return line }
+  Line { ..line, kind: if is_mixed and not line.has_zeros { :empty } else { :garbled } }
+}
+
+test "other lines are passed over only if that's asked for, and change nothing else" (seed: u64) {
+  var rng = random.new(seed), lines = List<Line>()
+  for number in 1..=1 + rng.below(5) { lines.push(random_line(number, edit rng)) }
+  other_count = rng.below(4)
+  for _ in 0..other_count {
+    other = random_other_line(edit rng)
+    lines.insert(rng.below(lines.size + 1), other)
+  }
+
+  is_mixed = each(true, false)
+  file = lines.map(line => line.bytes)
+  outcome = read_lines(file, is_mixed)
+  expect outcome == expected_outcome(lines.map(line => as_read(line, is_mixed)))
+  if outcome is :accepted(_, _) { expect load(file, is_mixed).passed_over == other_count }
 }
 
 test "a cut-off line with an event run on to it is refused, wherever the cut is" {

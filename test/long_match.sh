@@ -61,6 +61,17 @@ test "$(grep -cx "  $(with_commas $((frames - 3))) frames compared with another 
 test "$(grep -cx "  p.: $late; frames late: median 3, 95% 3, worst 3" summary)" = 12
 test "$(grep -cx "  $(with_commas $rewinds) bursts" summary)" = 4
 
+# Among as many lines of the game's own, the events give the same answers.
+awk '{ print; print (NR % 2 ? "[net] ping {\"ms\":32}" : "{\"type\":\"chat\",\"text\":\"gg\"}") }' \
+  p1.jsonl > game.log
+for command in report summary; do
+  code=0
+  "$PROGRAM" $command game.log p2.jsonl p3.jsonl p4.jsonl --mixed > mixed 2> err || code=$?
+  test "$code" = 1
+  cmp mixed $command
+  test "$(cat err)" = "diverged: game.log: passed over $(with_commas $(wc -l < p1.jsonl)) other lines"
+done
+
 # One lost line hides the divergence, and the match mustn't pass.
 grep -v '"input","frame":100,"player":"p2"' p1.jsonl > lost.jsonl
 code=0
