@@ -60,6 +60,21 @@ pub fn LogFile.add_line(edit self, raw_line: [u8]) {
   claim @line_number == old @line_number + 1
   claim if succeeds { Timeline.apply never failed }
   claim if fails BadLine(bad) { bad.number == @line_number or old @crash == bad }
+  claim @is_mixed == old @is_mixed
+
+  // Only --mixed passes over a line, and never one that reads as an event or has a zero byte.
+  // Such a line is counted, and changes nothing else: no timeline, and no crash before it.
+  claim if @passed_over != old @passed_over {
+    @is_mixed
+      and not raw_line.has(0)
+      and not events.is_event(raw_line.trim_end_chars(padding).trim_start())
+      and succeeds
+      and identical(self, LogFile {
+        ..old self,
+        line_number: @line_number,
+        passed_over: old @passed_over + 1,
+      })
+  }
 
   @line_number += 1
   line = raw_line.trim_end_chars(padding)
