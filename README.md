@@ -5,7 +5,7 @@
 Build it with `stet release -o out/diverged`.
 
 ## Running it
-`report` takes a log from each machine, or `-` for standard input.
+`report` takes a log from each machine, or `-` for standard input. If the events are among a game's other lines, add `--mixed` to any command.
 
     $ out/diverged report examples/ann.jsonl examples/bob.jsonl
     Diverged at frame 8.
@@ -91,10 +91,22 @@ Values and checksums are strings, and are compared exactly. If a player leaves, 
 
 A machine's log ends at the end of its file, or before the next start line. Zero bytes and blank space at its end are passed over. If its last line is then the beginning of a JSON object, as when a crash cut it off, that line is ignored, with a warning. Every other damaged line is refused. That includes a cut-off line or zero bytes with a start line run on, so put a line break between logs when you join them.
 
+### Events in a game's ordinary log
+With `--mixed`, every command passes over two kinds of line, anywhere in a file or on standard input:
+- Plain text, valid UTF-8 or not, which is a line that doesn't begin with `{` after any blank space.
+- A whole JSON object whose "type" is missing, or isn't one of the five above. That includes a misspelled one.
+
+The output and the exit code are those of the same files without these lines. So a cut-off line is still forgiven if only such lines follow it in its machine's log, and a file that has nothing else is refused. Line numbers count every line. Each accepted file that had any gets a count on standard error, which leaves out blank lines:
+
+    diverged: ann.log: passed over 3 other lines
+
+A line with a zero byte, a line that begins with `{` and isn't valid JSON, and an event with a missing or bad field are read as they are without `--mixed`. Text that has a whole event in it, such as `[net] ping {"type":"rewind","frame":3}`, is refused, since passing over it could lose a real event. So give each event a line of its own, with no prefix.
+
+### Size
 The match is held in memory. An hour of four players at 60 frames a second (420 MB of logs) took about 3 seconds and under 1 GB, for `report` or `summary`. Every pair of machines is compared, so hundreds of logs take much longer for their size.
 
 ## What's proved, and what's tested
-The proofs start from the events in a log, and end at the values that the report and the summary are worded from. They cover runs that don't panic or run out of memory, and take some of the standard library, such as its sorts, on trust. The claims share three one-line helpers with the code, which are only tested: `Timeline.shown_end`, `frame` and `is_replaying`.
+Apart from the one on other lines, the proofs start from the events in a log, and end at the values that the report and the summary are worded from. They cover runs that don't panic or run out of memory, and take some of the standard library, such as its sorts, on trust. The claims share three one-line helpers with the code, which are only tested: `Timeline.shown_end`, `frame` and `is_replaying`. The claim on other lines also shares the code that trims a line and reads it as an event.
 
 Proved:
 - **Inputs.** An input is confirmed by its own line and no other, and then keeps its value and its first arrival. A frame runs with each real input that has come, and otherwise with the latest guess. An input is counted as late exactly if its frame had been shown.
@@ -110,10 +122,12 @@ Proved:
 - **Lateness.** There are figures for exactly the players with a late input, in order. Each of those inputs counts once, and the count of blamed ones, the median, the 95% and the worst are as defined above.
 - **Worst bursts.** The ranking has every burst once, in the order above. Each burst's worst correction, and the players blamed for it, are the right ones.
 - **Refusals.** An input, guess, rewind or simulation is refused exactly if it contradicts that machine's log so far. The command then exits with 2, and never gets to printing a result. A machine's log is refused if an earlier one has its name, or other players.
+- **Other lines.** A line is only counted as passed over in a file that's read as mixed, and never if it reads as an event or has a zero byte. Such a line isn't refused, and changes nothing but that count and the line number: no machine's frames, and no cut-off line before it.
 
 Only tested:
 - Reading a line as an event, deciding which damaged lines are forgiven, that no whole event is dropped, and naming the file and line of a refusal.
-- That every line, every log, `--grace` and `--gap` reach the proved functions, and that `main` exits with the code that the command chose.
+- Which lines `--mixed` passes over, finding an event in text, and that logs which are accepted without `--mixed` give the same answer with it.
+- That every line, every log, `--grace`, `--gap` and `--mixed` reach the proved functions, and that `main` exits with the code that the command chose.
 - That `summary` gives each machine its own figures, adds up all of their corrections, lists the first `--top` bursts, and prints the same verdict as `report`.
 - The count of late inputs that matched, how many frames after a divergence agree, the other hints about its cause, and that no input is blamed twice.
 - All that's printed.
