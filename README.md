@@ -106,28 +106,28 @@ A line with a zero byte, a line that begins with `{` and isn't valid JSON, and a
 The match is held in memory. An hour of four players at 60 frames a second (420 MB of logs) took about 3 seconds and under 1 GB, for `report` or `summary`. Every pair of machines is compared, so hundreds of logs take much longer for their size.
 
 ## What's proved, and what's tested
-Apart from the one on other lines, the proofs start from the events in a log, and end at the values that the report and the summary are worded from. They cover runs that don't panic or run out of memory, and take some of the standard library, such as its sorts, on trust. The claims share three one-line helpers with the code, which are only tested: `Timeline.shown_end`, `frame` and `is_replaying`. The claim on other lines also shares the code that trims a line and reads it as an event.
+The proofs run from a log's events to the values that the report and the summary are worded from. Reading the logs is mostly only tested, and so is all printing. The proofs cover runs that don't panic or run out of memory, and take some of the standard library, such as its sorts, on trust. The claims share three one-line helpers with the code, which are only tested: `Timeline.shown_end`, `frame` and `is_replaying`. The claim on other lines also shares the code that trims a line and reads it as an event.
 
 Proved:
 - **Inputs.** An input is confirmed by its own line and no other, and then keeps its value and its first arrival. A frame runs with each real input that has come, and otherwise with the latest guess. An input is counted as late exactly if its frame had been shown.
 - **Replays.** A replay's checksum replaces that frame's result and no other's. A frame's first run is kept as what was seen, and no event changes it.
 - **Settling.** A machine's settled frames are exactly those before its first frame that has an unconfirmed input, was undone, or is still due a rewind. The reason that's given for that frame is true of it.
-- **The verdict.** A divergence is only found at a frame that two machines settled with different final checksums. If there is such a frame, the first one is found. Otherwise the frames reported as agreed are exactly those that two or more machines settled. There's then no verdict exactly if there are none, or if more than `--tail` frames that two or more machines showed aren't among them, and that count is exact. `report` and `summary` each choose their exit code of 1, 0 or 3 to match.
+- **The verdict.** A divergence is only found at a frame that two machines settled with different final checksums. If there is such a frame, the first one is found. If there isn't, the agreed frames are exactly those that two or more machines settled. The match then passes, unless there are no such frames, or more than `--tail` frames that two or more machines showed went uncompared. The count of those is exact. `report` and `summary` each choose their exit code of 1, 0 or 3 to match.
 - **Around a divergence.** The last agreed frame, and the later frames that are counted, are ones that every machine listed for the divergence has settled. The hint about inputs names the latest frame, up to the divergence, that two of those settled with different inputs, if there is one.
-- **Corrections.** However many rewinds follow a new frame, they're recorded as one. It records a frame as changed exactly if the last replay leaves it with another checksum than it had at that new frame, and records none if the log ends in a replay. Each rewind with such a frame is one correction, and no other is.
-- **Blame.** A rewind's wrong guesses are exactly those that stood at the last new frame before it, and that it replaced with a different real input. Each quotes that guess, that input and its delay. So an input that matched the guess on screen is never blamed. A correction blames only its own rewind's wrong guesses, and exactly those that the rule above names. It blames none only if every change came before every wrong guess.
+- **Corrections.** However many rewinds follow a new frame, they count as one. A frame counts as changed exactly if the last replay leaves it with another checksum than it had before them. None does if the log ends in that replay. Each rewind that changed a frame is one correction, and no other is.
+- **Blame.** An input that matched the guess on screen is never blamed. A blamed input is given with that guess, its real value and its delay. Blame follows the rule above exactly, but only for inputs that came before the rewind last replayed their frame. If one of those was guessed wrong, at or before a frame that changed, the correction blames some input. An input that comes after that replay is left out, even if nothing has been drawn since (see the bug in REVIEWS.md).
 - **Bursts.** Every correction is in exactly one burst, in order. A burst ends where the next correction is more than the gap away, and nowhere else.
 - **Causes.** Each correction has exactly one cause, by the rule above. The causes are listed in order with their exact counts, and those add up to the corrections. A player is named as a cause only if a blamed input of theirs differed from its guess.
 - **Compared frames.** Each machine's count is exact.
 - **Lateness.** There are figures for exactly the players with a late input, in order. Each of those inputs counts once, and the count of blamed ones, the median, the 95% and the worst are as defined above.
 - **Worst bursts.** The ranking has every burst once, in the order above. Each burst's worst correction, and the players blamed for it, are the right ones.
-- **Refusals.** An input, guess, rewind or simulation is refused exactly if it contradicts that machine's log so far. The command then exits with 2, and never gets to printing a result. A machine's log is refused if an earlier one has its name, or other players.
-- **Other lines.** A line is only counted as passed over in a file that's read as mixed, and never if it reads as an event or has a zero byte. Such a line isn't refused, and changes nothing but that count and the line number: no machine's frames, and no cut-off line before it.
+- **Refusals.** If a log contradicts itself, the command exits with 2, and prints no result. These count as contradictions, and nothing else does: an unknown player, an input or a guess that differs from a confirmed input, a frame that runs out of order or with neither an input nor a guess for a player, or a rewind to a frame that's ahead of the game or before the log began. The check for a log that has an earlier one's machine name, or other players, is proved too, but that the command stops there is only tested.
+- **Other lines.** A line that's counted as passed over changes nothing but that count and the line number. That happens only in a file that's read as mixed, and never to a line that reads as an event or has a zero byte.
 
 Only tested:
 - Reading a line as an event, deciding which damaged lines are forgiven, that no whole event is dropped, and naming the file and line of a refusal.
 - Which lines `--mixed` passes over, finding an event in text, and that logs which are accepted without `--mixed` give the same answer with it.
-- That every line, every log, `--grace`, `--gap` and `--mixed` reach the proved functions, and that `main` exits with the code that the command chose.
+- That every line, every log, `--grace`, `--gap` and `--mixed` reach the proved functions, that each event goes to its own machine, and that `main` exits with the code that the command chose.
 - That `summary` gives each machine its own figures, adds up all of their corrections, lists the first `--top` bursts, and prints the same verdict as `report`.
 - The count of late inputs that matched, how many frames after a divergence agree, the other hints about its cause, and that no input is blamed twice.
 - All that's printed.
