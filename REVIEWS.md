@@ -55,3 +55,46 @@ README.md or NOTES.md allows each of these. Each was tried, and could hurt a use
 5. **`--mixed` refuses a log over damage in a line that isn't ours.** Examples are a crash that leaves `[net] pi` and zero bytes at the end, `{"fps":NaN}`, a chat object in Latin-1, and `{net} ping`. The ticket asks for this.
 
 The ticket in 92dd87c has settled two more, which act as described: a log that begins on a wrong guess, and one that ends after `--grace` with a rewind still to come, are both reported as divergences.
+
+## 2027-01-09, at e7acba6
+One new bug, which can change the verdict, but needs unusual text. Nothing panicked. The code hasn't changed since the review above, so its bug and its five gaps still stand.
+
+### What was tried
+- All that `report`, `summary` and `frames` print, and their exit codes, against a model written for this review, on 5,000 random matches. They had one to five machines, spectators, different first frames, interrupted replays, missed rewinds, CR LF, shuffled fields and small values of each option. Nothing differed. The model takes the rule in the bug above as it's built.
+- Odd content in our own five events, with and without `--mixed`: escapes, repeated fields, huge numbers, deep nesting, and frames such as `0.0` and `-0`.
+- Last lines with escapes, emoji, exponents and nested values, cut at every byte.
+- UTF-16, gzip, tar, lines that end in CR alone, a slow pipe, closed streams, odd file names, and a log with its own report appended.
+- An hour of four players with a rewind on every frame and one huge rewind among them, 16 logs of 64 players, 1.5 GB of zero bytes after a log, and millions of braces under `--mixed`. Each took under 6 seconds and 2 GB.
+
+### Bug: different checksums or inputs count as equal if they differ only in half a surrogate pair
+It takes a log that writes binary data as UTF-16 characters, such as a 16-bit button mask as one character. Python's `json.dumps(chr(0xd801))` writes such a string. Logs that use hex or words aren't affected. Run `report` on this log:
+
+    {"type":"start","machine":"ann","players":["bob"]}
+    {"type":"input","frame":0,"player":"bob","value":"N"}
+    {"type":"simulate","frame":0,"checksum":"\ud801"}
+    {"type":"start","machine":"bob","players":["bob"]}
+    {"type":"input","frame":0,"player":"bob","value":"N"}
+    {"type":"simulate","frame":0,"checksum":"\ud802"}
+
+**The right answer** is "Diverged at frame 0" and exit code 1, as it is for `\uc801` and `\uc802`. README.md says that values and checksums "are compared exactly", and rule 2 in NOTES.md says that no divergence is missed. Refusing the line would be fair too, as invalid UTF-8 is refused.
+
+**The program** says "No divergence in frame 0", and exits with 0, with no warning. So does `summary`.
+
+Inputs go wrong too. Here ann's log ends just before an ordinary rewind:
+
+    {"type":"start","machine":"ann","players":["bob"]}
+    {"type":"guess","frame":0,"player":"bob","value":"\ud801"}
+    {"type":"simulate","frame":0,"checksum":"a"}
+    {"type":"input","frame":0,"player":"bob","value":"\ud802"}
+    {"type":"start","machine":"bob","players":["bob"]}
+    {"type":"input","frame":0,"player":"bob","value":"\ud802"}
+    {"type":"simulate","frame":0,"checksum":"b"}
+
+By rule 1, her frame isn't settled, so the right answer is no verdict and exit code 3. The program says "Diverged at frame 0" and "1 matched the guess", and exits with 1. If she does replay the frame, the correction gets "No late input explains this". A second `input` of `\ud803` for that frame isn't refused as a contradiction.
+
+### For the owner to decide
+README.md or NOTES.md allows each of these, and each was tried. The numbers go on from the list above.
+
+6. **If an input shows in the checksum a frame later, the wrong player can be named.** Let bob's late input for frame 0 be what changes frame 1, and let cat's for frame 1 be guessed wrong too, with no effect yet. Only cat's is blamed, and `summary` says "1 from cat alone". In a game that always works that way, this can happen whenever two players' wrong guesses are a frame apart in one rewind.
+7. **One old, harmless difference in inputs takes the place of "suspect the simulation".** ann never replays a wrong guess at frame 0 that changes nothing, the checksums agree up to frame 8999, and a simulation bug comes at 9000. The only hint is "They ran frame 0 with different inputs".
+8. **The report can say to suspect the simulation though a log shows a missed rewind.** ann never replays a wrong guess at frame 0, it reaches the checksum at frame 5, and bob's log begins at frame 2. Frame 0 isn't compared, so her missed rewind is never named.
