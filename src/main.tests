@@ -429,6 +429,105 @@ test "the tail is 120 frames, unless it's given as 0 or more" with scenarios {
   })
 }
 
+// In a match of three, these frames run with every input in time but ann's for the frame `lost`.
+fn three_player_log(machine: Str, frame_count: Int, lost: Int? = none) -> Text {
+  var log = ""
+  for frame in 0..frame_count {
+    log.add("{if frame == lost { "guess" } else { "input" }} {frame} ann N;")
+    log.add("input {frame} bob N; input {frame} cat N; simulate {frame} c{frame};")
+  }
+
+  log_text(machine, log, players: "ann bob cat")
+}
+
+test "a match gets no verdict if one machine of three was mostly not compared" with scenarios {
+  expected = """
+    No verdict. No divergence in frames 0-3, but 3 frames couldn't be compared on cat.
+
+    Machine ann showed frames 0-3, and settled 4.
+      0 late inputs, of which 0 matched the guess
+      0 rewinds, of which 0 changed what was shown
+
+    Machine bob showed frames 0-3, and settled 4.
+      0 late inputs, of which 0 matched the guess
+      0 rewinds, of which 0 changed what was shown
+
+    Machine cat showed frames 0-3, and settled 1.
+      Frame 1 isn't settled: ann's input was never confirmed.
+      0 late inputs, of which 0 matched the guess
+      0 rewinds, of which 0 changed what was shown
+
+    """
+  with_logs(() => {
+    write_file("ann", three_player_log("ann", 4))
+    write_file("bob", three_player_log("bob", 4))
+    write_file("cat", three_player_log("cat", 4, lost: 1).replace("c2", "x2").replace("c3", "x3"))
+    expect run_command("report ann bob cat --tail 2")
+      == CommandResult { exit_code: 3, stdout: expected }
+  })
+}
+
+test "the machine that was compared least is named, or the first given of a tie" with scenarios {
+  (args, frames) = each(
+    ("ann bob cat", "1,000 frames couldn't be compared on cat"),
+    ("ann bob dan cat --tail 0", "1,000 frames couldn't be compared on cat"),
+    ("ann bob eve dan --tail 0", "1 frame couldn't be compared on eve"),
+    ("dan ann bob eve --tail 0", "1 frame couldn't be compared on dan"),
+  )
+  with_logs(() => {
+    write_file("ann", three_player_log("ann", 1000))
+    write_file("bob", three_player_log("bob", 1000))
+    write_file("cat", three_player_log("cat", 1000, lost: 0))
+    write_file("dan", three_player_log("dan", 2, lost: 1))
+    write_file("eve", three_player_log("eve", 3, lost: 2))
+    outcome = run_command("{each("report", "summary")} {args}")
+    expect (outcome.exit_code, outcome.stdout.lines()[0])
+      == (3, "No verdict. No divergence in frames 0-999, but {frames}.")
+  })
+}
+
+test "each machine has a tail of its own, without the frames that it alone showed" with scenarios {
+  expected = """
+    No divergence in frames 0-5, settled on two or more machines.
+
+    All machines: 0 corrections
+
+    Machine ann showed frames 0-5, and settled 6.
+      0 late inputs, of which 0 matched the guess
+      0 rewinds, of which 0 changed what was shown
+      6 frames compared with another machine
+      0 bursts
+
+    Machine bob showed frames 0-5, and settled 4.
+      Frame 4 isn't settled: ann's input was never confirmed.
+      0 late inputs, of which 0 matched the guess
+      0 rewinds, of which 0 changed what was shown
+      4 frames compared with another machine
+      0 bursts
+
+    Machine cat showed frames 0-2, and settled 1.
+      Frame 1 isn't settled: ann's input was never confirmed.
+      0 late inputs, of which 0 matched the guess
+      0 rewinds, of which 0 changed what was shown
+      1 frame compared with another machine
+      0 bursts
+
+    Machine eve showed frames 0-7, and settled 8.
+      0 late inputs, of which 0 matched the guess
+      0 rewinds, of which 0 changed what was shown
+      6 frames compared with another machine
+      0 bursts
+
+    """
+  with_logs(() => {
+    write_file("ann", three_player_log("ann", 6))
+    write_file("bob", three_player_log("bob", 6, lost: 4))
+    write_file("cat", three_player_log("cat", 3, lost: 1))
+    write_file("eve", three_player_log("eve", 8))
+    expect run_command("summary ann bob cat eve --tail 2") == CommandResult { stdout: expected }
+  })
+}
+
 test "summary has report's verdict, exit code and overview of each machine" with scenarios {
   (args, exit_code) = each(
     ("ann bob", u8(0)),
