@@ -38,12 +38,15 @@ pub spec fn is_compared(machines: [Settled], frame: Int) -> Bool {
   machines.count(machine => machine.timeline.first_frame <= frame < machine.end) >= 2
 }
 
+// Two or more machines showed the frame.
+spec fn is_shown_twice(machines: [Settled], frame: Int) -> Bool {
+  machines.count(machine => machine.timeline.first_frame <= frame < machine.timeline.shown_end())
+    >= 2
+}
+
 // Two or more machines showed the frame, but it can't be compared.
 spec fn is_uncompared(machines: [Settled], frame: Int) -> Bool {
-  not is_compared(machines, frame)
-    and machines.count(
-      machine => machine.timeline.first_frame <= frame < machine.timeline.shown_end()
-    ) >= 2
+  not is_compared(machines, frame) and is_shown_twice(machines, frame)
 }
 
 // There are more than `tail` such frames.
@@ -55,7 +58,19 @@ pub spec fn too_many_uncompared(machines: [Settled], tail: Int) -> Bool {
   }
 }
 
-// A list that has each such frame once is as long as any list of them can be.
+// How many frames this machine and another showed, that aren't among its compared frames.
+spec fn unchecked_count(machines: [Settled], machine: Settled) -> Int {
+  range_list(machine.timeline.first_frame, machine.timeline.shown_end()).count(
+    frame => is_shown_twice(machines, frame)
+      and not (has_settled(machine, frame) and is_compared(machines, frame))
+  )
+}
+
+pub spec fn has_unchecked_machine(machines: [Settled], tail: Int) -> Bool {
+  any machine in machines { unchecked_count(machines, machine) > tail }
+}
+
+// A list that has each uncompared frame once is as long as any list of them can be.
 proof fn counts_uncompared(machines: [Settled], all: [Int]) {
   require all.all_distinct(frame => frame)
   require every frame: Int { all.has(frame) == is_uncompared(machines, frame) }
@@ -300,6 +315,9 @@ pub fn compare(machines: [Settled], tail: Int) -> Verdict {
       and too_many_uncompared(machines, count - 1)
       and not too_many_uncompared(machines, count)
   }
+
+  // Nor does it pass if too many went uncompared on any one machine.
+  claim if result is :agreed(_) { not has_unchecked_machine(machines, tail) }
 
   // The last agreed frame is the latest one before the divergence that all of its parties settled.
   claim if result is :diverged(found) {

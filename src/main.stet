@@ -106,7 +106,9 @@ spec fn is_right_exit_code(code: u8, machines: [Settled], tail: Int) -> Bool {
   if any frame: Int { divergence.disagree(machines, frame) } {
     code == 1
   } else if any frame: Int { divergence.is_compared(machines, frame) } {
-    code == if divergence.too_many_uncompared(machines, tail) { 3 } else { 0 }
+    is_thin = divergence.too_many_uncompared(machines, tail)
+      or divergence.has_unchecked_machine(machines, tail)
+    code == if is_thin { 3 } else { 0 }
   } else {
     code == 3
   }
