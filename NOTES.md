@@ -14,7 +14,7 @@
 4. A late input that matched the guess that the player saw is never blamed for a visible correction, however many replays ran between two new frames.
 5. Every visible correction is in exactly one burst, and a rewind that left every frame as it was is in none.
 6. A log that contradicts itself is refused, with its file and line, and gets no verdict.
-7. `report` never exits with 0 if more than `--tail` frames that two machines showed went uncompared.
+7. `report` never exits with 0 if more than `--tail` frames that two machines showed went uncompared, or if any machine went uncompared on more than `--tail` frames that it and another showed.
 8. A whole event is never dropped: it counts, or the log is refused.
 9. `summary` counts every visible correction under exactly one cause, so the causes add up to the corrections that `report` lists, whatever `--top` and `--gap` are.
 10. `summary` never gives another verdict or exit code than `report`.
@@ -39,7 +39,7 @@
 - A file's count of lines that were passed over comes after its warnings, and is given even if a later file is refused.
 - Every log has to list the same players, in any order. A machine needn't be a player, so a spectator's log can be compared too.
 - Each pair of machines is compared on the frames that both settled, so one short log doesn't end the comparison of the others.
-- A frame counts toward `--tail` only if no two machines settled it. So a match can pass though one of three machines settled little, and frames that only one machine showed never count.
+- Frames that only one machine showed never count toward `--tail`. So a match can pass though one machine's log is very short.
 - A divergence's details are about the machines that settled its frame. The last agreed frame and the later frames are ones that all of those settled, and only their inputs are compared.
 - The report says to suspect the simulation only if those machines agreed on the frame before, and their inputs match.
 - In `summary`, lateness is a count of frames, so it has commas, as in "worst 1,200".

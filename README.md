@@ -63,7 +63,7 @@ Build it with `stet release -o out/diverged`.
         3     2  d2ef51d4    ann=right bob=idle?  74ac03a9  ann=right bob=left   settled, corrected
         4     2  6d1ed4e6    ann=right bob=idle?  9bab0229  ann=right bob=left?  settled, corrected
 
-`report` and `summary` exit with 0 if no divergence was found, with 1 if one was, and with 3 if there's no verdict. That's when no frame could be compared, or when none diverged but more than `--tail` (120) frames that two or more machines showed couldn't be compared. Every command exits with 2 for a bad option, a log that's unreadable or contradicts itself, or lost output.
+`report` and `summary` exit with 0 if no divergence was found, with 1 if one was, and with 3 if there's no verdict. That's when no frame could be compared, or when none diverged but more than `--tail` (120) frames that two or more machines showed couldn't be compared. The same limit then applies to each machine, counting the frames that it and another showed and that aren't among its compared frames. The machine with the highest count is named, or the first given of any that tie. Every command exits with 2 for a bad option, a log that's unreadable or contradicts itself, or lost output.
 
 ## What the words mean
 - A frame is **settled** on a machine if every input for it and for the frames before it was confirmed, and no replay of them is still due. A right guess needs no replay. A wrong one holds the frame back until it's replayed, or until the machine has shown more than `--grace` (10) new frames since the real input came, which counts as a missed rewind.
@@ -112,7 +112,7 @@ Proved:
 - **Inputs.** An input is confirmed by its own line and no other, and then keeps its value and its first arrival. A frame runs with each real input that has come, and otherwise with the latest guess. An input is counted as late exactly if its frame had been shown.
 - **Replays.** A replay's checksum replaces that frame's result and no other's. A frame's first run is kept as what was seen, and no event changes it.
 - **Settling.** A machine's settled frames are exactly those before its first frame that has an unconfirmed input, was undone, or is still due a rewind. The reason that's given for that frame is true of it.
-- **The verdict.** A divergence is only found at a frame that two machines settled with different final checksums. If there is such a frame, the first one is found. If there isn't, the agreed frames are exactly those that two or more machines settled. The match then passes, unless there are no such frames, or more than `--tail` frames that two or more machines showed went uncompared. The count of those is exact. `report` and `summary` each choose their exit code of 1, 0 or 3 to match.
+- **The verdict.** A divergence is only found at a frame that two machines settled with different final checksums. If there is such a frame, the first one is found. If there isn't, the agreed frames are exactly those that two or more machines settled. The match then passes, unless there are no such frames, or more than `--tail` frames that two or more machines showed went uncompared, in all or on any one machine. The count that's given is exact, and the machine that's named is the first with the highest count. `report` and `summary` each choose their exit code of 1, 0 or 3 to match.
 - **Around a divergence.** The last agreed frame, and the later frames that are counted, are ones that every machine listed for the divergence has settled. The hint about inputs names the latest frame, up to the divergence, that two of those settled with different inputs, if there is one.
 - **Corrections.** However many rewinds follow a new frame, they count as one. A frame counts as changed exactly if the last replay leaves it with another checksum than it had before them. None does if the log ends in that replay. Each rewind that changed a frame is one correction, and no other is.
 - **Blame.** An input that matched the guess on screen is never blamed. A blamed input is given with that guess, its real value and its delay. Blame follows the rule above exactly, but only for inputs that came before the rewind last replayed their frame. If one of those was guessed wrong, at or before a frame that changed, the correction blames some input. An input that comes after that replay is left out, even if nothing has been drawn since (see the bug in REVIEWS.md).

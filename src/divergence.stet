@@ -6,6 +6,8 @@ pub type Verdict =
   | agreed(frames: List<Int>)
   | diverged(Divergence)
   | too_little_compared(agreed: List<Int>, uncompared: Int)
+  // Too little was compared on the machine at this position.
+  | machine_unchecked(agreed: List<Int>, machine: Int, uncompared: Int)
   | nothing_compared
 
 // The parties to a divergence are the machines that settled its frame. The rest is about them
@@ -68,6 +70,14 @@ spec fn unchecked_count(machines: [Settled], machine: Settled) -> Int {
 
 pub spec fn has_unchecked_machine(machines: [Settled], tail: Int) -> Bool {
   any machine in machines { unchecked_count(machines, machine) > tail }
+}
+
+// The machine at this position has this count. No other has more, and no earlier one has as many.
+spec fn is_least_checked(machines: [Settled], at: Int, count: Int) -> Bool {
+  0 <= at < machines.size
+    and unchecked_count(machines, machines[at]) == count
+    and (every other in machines { unchecked_count(machines, other) <= count })
+    and every earlier in 0..at { unchecked_count(machines, machines[earlier]) < count }
 }
 
 // A list that has each uncompared frame once is as long as any list of them can be.
@@ -193,17 +203,48 @@ fn count_settled(machine: Settled, frames: Set<Int>) -> Int {
   count
 }
 
+// The frames that at least two machines showed.
+fn shown_frames(machines: [Settled]) -> List<Int> {
+  claim every frame: Int { result.has(frame) == is_shown_twice(machines, frame) }
+  claim result.all_distinct(frame => frame)
+
+  overlap(
+    machines.map(machine => (Int(machine.timeline.first_frame), machine.timeline.shown_end()))
+  )
+}
+
 // How many frames at least two machines showed, other than those that were compared.
 fn count_uncompared(machines: [Settled], compared: Set<Int>) -> Int {
   proved require every frame: Int { compared.has(frame) == is_compared(machines, frame) }
   claim every limit: Int { (result > limit) == too_many_uncompared(machines, limit) }
 
-  shown = overlap(
-    machines.map(machine => (Int(machine.timeline.first_frame), machine.timeline.shown_end()))
-  )
-  uncompared = shown.filter(frame => not compared.has(frame))
+  uncompared = shown_frames(machines).filter(frame => not compared.has(frame))
   proof counts_uncompared(machines, uncompared)
   uncompared.size
+}
+
+// The position of the machine on which the most frames went uncompared, and how many those are.
+fn least_checked(machines: [Settled], compared: Set<Int>) -> (Int, Int) {
+  proved require machines.size > 0
+  proved require every frame: Int { compared.has(frame) == is_compared(machines, frame) }
+  claim is_least_checked(machines, result.0, result.1)
+
+  shown = Set.of(shown_frames(machines))
+  counts = machines.map(machine => count_unchecked(machine, shown, compared))
+  at = counts.find_max_by(count => count) else panic("there is a machine")
+  (at, counts[at])
+}
+
+fn count_unchecked(machine: Settled, shown: Set<Int>, compared: Set<Int>) -> Int {
+  claim result == range_list(machine.timeline.first_frame, machine.timeline.shown_end())
+    .count(frame => shown.has(frame) and not (has_settled(machine, frame) and compared.has(frame)))
+
+  var count = 0
+  for frame in machine.timeline.first_frame..machine.timeline.shown_end() {
+    if shown.has(frame) and not (machine.has(frame) and compared.has(frame)) { count += 1 }
+  }
+
+  count
 }
 
 // Whether the parties to the divergence that have settled the frame pass this test with each other.
@@ -287,7 +328,7 @@ fn shared_frames(machines: [Settled], diverged: Int) -> (Int, Int) {
   (start, end)
 }
 
-// Up to `tail` frames may go uncompared, as the last few of any match do.
+// Up to `tail` frames may go uncompared, in all and on each machine, as a match's last few do.
 pub fn compare(machines: [Settled], tail: Int) -> Verdict {
   // A divergence is a settled frame on which two machines disagree.
   claim if result is :diverged(found) { disagree(machines, found.frame) }
@@ -301,7 +342,9 @@ pub fn compare(machines: [Settled], tail: Int) -> Verdict {
   claim (result is :nothing_compared) == every frame: Int { not is_compared(machines, frame) }
 
   // The frames reported as agreed are exactly those that were compared, each once and in order.
-  claim if result is :agreed(frames) | :too_little_compared(frames, _) {
+  claim if result is :agreed(frames)
+      | :too_little_compared(frames, _)
+      | :machine_unchecked(frames, _, _) {
     frames.size > 0
       and (every frame: Int { frames.has(frame) == is_compared(machines, frame) })
       and every at in 1..frames.size { frames[at - 1] < frames[at] }
@@ -316,8 +359,14 @@ pub fn compare(machines: [Settled], tail: Int) -> Verdict {
       and not too_many_uncompared(machines, count)
   }
 
-  // Nor does it pass if too many went uncompared on any one machine.
+  // Nor does it pass if too many went uncompared on any one machine. If that's all that stops it,
+  // the worst machine is named, with its exact count.
   claim if result is :agreed(_) { not has_unchecked_machine(machines, tail) }
+  claim if result is :machine_unchecked(_, at, count) {
+    count > tail
+      and is_least_checked(machines, at, count)
+      and not too_many_uncompared(machines, tail)
+  }
 
   // The last agreed frame is the latest one before the divergence that all of its parties settled.
   claim if result is :diverged(found) {
@@ -355,12 +404,12 @@ pub fn compare(machines: [Settled], tail: Int) -> Verdict {
   compared = compared_frames(machines)
   frame = first_disagreement(machines) else {
     if compared.is_empty() { return :nothing_compared }
-    uncompared = count_uncompared(machines, Set.of(compared))
-    return if uncompared > tail {
-      :too_little_compared(compared, uncompared)
-    } else {
-      :agreed(compared)
-    }
+    compared_set = Set.of(compared)
+    uncompared = count_uncompared(machines, compared_set)
+    if uncompared > tail { return :too_little_compared(compared, uncompared) }
+    (machine, unchecked) = least_checked(machines, compared_set)
+    if unchecked > tail { return :machine_unchecked(compared, machine, unchecked) }
+    return :agreed(compared)
   }
 
   proof disagreement_is_compared(machines, frame)

@@ -35,6 +35,12 @@ test "a predicted frame isn't compared" {
   expect compare([machine("a b"), predicted], tail: 0) == :too_little_compared([0], 1)
 }
 
+test "a frame that a machine settled is uncompared on it if no other machine settled it" {
+  predicted = machine("a", then: "input 1 ann L; guess 1 bob N; simulate 1 x")
+  stuck = machine("", then: "input 0 ann L; guess 0 bob N; simulate 0 x")
+  expect least_checked([machine("a b c"), stuck, predicted], Set.of([0])) == (0, 1)
+}
+
 test "a machine that left early or joined late hides nothing" {
   expect compare([machine("a"), machine("a b c x"), machine("y d", first_frame: 2)], tail: 0)
     == :diverged(Divergence {

@@ -59,10 +59,11 @@ data Trouble { message: Text }
 const trouble_code: u8 = 2
 
 table exit_code(verdict: Verdict) -> u8 {
-  :agreed(_)                 => 0
-  :diverged(_)               => 1
-  :too_little_compared(_, _) => 3
-  :nothing_compared          => 3
+  :agreed(_)                  => 0
+  :diverged(_)                => 1
+  :too_little_compared(_, _)  => 3
+  :machine_unchecked(_, _, _) => 3
+  :nothing_compared           => 3
 }
 
 fn print_message(message: Str) { Log.line("diverged: {system.unquoted_line(message)}") }

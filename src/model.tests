@@ -289,13 +289,25 @@ test "the verdict matches the model" (seed: u64) {
   uncompared = all_frames.count(
     frame => not compared.has(frame) and logs.count(log => not log.runs(frame).is_empty()) >= 2
   )
-  tail = rng.below(2 * uncompared + 1)
+  unchecked = logs.map(
+    log => all_frames.count(
+      frame => not log.runs(frame).is_empty()
+        and logs.count(other => not other.runs(frame).is_empty()) >= 2
+        and not (log.is_settled(frame, 0) and compared.has(frame))
+    )
+  )
+  tail = each(rng.below(2 * uncompared + 1), uncompared)
 
   match divergence.compare(logs.map(log => log.analyze(0)), tail) {
     :nothing_compared => { expect compared.is_empty() }
     :agreed(frames) => {
       expect frames == compared and not frames.is_empty() and disputed.is_empty()
-      expect uncompared <= tail
+      expect uncompared <= tail and unchecked.all(count => count <= tail)
+    }
+    :machine_unchecked(frames, at, count) => {
+      expect frames == compared and not frames.is_empty() and disputed.is_empty()
+      expect uncompared <= tail and count > tail
+      expect count == unchecked.max() and at == unchecked.find(count)
     }
     :too_little_compared(frames, count) => {
       expect frames == compared and not frames.is_empty() and disputed.is_empty()

@@ -40,6 +40,10 @@ pub fn verdict_lines(verdict: Verdict, machines: [Settled]) -> List<Text> {
       "No verdict. No divergence in {frames_text(frames)}, but {uncompared.with_noun("frame")}"
         + " that two or more machines showed couldn't be compared.",
     ]
+    :machine_unchecked(frames, at, uncompared) => [
+      "No verdict. No divergence in {frames_text(frames)}, but {uncompared.with_noun("frame")}"
+        + " couldn't be compared on {machines[at].timeline.machine}.",
+    ]
     :nothing_compared => ["No verdict. No frame is settled on more than one machine."]
     :diverged(found) => divergence_lines(found, machines)
   }

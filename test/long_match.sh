@@ -80,6 +80,13 @@ test "$code" = 3
 head -n 1 report | tr -d , |
   grep -q "^No verdict. No divergence in frames 0-99 but $((frames - 100)) frames "
 
+# Nor may it pass because two other machines agree.
+grep -v '"input","frame":100,"player":"p2"' p4.jsonl > lost.jsonl
+code=0
+"$PROGRAM" report p1.jsonl p2.jsonl p3.jsonl lost.jsonl > report || code=$?
+test "$code" = 3
+head -n 1 report | grep -q "but $(with_commas $((frames - 100))) frames couldn't be compared on p4.$"
+
 "$PROGRAM" frames p1.jsonl > table
 test "$(grep -c ' settled' table)" = $((frames - 3))
 test "$(grep -c 'corrected' table)" = $((3 * (frames / 20 - 1)))
