@@ -185,6 +185,77 @@ test "a guess that's replaced before the next new frame was never seen" with sce
   with_logs(() => expect_report(log, expected))
 }
 
+test "a wrong guess is blamed though a replay guessed the real input just before it came"
+    with scenarios {
+  ann = """
+    input 0 ann N; guess 0 bob N; simulate 0 a; input 1 ann N; guess 1 bob N; simulate 1 b;
+    input 0 bob R; guess 1 bob R; rewind 0; simulate 0 x; simulate 1 y;
+    input 1 bob R; input 2 ann N; input 2 bob R; simulate 2 z
+    """
+  bob = "input 0-2 ann N; input 0-2 bob R; simulate 0 x; simulate 1 y; simulate 2 z"
+  expected = """
+    No divergence in frames 0-2, settled on two or more machines.
+
+    Machine ann showed frames 0-2, and settled 3.
+      2 late inputs, of which 0 matched the guess
+      1 rewind, of which 1 changed what was shown
+      Burst of 1 correction at frame 1
+        At frame 1, frames 0-1 changed
+          bob's input for frame 0 came 2 frames late: guessed "N", was "R"
+          bob's input for frame 1 came 1 frame late: guessed "N", was "R"
+
+    Machine bob showed frames 0-2, and settled 3.
+      0 late inputs, of which 0 matched the guess
+      0 rewinds, of which 0 changed what was shown
+
+    """
+  with_logs(() => {
+    write_file("ann", log_text("ann", ann))
+    write_file("bob", log_text("bob", bob))
+    expect run_command("report ann bob") == CommandResult { stdout: expected }
+    expect run_command("summary ann bob").stdout.contains("bob: 2 late inputs, 2 blamed;")
+    expect run_command("frames ann --from 1 --to 1").stdout
+      .ends_with("ann=N bob=R?  settled, corrected\n")
+  })
+}
+
+test "a replay's guess isn't taken for an input that comes later, or with another value"
+    with scenarios {
+  log = """
+    input 0 ann N; guess 0 bob N; simulate 0 a;
+    guess 0 bob R; rewind 0; simulate 0 a2; input 0 bob R;
+    input 1 ann N; guess 1 bob R; simulate 1 b;
+    guess 1 bob L; rewind 1; simulate 1 b2;
+    input 2 ann N; guess 2 bob L; simulate 2 c;
+    input 1 bob L; guess 2 bob U; rewind 2; simulate 2 c2; input 2 bob D;
+    input 3 ann N; input 3 bob D; simulate 3 d;
+    rewind 2; simulate 2 c3; simulate 3 d2
+    """
+  expected = """
+    No verdict. No frame is settled on more than one machine.
+
+    Machine ann showed frames 0-3, and settled 4.
+      3 late inputs, of which 1 matched the guess
+      4 rewinds, of which 4 changed what was shown
+      Burst of 4 corrections at frames 0-3
+        At frame 0, frame 0 changed
+          bob's input for frame 0 came 1 frame late: guessed "N", was "R"
+        At frame 1, frame 1 changed
+          No late input explains this
+        At frame 2, frame 2 changed
+          No late input explains this
+        At frame 3, frames 2-3 changed
+          bob's input for frame 2 came 1 frame late: guessed "U", was "D"
+
+    """
+  with_logs(() => {
+    write_file("ann", log_text("ann", log))
+    expect run_command("report ann") == CommandResult { exit_code: 3, stdout: expected }
+    expect run_command("summary ann").stdout
+      .contains("\n  2 from bob alone\n  2 that no late input explains\n")
+  })
+}
+
 test "a guess that stands when a new frame runs was seen" with scenarios {
   log = """
     {first_packet} input 2 ann L; guess 2 bob R; simulate 2 v;
