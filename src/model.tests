@@ -162,6 +162,18 @@ fn Log.accepts(self, line: Event) -> Bool {
   }
 }
 
+// Runs the frame, and guesses this value for any player who has no input or guess yet.
+fn Log.run_frame(edit self, frame: Int, value: Str, edit rng: random.Rng) {
+  for player in players {
+    if @best_input(frame, player) is none {
+      @lines.push(:guess(events.Input { frame, player, value }))
+    }
+  }
+
+  checksum = if rng.below(4) == 0 { "odd" } else { "usual" }
+  @lines.push(:simulate(events.Simulate { frame, checksum }))
+}
+
 fn random_log(edit rng: random.Rng, max_steps: Int = 60) -> Log {
   var log = Log { first_frame: rng.below(2), lines: [] }
   for _ in 0..rng.below(max_steps) {
@@ -179,20 +191,36 @@ fn random_log(edit rng: random.Rng, max_steps: Int = 60) -> Log {
       }))
       1 => log.lines.push(:guess(input))
       2..=6 => log.lines.push(:input(input))
-      else => {
-        for name in players {
-          if log.best_input(next, name) is none {
-            log.lines.push(:guess(events.Input { frame: next, player: name, value }))
-          }
-        }
-
-        checksum = if rng.below(4) == 0 { "odd" } else { "usual" }
-        log.lines.push(:simulate(events.Simulate { frame: next, checksum }))
-      }
+      else => log.run_frame(next, value, edit rng)
     }
   }
 
   log
+}
+
+// A game that seldom moves on. It keeps revising its guesses for the last two frames, and
+// replaying.
+fn stalled_log(edit rng: random.Rng) -> Log {
+  var log = Log { first_frame: 0, lines: [] }
+  for _ in 0..rng.below(40) {
+    end = log.shown_end()
+    frame = max(end - 1 - rng.below(2), 0)
+    input = events.Input { frame, player: players[rng.below(2)], value: "{rng.below(3)}" }
+    step = rng.below(8)
+    if step < 4 {
+      line: Event = if step == 0 { :input(input) } else { :guess(input) }
+      if log.accepts(line) { log.lines.push(line) }
+      continue
+    }
+
+    if step < 7 { log.lines.push(:rewind(events.Rewind { frame })) }
+    for next in log.next_frame()..if step < 7 { end } else { end + 1 } {
+      log.run_frame(next, input.value, edit rng)
+    }
+  }
+
+  // It may end in a replay.
+  log.before(max(log.lines.size - rng.below(2), 0))
 }
 
 fn Log.analyze(self, grace: Int) -> Settled {
@@ -203,7 +231,7 @@ fn Log.analyze(self, grace: Int) -> Settled {
 
 test "one machine's frames and corrections match the model" (seed: u64) {
   var rng = random.new(seed)
-  log = random_log(edit rng)
+  log = if each(true, false) { random_log(edit rng) } else { stalled_log(edit rng) }
   grace = rng.below(3)
   machine = log.analyze(grace)
 
@@ -235,6 +263,36 @@ test "one machine's frames and corrections match the model" (seed: u64) {
   late = log.late_inputs()
   expect machine.timeline.late_inputs == late.size
   expect machine.timeline.right_guesses() == late.count(is_match => is_match)
+}
+
+// The log with a replay put in at this line, if one from this frame would repeat the same input
+// values. It repeats the checksums too.
+fn Log.with_repeat(self, at: Int, from: Int) -> Log? {
+  past = @before(at)
+  var replay: List<Event> = [:rewind(events.Rewind { frame: from })]
+  for frame in from..past.next_frame() {
+    if players.any(name => past.best_input(frame, name) != past.last_used(frame, name)) {
+      return none
+    }
+
+    replay.push(@lines[past.last_run(frame)])
+  }
+
+  Log { first_frame: @first_frame, lines: past.lines + replay + @lines[at..] }
+}
+
+test "a replay that repeats itself changes no blame, and no count of matches" (seed: u64) {
+  var rng = random.new(seed)
+  log = if each(true, false) { random_log(edit rng) } else { stalled_log(edit rng) }
+  plain = log.analyze(0).timeline
+  for at in 0..=log.lines.size {
+    from = max(log.first_frame, log.before(at).next_frame() - 1 - rng.below(3))
+    longer = log.with_repeat(at, from) else continue
+    repeated = longer.analyze(0).timeline
+    expect corrections.visible_corrections(repeated.replays())
+      == corrections.visible_corrections(plain.replays())
+    expect repeated.right_guesses() == plain.right_guesses()
+  }
 }
 
 // The least lateness that at least this many in 100 of the delays are within.

@@ -28,7 +28,7 @@ fn random_presses(edit rng: random.Rng) -> Presses {
 data Screen { states: List<Int> = [1], used: Map<(Int, Int), Int> = Map() }
 
 // The engine redrew its screen, and the past had changed.
-data Jump { before: Screen, after: Screen, lines_logged: Int }
+data Jump { before: Screen, after: Screen, known: Map<(Int, Int), Int>, lines_logged: Int }
 
 type Engine {
   bug_frame: Int?,  // The frame that this machine works out wrongly.
@@ -73,7 +73,7 @@ fn Engine.is_replaying(self) -> Bool { @states.size < @screen.states.size }
 fn Engine.draw(edit self) {
   after = Screen { states: @states, used: @used }
   if @states[..@screen.states.size] != @screen.states {
-    @jumps.push(Jump { before: @screen, after, lines_logged: @log.size })
+    @jumps.push(Jump { before: @screen, after, known: @known, lines_logged: @log.size })
   }
 
   @screen = after
@@ -189,7 +189,7 @@ test "the corrections are the jumps that the engine drew, wherever its log ends"
   found = corrections.visible_corrections(rebuild("ann", engine.log[..kept]).replays())
   expect found.size == engine.jumps.count(jump => jump.lines_logged <= kept)
   for at, correction in found {
-    Jump { before, after, .. } = engine.jumps[at]
+    Jump { before, after, known, .. } = engine.jumps[at]
     shown = List.filled_by(before.states.size - 1, frame => frame)
     expect correction.screen_frame == shown.last()
     expect correction.changed
@@ -198,5 +198,13 @@ test "the corrections are the jumps that the engine drew, wherever its log ends"
       slot = (wrong.frame, wrong.player)
       expect (wrong.guess, wrong.real) == ("{before.used[slot]}", "{after.used[slot]}")
     }
+
+    // Every guess that the jump put right, in a frame that changed, is blamed.
+    mended = before.used.filter_map((slot, guess) => {
+      is_mended = known.get(slot) is some(real) and real != guess and after.used[slot] == real
+      if is_mended and correction.changed.has(slot.0) { slot } else { none }
+    })
+
+    expect correction.blamed.map(wrong => (wrong.frame, wrong.player)) == mended.sorted()
   }
 }
