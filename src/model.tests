@@ -66,6 +66,11 @@ fn Log.last_used(self, frame: Int, player: Str) -> Text? {
   @before(@last_run(frame)).best_input(frame, player)
 }
 
+// The real input has come, and the frame last ran with its value.
+fn Log.ran_right(self, frame: Int, player: Str) -> Bool {
+  @arrival(frame, player) is not none and @last_used(frame, player) == @best_input(frame, player)
+}
+
 fn Log.is_settled(self, frame: Int, grace: Int) -> Bool {
   if not (@first_frame <= frame < @next_frame()) { return false }
   for earlier in @first_frame..=frame {
@@ -95,8 +100,7 @@ fn Log.correction_since(self, shown: Log) -> Summary? {
     }
 
     for position, player in players {
-      is_real = @before(@last_run(frame)).arrival(frame, player) is not none
-      if is_real and shown.last_used(frame, player) != @last_used(frame, player) {
+      if @ran_right(frame, player) and shown.last_used(frame, player) != @last_used(frame, player) {
         wrong.push((frame, position))
       }
     }
@@ -140,9 +144,10 @@ fn Log.late_inputs(self) -> List<Bool> {
   var matches = List<Bool>()
   for frame in @first_frame..@shown_end() {
     for player in players {
-      arrival = @arrival(frame, player) else continue
-      guessing = screens.last_where(past => past.runs(frame).last() is some(run) and run < arrival)
-        else continue
+      if @arrival(frame, player) is none { continue }
+      guessing = screens.last_where(
+        past => frame < past.shown_end() and not past.ran_right(frame, player)
+      ) else continue
       matches.push(guessing.last_used(frame, player) == @best_input(frame, player))
     }
   }

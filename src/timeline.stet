@@ -373,16 +373,17 @@ spec fn is_changed(before: Timeline, after: Timeline, frame: Int) -> Bool {
     and before.on_screen(frame).checksum != now.latest.checksum
 }
 
-// The frame was on screen with a guess for this player, and has now run with a different real
-// input.
+// The frame was on screen with a wrong guess for this player. The real input has now come, and the
+// frame has last run with its value, whether or not that was still a guess then.
 spec fn is_put_right(before: Timeline, after: Timeline, frame: Int, player: Int) -> Bool {
   before.first_frame <= frame < before.shown_end()
     and before.on_screen(frame).inputs.get(player) is some(shown)
     and after.frames.get(frame - after.first_frame) is some(now)
     and now.latest.inputs.get(player) is some(used)
+    and after.confirmed.get((frame, player)) is some(real)
     and shown.is_guess
-    and not used.is_guess
-    and shown.value != used.value
+    and shown.value != real.value
+    and used.value == real.value
 }
 
 // The record quotes the guess that was on screen, the input that was confirmed, and its delay.
@@ -394,7 +395,8 @@ spec fn is_wrong_guess(before: Timeline, after: Timeline, wrong: WrongGuess) -> 
     and wrong.frames_late == real.shown_end - wrong.frame
 }
 
-// The late inputs that the frame's latest run used in place of a different guess in `shown`.
+// The late inputs whose values the frame's latest run used, in place of other guesses in `shown`.
+// That run may have guessed a value before it came, since a game needn't replay a right guess.
 fn Timeline.wrong_guesses(self, frame: Int, shown: Run) -> List<WrongGuess> {
   proved require @first_frame <= frame < @shown_end() and shown == @on_screen(frame)
   claim every wrong in result { wrong.frame == frame and is_wrong_guess(self, self, wrong) }
@@ -406,11 +408,11 @@ fn Timeline.wrong_guesses(self, frame: Int, shown: Run) -> List<WrongGuess> {
 
   var found = List<WrongGuess>()
   for player, used in @frame(frame).latest.inputs {
-    guess = shown.inputs[player]
-    if guess.is_guess and not used.is_guess and guess.value != used.value {
-      real = @confirmed.get((frame, player)) else panic("a real input is confirmed")
+    guess = shown.inputs[player].value
+    real = @confirmed.get((frame, player)) else continue
+    if guess != real.value and used.value == real.value {
       frames_late = real.shown_end - frame
-      found.push(WrongGuess { frame, player, guess: guess.value, real: used.value, frames_late })
+      found.push(WrongGuess { frame, player, guess, real: real.value, frames_late })
     }
   }
 

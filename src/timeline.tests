@@ -86,5 +86,5 @@ test "an input that comes during a replay is counted against the guess that gets
   expect rebuild("{reguessed} input 0 bob N; {restarted}").right_guesses() == 1
   expect rebuild("{reguessed} input 0 bob R; {restarted}").right_guesses() == 0
   expect rebuild("{reguessed} input 0 bob N; simulate 1 y").right_guesses() == 0
-  expect rebuild("{reguessed} input 0 bob R; simulate 1 y").right_guesses() == 1
+  expect rebuild("{reguessed} input 0 bob R; simulate 1 y").right_guesses() == 0
 }
