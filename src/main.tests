@@ -721,6 +721,48 @@ test "a whole last event with junk after it is refused" with scenarios {
   })
 }
 
+// A log of one frame, whose input and checksum are written into its JSON as they are given.
+fn raw_log(machine: Str, value: Str, checksum: Str) -> Text {
+  log_text(machine, "input 0 bob VALUE; simulate 0 CHECKSUM", players: "bob")
+    .replace("VALUE", value)
+    .replace("CHECKSUM", checksum)
+}
+
+const half_pair_message = "a checksum, a value or a name has half a surrogate pair"
+
+test "checksums that differ in half a surrogate pair are refused" with scenarios {
+  with_logs(() => {
+    write_file("ann", raw_log("ann", "N", `\ud801`))
+    write_file("bob", raw_log("bob", "N", `\ud802`))
+    expect run_command("{each("report", "summary", "frames")} ann bob {each("", "--mixed")}")
+      == refusal("ann:3: {half_pair_message}")
+  })
+}
+
+test "whole pairs, U+FFFD and half a pair in an ignored field are read" with scenarios {
+  expected = """
+    Diverged at frame 0.
+      Checksum 😀 on ann
+      Checksum 😁 on bob
+      No earlier frame could be compared on all of them.
+      Their inputs match on this frame, but they may have differed before it.
+
+    Machine ann showed frame 0, and settled 1.
+      0 late inputs, of which 0 matched the guess
+      0 rewinds, of which 0 changed what was shown
+
+    Machine bob showed frame 0, and settled 1.
+      0 late inputs, of which 0 matched the guess
+      0 rewinds, of which 0 changed what was shown
+
+    """
+  with_logs(() => {
+    write_file("ann", raw_log("ann", `\ufffd","note":"\ud801`, `\ud83d\ude00`))
+    write_file("bob", raw_log("bob", `\ufffd`, `\ud83d\ude01`))
+    expect run_command("report ann bob") == CommandResult { exit_code: 1, stdout: expected }
+  })
+}
+
 test "--mixed gives the answer of the same files without their other lines" with scenarios {
   command = each("report", "summary", "frames")
   other = concat([[0xff], " [net] ping\r\n \n", `{"type":"chat"}`, "\n"])
