@@ -1,3 +1,5 @@
+import json
+import random
 import ./shorthand { log_text }
 
 const one_frame = "input 0 ann L; input 0 bob R; simulate 0 a"
@@ -80,4 +82,67 @@ test "a line may be cut off anywhere, even just after an inner brace" {
   for earlier in log_text("ann", one_frame).lines() { file.add_line(earlier) }
   file.add_line(line.bytes[..each(1..line.size)])
   expect file.finish().cut_off_lines == [5]
+}
+
+// The line at which the log is refused for half a surrogate pair, if it is.
+fn half_pair_line(log: Str) -> Int? {
+  _ = load([log]) catch BadLine(bad) {
+    return if bad.problem.message().contains("half a surrogate pair") { bad.number } else { none }
+  }
+
+  none
+}
+
+// The text that these UTF-16 code units stand for, unless half a pair is among them.
+fn text_of(units: [Int]) -> Text? {
+  var text = "", at = 0
+  while at < units.size {
+    var code = units[at]
+    if 0xd800 <= code < 0xdc00 and units.get(at + 1) is some(low) and 0xdc00 <= low < 0xe000 {
+      code = 0x10000 + (code - 0xd800) * 0x400 + (low - 0xdc00)
+      at += 1
+    }
+
+    text.push_char(try Char.of(u32(code)))
+    at += 1
+  }
+
+  text
+}
+
+test "a name, a value or a checksum is read exactly as it's written, or is refused" (seed: u64) {
+  var rng = random.new(seed)
+  choices = [0x5c, 0xd7ff, 0xd800, 0xdbff, 0xdc00, 0xdfff, 0xe000, 0xfffd]
+  units = List.filled_by(1 + rng.below(3), _ => choices[rng.below(choices.size)])
+  written = units.map(unit => `\u` + unit.hex(4)).join("")
+  (place, number) = each(("MACHINE", 1), ("PLAYER", 1), ("GUESS", 2), ("SUM", 3), ("REAL", 4))
+  steps = "guess 0 PLAYER GUESS; simulate 0 SUM; input 0 PLAYER REAL"
+  log = log_text("MACHINE", steps, players: "PLAYER")
+
+  if text_of(units) is some(text) {
+    expect load([log.replace(place, written)]).timelines
+      == load([log.replace("\"{place}\"", json.quote(text))]).timelines
+  } else {
+    expect half_pair_line(log.replace(place, written)) == number
+  }
+}
+
+// The events are generated, so this covers any field that's added to them.
+test "half a pair is refused in each string that an event has, and ignored elsewhere" (
+  event: Event,
+) {
+  line = json.encode(event)
+  own = json.parse(line)
+  for member in own.root().entries() {
+    value = member.value.json()
+    if member.name == "type" or not value.has('"') { continue }
+    (before, after) = value.cut('"')
+    spoiled = "\"{member.name}\":{before}\"" + `\ud801` + (after else "")
+    expect half_pair_line(line.replace("\"{member.name}\":{value}", spoiled)) == 1
+  }
+
+  for name in ["note", `\ud801`, "machine", "players", "player", "value", "checksum"] {
+    if own.root().get(name) is not none { continue }
+    expect half_pair_line("\{\"{name}\":" + `"\ud801",` + line[1..]) is none
+  }
 }
