@@ -23,6 +23,7 @@
 13. Logs that are accepted without `--mixed` give the same answer with it.
 14. A line that's passed over never changes a verdict, a correction or a frame.
 15. A finished replay that repeats the same input values and checksums never changes what's blamed, or how many inputs matched.
+16. Two different checksums, values or names never count as equal.
 
 ## Other rules
 - A frame's first simulation counts as seen, even if the game was catching up and didn't draw it.

@@ -88,7 +88,7 @@ Each machine writes one JSON object a line, in the order that its simulation met
 | `{"type":"simulate","frame":3,"checksum":"d2ef51d4"}` | The next frame ran, with an input or a guess for every player. The checksum is of the state after it. |
 | `{"type":"rewind","frame":3}` | The machine went back, and frame 3 runs next. |
 
-Values and checksums are strings, and are compared exactly. If a player leaves, keep logging an `input` for them, or no later frame can settle.
+Values and checksums are strings, and are compared exactly. An event is refused if a checksum, a value, or a machine's or player's name has half a surrogate pair, such as a lone `\ud801`, so write binary data as hex. Whole pairs and U+FFFD are allowed, and so is half a pair in a field that's ignored. If a player leaves, keep logging an `input` for them, or no later frame can settle.
 
 A machine's log ends at the end of its file, or before the next start line. Zero bytes and blank space at its end are passed over. If its last line is then the beginning of a JSON object, as when a crash cut it off, that line is ignored, with a warning. Every other damaged line is refused. That includes a cut-off line or zero bytes with a start line run on, so put a line break between logs when you join them.
 
@@ -126,7 +126,7 @@ Proved:
 - **Other lines.** A line that's counted as passed over changes nothing but that count and the line number. That happens only in a file that's read as mixed, and never to a line that reads as an event or has a zero byte.
 
 Only tested:
-- Reading a line as an event, deciding which damaged lines are forgiven, that no whole event is dropped, and naming the file and line of a refusal.
+- Reading a line as an event, refusing half a surrogate pair, deciding which damaged lines are forgiven, that no whole event is dropped, and naming the file and line of a refusal.
 - Which lines `--mixed` passes over, finding an event in text, and that logs which are accepted without `--mixed` give the same answer with it.
 - That every line, every log, `--grace`, `--gap` and `--mixed` reach the proved functions, that each event goes to its own machine, and that `main` exits with the code that the command chose.
 - That `summary` gives each machine its own figures, adds up all of their corrections, lists the first `--top` bursts, and prints the same verdict as `report`.

@@ -22,6 +22,28 @@ pub type Players = List<Word>
 
 pub Event is Json { tag = :member("type") }
 
+// Accepts all valid JSON, however deep it is and whatever names it repeats.
+pub const any_json = json.Options { allow_duplicates: true, keep_deeper_raw: true }
+
+// The fields of an event of this type that hold a name, a value or a checksum.
+fn text_fields(type_name: Str) -> List<Str> {
+  match type_name {
+    "start" => ["machine", "players"]
+    "input" | "guess" => ["player", "value"]
+    "simulate" => ["checksum"]
+    else => []
+  }
+}
+
+// Whether one of those has half a surrogate pair. `parse` reads every half as U+FFFD, so different
+// strings would count as equal.
+pub fn has_half_pair(line: [u8]) -> Bool {
+  if not json.has_lone_surrogate(line) { return false }
+  object = json.parse_with(line, any_json) catch _ { return false }
+  type_name = object.at("type").as_text() else return false
+  text_fields(type_name).any(name => json.has_lone_surrogate(object.at(name).json()))
+}
+
 pub fn parse(line: [u8]) -> Event { json.decode<Event>(line) }
 
 pub fn is_event(line: [u8]) -> Bool {

@@ -6,6 +6,7 @@ import ./timeline { Contradiction, Timeline }
 
 pub type Problem =
   | malformed(reason: Text)
+  | half_pair
   | zero_bytes
   | event_in_text
   | no_start
@@ -18,6 +19,7 @@ pub data BadLine { number: Int, problem: Problem }
 pub fn Problem.message(self) -> Text {
   match self {
     :malformed(reason) => reason
+    :half_pair => "a checksum, a value or a name has half a surrogate pair"
     :zero_bytes => "there are zero bytes here, before the end of the log"
     :event_in_text => "there is an event in this line of text, and it needs a line of its own"
     :no_start => "a log has to begin with a start line"
@@ -93,6 +95,7 @@ fn LogFile.add_text(edit self, line: [u8], may_be_other: Bool) {
       or (may_be_other and @passed_over == old @passed_over + 1)
   }
 
+  if events.has_half_pair(line) { fail BadLine { number: @line_number, problem: :half_pair } }
   event = events.parse(line) catch e {
     kind: other_lines.Kind = if may_be_other { other_lines.kind_of(line) } else { :ours }
     if kind is :other {

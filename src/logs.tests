@@ -146,3 +146,22 @@ test "half a pair is refused in each string that an event has, and ignored elsew
     expect half_pair_line("\{\"{name}\":" + `"\ud801",` + line[1..]) is none
   }
 }
+
+table Spoiled    | line: Str {
+  alike_players  | `{"type":"start","machine":"bob","players":["\ud801","\ud802"]}`
+  escaped_name   | `{"type":"simulate","frame":0,"\u0063hecksum":"\uDC00"}`
+  repeated_name  | `{"ms":1,"ms":2,"type":"simulate","frame":0,"checksum":"\ud801"}`
+  after_a_slash  | `{"type":"simulate","frame":0,"checksum":"\\\ud801"}`
+  before_a_whole | `{"type":"simulate","frame":0,"checksum":"\ud83d😀"}`
+}
+
+test "half a pair is found however its line is written, and whatever comes before it" {
+  deep = `{"net":` + "[".repeat(20_000) + "]".repeat(20_000) + ","
+  line = each("\{", "\u{feff}\{", deep) + each(Spoiled.all).line[1..]
+  expect half_pair_line(log_text("ann", "") + each("\n", "\{\n") + line) == 3
+}
+
+test "an escaped backslash, or a cut between the halves of a pair, isn't half a pair" {
+  log = log_text("ann", one_frame) + `{"type":"simulate","frame":1,"checksum":"`
+  expect load([log.replace(`"a"`, `"\\ud801"`) + `\ud83d`]).cut_off_lines == [5]
+}

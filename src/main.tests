@@ -763,6 +763,18 @@ test "whole pairs, U+FFFD and half a pair in an ignored field are read" with sce
   })
 }
 
+test "--mixed passes over half a pair in other lines, but not an event in text" with scenarios {
+  log = log_text("ann", "")
+  event = `{"type":"simulate","frame":0,"checksum":"\ud801"}`
+  other = each(`[chat] \ud801`, `{"type":"chat","value":"\ud801"}`, `{"sent":` + event + "}")
+  with_logs(() => {
+    expect run_command("frames - --mixed", input: log + other).exit_code == 0
+    expect run_command("frames - --mixed", input: "{log}[net] {event}")
+      == refusal("-:2: there is an event in this line of text, and it needs a line of its own")
+    expect run_command("frames -", input: log + `{"sent":` + event).exit_code == 2
+  })
+}
+
 test "--mixed gives the answer of the same files without their other lines" with scenarios {
   command = each("report", "summary", "frames")
   other = concat([[0xff], " [net] ping\r\n \n", `{"type":"chat"}`, "\n"])

@@ -1,6 +1,6 @@
 // Tells the other lines in a game's log from our events, whole or damaged.
 import json
-import ./events
+import ./events { any_json }
 
 pub type Kind =
   | other          // Plain text, or a whole JSON object that has none of our types.
@@ -18,9 +18,6 @@ pub fn kind_of(line: [u8]) -> Kind {
 
   if is_other_object(text) { :other } else { :ours }
 }
-
-// Accepts all valid JSON, however deep it is and whatever names it repeats.
-const any_json = json.Options { allow_duplicates: true, keep_deeper_raw: true }
 
 fn is_other_object(text: [u8]) -> Bool {
   {
