@@ -968,6 +968,41 @@ test "a cut-off line is forgiven if only other lines follow it" with scenarios {
   })
 }
 
+test "--mixed accepts a log that a crash left with an other line and zero bytes" with scenarios {
+  steps = "input 0-1 ann N; input 0-1 bob N; simulate 0 c0; simulate 1 c1"
+  expected = """
+    Diverged at frame 1.
+      Checksum c1 on ann
+      Checksum x1 on bob
+      They last agreed on frame 0.
+      Their inputs match on every frame compared up to here, so suspect the simulation.
+
+    Machine ann showed frames 0-1, and settled 2.
+      0 late inputs, of which 0 matched the guess
+      0 rewinds, of which 0 changed what was shown
+
+    Machine bob showed frames 0-1, and settled 2.
+      0 late inputs, of which 0 matched the guess
+      0 rewinds, of which 0 changed what was shown
+
+    """
+  messages = """
+    diverged: ann.log: passed over 2 other lines
+    diverged: bob.log: passed over 1 other line
+
+    """
+  zeros = "\u{0}".repeat(4)
+  with_logs(() => {
+    write_file("ann.log", "[net] ping 32 ms\n{log_text("ann", steps)}[net] pi{zeros}")
+    write_file(
+      "bob.log",
+      log_text("bob", steps.replace("c1", "x1")) + `{"type":"chat","text":"gg"}` + zeros,
+    )
+    expect run_command("report --mixed ann.log bob.log")
+      == CommandResult { exit_code: 1, stdout: expected, stderr: messages }
+  })
+}
+
 test "a refusal under --mixed counts every line, and gives no count of other lines" with scenarios {
   bob = log_text("bob", timely_frames)
   banner = "Skyduel 1.4.2 starting"
