@@ -90,7 +90,7 @@ fn random_other_line(edit rng: random.Rng) -> Line {
     concat([`{"type":"chat","text":"gg"}`]),
     concat(["\t", `{"sent":`, input_line(0), "}"]),
   ]
-  padding = ["", "", "", "", " \r", "\u{0}"][rng.below(6)]
+  padding = ["", "", "", "", " \r", "\u{0}", " \u{0}\u{0} \r"][rng.below(7)]
   Line {
     kind: :other,
     has_zeros: padding.has(0),
@@ -98,10 +98,10 @@ fn random_other_line(edit rng: random.Rng) -> Line {
   }
 }
 
-// Under --mixed an other line is as good as a blank one, unless it has a zero byte.
+// Under --mixed an other line is as good as a blank one, with the same zero bytes at its end.
 fn as_read(line: Line, is_mixed: Bool) -> Line {
   if line.kind is not :other { return line }
-  Line { ..line, kind: if is_mixed and not line.has_zeros { :empty } else { :garbled } }
+  Line { ..line, kind: if is_mixed { :empty } else { :garbled } }
 }
 
 test "other lines are passed over only if that's asked for, and change nothing else" (seed: u64) {
@@ -118,6 +118,24 @@ test "other lines are passed over only if that's asked for, and change nothing e
   outcome = read_lines(file, is_mixed)
   expect outcome == expected_outcome(lines.map(line => as_read(line, is_mixed)))
   if outcome is :accepted(_, _) { expect load(file, is_mixed).passed_over == other_count }
+}
+
+test "a crash at any byte after the start line leaves a log that --mixed accepts" (seed: u64) {
+  var rng = random.new(seed), written = concat([start_line(1), "\n"])
+  first_size = written.size
+  for number in 2..6 {
+    other =
+      ["[net] ping 32 ms", "é {number}", ` [cfg] {"vsync":true}`, `{"type":"chat"}`][rng.below(4)]
+    written.extend(if rng.below(3) == 0 { input_line(number) } else { other })
+    written.push('\n')
+  }
+
+  kept = written[..first_size + rng.below(written.size - first_size)]
+  zeros = "\u{0}".repeat(1 + rng.below(3)) + each("", " \n", "\n{start_line(9)}")
+  crashed = load(concat([kept, zeros]).split('\n').map(line => copy line), is_mixed: true)
+  plain = load(kept.split('\n').map(line => copy line), is_mixed: true)
+  expect crashed.timelines[0] == plain.timelines[0]
+  expect (crashed.passed_over, crashed.cut_off_lines) == (plain.passed_over, plain.cut_off_lines)
 }
 
 test "a cut-off line with an event run on to it is refused, wherever the cut is" {
