@@ -35,7 +35,7 @@
 - The state before a log's first frame is taken to be confirmed, and a rewind to before that frame is refused.
 - A guess for an input that's already confirmed is refused, unless it has the same value.
 - A last line that's cut off just after an inner object is refused if that object reads as an event, since it may be one that was run on.
-- A cut-off line or zero bytes before a file's first start line are refused, as they end no machine's log.
+- A cut-off line or zero bytes before a file's first start line are refused, as they end no machine's log. That includes zero bytes at the end of a line that `--mixed` passes over.
 - A byte-order mark before a line's `{` doesn't make it plain text, since an event is read through one.
 - An object that repeats "type" is passed over only if none of its types is one of our five. An event inside another whole object is only a value, and is passed over with it.
 - A file's count of lines that were passed over comes after its warnings, and is given even if a later file is refused.

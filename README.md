@@ -101,7 +101,9 @@ The output and the exit code are those of the same files without these lines. So
 
     diverged: ann.log: passed over 3 other lines
 
-A line with a zero byte, a line that begins with `{` and isn't valid JSON, and an event with a missing or bad field are read as they are without `--mixed`. Text that has a whole event in it, such as `[net] ping {"type":"rewind","frame":3}`, is refused, since passing over it could lose a real event. So give each event a line of its own, with no prefix.
+If a line would be passed over but for the zero bytes and blank space at its end, it's read as if a line break came before those, and counts as one other line. So a crash may leave `[net] pi` and zero bytes at the end of a machine's log, but zero bytes in the middle of one are refused.
+
+Any other line with a zero byte, a line that begins with `{` and isn't valid JSON, and an event with a missing or bad field are read as they are without `--mixed`. Text that has a whole event in it, such as `[net] ping {"type":"rewind","frame":3}`, is refused, since passing over it could lose a real event. So give each event a line of its own, with no prefix.
 
 ### Size
 The match is held in memory. An hour of four players at 60 frames a second (420 MB of logs) took about 3 seconds and under 1 GB, for `report` or `summary`. Every pair of machines is compared, so hundreds of logs take much longer for their size.
@@ -123,7 +125,7 @@ Proved:
 - **Lateness.** There are figures for exactly the players with a late input, in order. Each of those inputs counts once, and the count of blamed ones, the median, the 95% and the worst are as defined above.
 - **Worst bursts.** The ranking has every burst once, in the order above. Each burst's worst correction, and the players blamed for it, are the right ones.
 - **Refusals.** If a log contradicts itself, the command exits with 2, and prints no result. These count as contradictions, and nothing else does: an unknown player, an input or a guess that differs from a confirmed input, a frame that runs out of order or with neither an input nor a guess for a player, or a rewind to a frame that's ahead of the game or before the log began. The check for a log that has an earlier one's machine name, or other players, is proved too, but that the command stops there is only tested.
-- **Other lines.** A line that's counted as passed over changes nothing but that count and the line number. That happens only in a file that's read as mixed, and never to a line that reads as an event or has a zero byte.
+- **Other lines.** A line that's counted as passed over changes nothing but that count and the line number, except that zero bytes at its end are noted as a crash, or refused if no start line has come. That happens only in a file that's read as mixed, and never to a line that reads as an event or has a zero byte before its end.
 
 Only tested:
 - Reading a line as an event, refusing half a surrogate pair, deciding which damaged lines are forgiven, that no whole event is dropped, and naming the file and line of a refusal.

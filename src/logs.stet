@@ -64,30 +64,41 @@ pub fn LogFile.add_line(edit self, raw_line: [u8]) {
   claim if fails BadLine(bad) { bad.number == @line_number or old @crash == bad }
   claim @is_mixed == old @is_mixed
 
-  // Only --mixed passes over a line, and never one that reads as an event or has a zero byte.
-  // Such a line is counted, and changes nothing else: no timeline, and no crash before it.
+  // Only --mixed passes over a line, and never one that reads as an event or has a zero byte inside
+  // it. Such a line is counted, and changes no timeline, and no crash before it. Zero bytes at its
+  // end are a crash, and are refused before a start line, as they would be on a line of their own.
   claim if @passed_over != old @passed_over {
     @is_mixed
-      and not raw_line.has(0)
+      and not raw_line.trim_end_chars(padding).has(0)
       and not events.is_event(raw_line.trim_end_chars(padding).trim_start())
-      and succeeds
+      and fails == (raw_line.has(0) and @timelines.size == @earlier_machines)
       and identical(self, LogFile {
         ..old self,
         line_number: @line_number,
         passed_over: old @passed_over + 1,
+        crash: if succeeds and raw_line.has(0) and old @crash is none {
+          BadLine { number: @line_number, problem: :zero_bytes }
+        } else {
+          old @crash
+        },
       })
   }
 
   @line_number += 1
   line = raw_line.trim_end_chars(padding)
+  ends_in_zeros = raw_line[line.size..].has(0)
   if not line.is_empty() {
-    @add_text(line.trim_start(), may_be_other: @is_mixed and not raw_line.has(0))
+    @add_text(
+      line.trim_start(),
+      may_be_other: @is_mixed and not line.has(0),
+      ends_in_zeros: ends_in_zeros,
+    )
   }
 
-  if raw_line[line.size..].has(0) { @note_crash(:zero_bytes) }
+  if ends_in_zeros { @note_crash(:zero_bytes) }
 }
 
-fn LogFile.add_text(edit self, line: [u8], may_be_other: Bool) {
+fn LogFile.add_text(edit self, line: [u8], may_be_other: Bool, ends_in_zeros: Bool) {
   // A line that's accepted is used as an event, listed for a warning, or counted as passed over.
   claim if succeeds {
     LogFile.add_event returned _
@@ -104,7 +115,9 @@ fn LogFile.add_text(edit self, line: [u8], may_be_other: Bool) {
     }
 
     if @crash is some(earlier) { fail earlier }
-    if kind is :event_in_text {
+
+    // A line with zero bytes that isn't passed over is refused just as it is without --mixed.
+    if kind is :event_in_text and not ends_in_zeros {
       fail BadLine { number: @line_number, problem: :event_in_text }
     }
 

@@ -812,9 +812,28 @@ test "--mixed refuses text that has a whole event in it" with scenarios {
   })
 }
 
-test "--mixed reads a line with a zero byte, a broken object or a bad event as before"
+test "--mixed refuses zero bytes after an other line, unless they end a machine's log"
     with scenarios {
-  line = each("x\u{0}", "\u{0}x", "\{}\u{0}", "\u{0}", "\{x}", `{"a":`, `{"type":"rewind"}`)
+  (log, line) = (log_text("ann", ""), each("x\u{0}", "\{}\u{0}"))
+  with_logs(() => {
+    expect run_command("frames - --mixed", input: "{log}{line}\n" + `{"type":"rewind","frame":0}`)
+      == refusal("-:2: there are zero bytes here, before the end of the log")
+    expect run_command("frames - --mixed", input: "{line}\n{log}")
+      == refusal("-:1: a log has to begin with a start line")
+    expect run_command("frames - --mixed", input: "{log}{line}\n{log_text("bob", "")}\{").stderr
+      == """
+        diverged: -:4: the last line is cut off, and was ignored
+        diverged: -: passed over 1 other line
+
+        """
+    expect run_command("frames -", input: log + line).exit_code == 2
+  })
+}
+
+test "--mixed reads any other line with a zero byte, a broken object or a bad event as before"
+    with scenarios {
+  in_text = `x {"type":"rewind","frame":0}` + "\u{0}"
+  line = each("x\u{0}x\u{0}", "\u{0}x", in_text, "\u{0}", "\{x}", `{"a":`, `{"type":"rewind"}`)
   log = log_text("ann", "") + line + each("", "\n" + `{"type":"rewind","frame":0}`)
   with_logs(() => {
     expect run_command("frames - --mixed", input: log) == run_command("frames -", input: log)
