@@ -353,6 +353,41 @@ test "a missed rewind is named, once the grace has run out" with scenarios {
   })
 }
 
+test "a rewind that was missed before the other log began is named" with scenarios {
+  ann = """
+    input 0-4 ann N; guess 0-1 bob N; simulate 0 c0; input 0 bob R; simulate 1 c1; input 1 bob R;
+    input 2-4 bob N; simulate 2 c2; simulate 3 c3; simulate 4 x4
+    """
+  bob = "input 2-4 ann N; input 2-4 bob N; simulate 2 c2; simulate 3 c3; simulate 4 c4"
+  verdict = """
+    Diverged at frame 4.
+      Checksum x4 on ann
+      Checksum c4 on bob
+      They last agreed on frame 3.
+      Their inputs match on every frame compared up to here, but ann missed a rewind of frame 1:
+        On ann, bob's was guessed as "N", and never replayed after "R" arrived
+    """
+  expected = """
+    {verdict}
+
+    Machine ann showed frames 0-4, and settled 5.
+      2 late inputs, of which 0 matched the guess
+      0 rewinds, of which 0 changed what was shown
+
+    Machine bob showed frames 2-4, and settled 3.
+      0 late inputs, of which 0 matched the guess
+      0 rewinds, of which 0 changed what was shown
+
+    """
+  with_logs(() => {
+    write_file("ann", log_text("ann", ann))
+    write_file("bob", log_text("bob", bob, first_frame: 2))
+    expect run_command("report ann bob --grace 1")
+      == CommandResult { exit_code: 1, stdout: expected }
+    expect run_command("summary ann bob --grace 1").stdout.starts_with("{verdict}\n\n")
+  })
+}
+
 test "--gap decides where a burst ends" with scenarios {
   with_logs(() => {
     write_file("ann", log_text("ann", "{ann_log} input 2 bob U; rewind 2; simulate 2 b2"))
