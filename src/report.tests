@@ -105,6 +105,73 @@ test "the simulation is suspected exactly if the same state and inputs gave diff
   expect verdict_text([ann, bob]).contains("suspect the simulation") == (began_alike and ran_alike)
 }
 
+// A machine that ran these frames, and never replayed its wrong guesses, each a frame and a player.
+data Careless { name: Text, first: Int, end: Int, wrong: List<(Int, Text)> }
+
+fn careless(name: Str, edit rng: random.Rng) -> Careless {
+  first = rng.below(6)
+  var wrong = List<(Int, Text)>()
+  for frame in first..4 {
+    for player in ["ann", "bob"] {
+      if rng.below(4) == 0 { wrong.push((frame, player)) }
+    }
+  }
+
+  Careless { name, first, end: if rng.below(4) == 0 { 5 } else { 6 }, wrong }
+}
+
+fn Careless.misguessed(self, frame: Int) -> List<Text> {
+  @wrong.filter(slot => slot.0 == frame).map(slot => slot.1)
+}
+
+// The machines agree until frame 5, where each has a checksum of its own.
+fn Careless.settle(self) -> Settled {
+  var log = ""
+  for frame in @first..@end {
+    log.add("guess {frame} ann N; guess {frame} bob N;")
+    for player in @misguessed(frame) { log.add("guess {frame} {player} U;") }
+    log.add("simulate {frame} {if frame == 5 { @name } else { "usual" }};")
+    log.add("input {frame} ann N; input {frame} bob N;")
+  }
+
+  settling.settle(rebuild(log, @name, @first), 0)
+}
+
+test "if the inputs match, the hint names the last rewind that one machine alone missed" (
+  seed: u64,
+) {
+  var rng = random.new(seed)
+  logs = ["ann", "bob", "cat"].map(name => careless(name, edit rng))
+  parties = logs.filter(log => log.end == 6)
+  if parties.size < 2 { return }
+
+  var inputs_match = true, missed: Text? = none
+  for frame in 0..5 {
+    present = parties.filter(log => log.first <= frame)
+    if Set.of(present.map(log => log.misguessed(frame))).size > 1 { inputs_match = false }
+    [only] = present else continue
+    lines = only.misguessed(frame).map(
+      player => "\n    On {only.name}, {player}'s was "
+        + `guessed as "U", and never replayed after "N" arrived`
+    )
+    if not lines.is_empty() {
+      missed =
+        "on every frame compared up to here, but {only.name} missed a rewind of frame {frame}:"
+          + lines.join("")
+    }
+  }
+
+  otherwise = if parties.any(log => log.first == 5) {
+    "on this frame, but they may have differed before it."
+  } else {
+    "on every frame compared up to here, so suspect the simulation."
+  }
+
+  (_, hint) = verdict_text(logs.map(log => log.settle())).cut_text("\n  Their inputs match ")
+  expect (hint is not none) == inputs_match
+  if hint is some(words) { expect words == (missed else otherwise) }
+}
+
 test "a burst lists each of its corrections, with each input that's blamed" {
   log = """
     {guessed(90, "a")} {guessed(91, "b")} input 90 ann L; input 90 bob N;
