@@ -2,6 +2,7 @@
 
 ## Open questions about the spec
 - **Should `--mixed` pass over plain text that has a whole event in it?** The ticket passes over all plain text, but rule 8 says that a whole event is never dropped. `[net] ping {"type":"rewind","frame":3}` may be a real event that was written in the middle of another line, and dropping it could change the verdict. So we keep rule 8, and refuse the log at that line. The cost is that a log which only quotes an event in its text is refused too.
+- **Should the hint name a rewind that two machines both missed?** It only looks at frames that one of the divergence's machines alone settled. So if ann and bob both kept the same wrong guess for frame 0, and cat's log begins at frame 2, the report can still say to suspect the simulation.
 - **What do a studio's logs look like?** The spec gives no format, so README.md defines one. It needs a checksum for every simulation of every frame.
 - **Is a frame settled if its wrong guess was never replayed?** Its inputs are all confirmed, but the log may just have ended before the rewind. We hold it back until the machine has shown more than `--grace` new frames since the real input came. After that it's compared, since a missed rewind is a real way to diverge.
 - **Does a disagreement that heals count as "lasting"?** We take lasting to mean that no rewind removed it. So it's reported even if later frames agree, and the report says that they do.
@@ -43,7 +44,7 @@
 - Each pair of machines is compared on the frames that both settled, so one short log doesn't end the comparison of the others.
 - Frames that only one machine showed never count toward `--tail`. So a match can pass though one machine's log is very short.
 - A divergence's details are about the machines that settled its frame. The last agreed frame and the later frames are ones that all of those settled, and only their inputs are compared.
-- The report says to suspect the simulation only if those machines agreed on the frame before, and their inputs match.
+- The report says to suspect the simulation only if those machines agreed on the frame before, their inputs match, and none missed a rewind of an earlier frame that it alone among them settled.
 - In `summary`, lateness is a count of frames, so it has commas, as in "worst 1,200".
 - `summary` counts an input as late even if its frame never settled. One that never came isn't late, and nor is one for a frame before the log's first.
 - A machine's compared frames include those at and after a divergence.

@@ -68,6 +68,7 @@ Build it with `stet release -o out/diverged`.
 ## What the words mean
 - A frame is **settled** on a machine if every input for it and for the frames before it was confirmed, and no replay of them is still due. A right guess needs no replay. A wrong one holds the frame back until it's replayed, or until the machine has shown more than `--grace` (10) new frames since the real input came, which counts as a missed rewind.
 - The machines **diverged** at the first frame that two of them settled with different checksums.
+- A divergence's **hint** names the latest frame, up to its own, that its machines ran with different inputs. If there's none, it names the latest earlier frame that only one of them settled and that last ran on a wrong guess, as a missed rewind.
 - All of a machine's rewinds between one new frame and the next count as **one rewind**, and so do those after its last new frame. A log doesn't say when the screen was drawn, so several redraws of a stalled game are reported as one.
 - A **visible correction** is such a rewind, if its last replay finished, and left a frame with a different checksum than it had before the first. Corrections no more than `--gap` (15) frames apart are one **burst**.
 - A late input is **blamed** if it differs from the guess that was on screen, which is the one that stood at the last new frame before the rewind, and the replay changed that frame. If only a later frame changed, it's blamed unless that frame had a wrong guess of its own. When no late input explains a correction, look for a changed guess, or a replay that isn't deterministic.
@@ -116,7 +117,7 @@ Proved:
 - **Replays.** A replay's checksum replaces that frame's result and no other's. A frame's first run is kept as what was seen, and no event changes it.
 - **Settling.** A machine's settled frames are exactly those before its first frame that has an unconfirmed input, was undone, or is still due a rewind. The reason that's given for that frame is true of it.
 - **The verdict.** A divergence is only found at a frame that two machines settled with different final checksums. If there is such a frame, the first one is found. If there isn't, the agreed frames are exactly those that two or more machines settled. The match then passes, unless there are no such frames, or more than `--tail` frames that two or more machines showed went uncompared, in all or on any one machine. The count that's given is exact, and the machine that's named is the first with the highest count. `report` and `summary` each choose their exit code of 1, 0 or 3 to match.
-- **Around a divergence.** The last agreed frame, and the later frames that are counted, are ones that every machine listed for the divergence has settled. The hint about inputs names the latest frame, up to the divergence, that two of those settled with different inputs, if there is one.
+- **Around a divergence.** The last agreed frame, and the later frames that are counted, are ones that every machine listed for the divergence has settled. The hint about inputs names the latest frame, up to the divergence, that two of those settled with different inputs, if there is one. The frame that's found for a missed rewind is the latest earlier one that only one of those settled and that last ran on a wrong guess, if there is one.
 - **Corrections.** However many rewinds follow a new frame, they count as one. A frame counts as changed exactly if the last replay leaves it with another checksum than it had before them. None does if the log ends in that replay. Each rewind that changed a frame is one correction, and no other is.
 - **Blame.** An input that matched the guess on screen is never blamed. A blamed input is given with that guess, its real value and its delay. Blame follows the rule above exactly, for the inputs that came before the next new frame or the log's end, and whose value their frame's last replay ran on. No other input is blamed for that rewind. If one of those was guessed wrong on screen, at or before a frame that changed, the correction blames some input.
 - **Bursts.** Every correction is in exactly one burst, in order. A burst ends where the next correction is more than the gap away, and nowhere else.
@@ -132,7 +133,7 @@ Only tested:
 - Which lines `--mixed` passes over, finding an event in text, and that logs which are accepted without `--mixed` give the same answer with it.
 - That every line, every log, `--grace`, `--gap` and `--mixed` reach the proved functions, that each event goes to its own machine, and that `main` exits with the code that the command chose.
 - That `summary` gives each machine its own figures, adds up all of their corrections, lists the first `--top` bursts, and prints the same verdict as `report`.
-- The count of late inputs that matched, how many frames after a divergence agree, the other hints about its cause, that no input is blamed twice, and that a replay which repeats itself changes neither the blame nor that count.
+- The count of late inputs that matched, how many frames after a divergence agree, which hint is given about its cause, the machine and players that a hint names, that no input is blamed twice, and that a replay which repeats itself changes neither the blame nor that count.
 - All that's printed.
 
 Besides examples, the tests compare the analysis and the refusals with slow models, on random logs and on damaged files. They play matches in a toy rollback engine, with planted bugs, interrupted replays and cut logs, and compare the corrections with what that engine drew. A script runs a long match through the built program. None of the logs came from a real game.

@@ -1,5 +1,5 @@
 // Compares the machines' settled frames.
-import ./settling { Settled }
+import ./settling { Settled, ran_wrong }
 import ./timeline { Run }
 
 pub type Verdict =
@@ -19,6 +19,8 @@ pub data Divergence {
   later_agreed: Int,    // and how many of those they all agreed on.
   // The latest frame, up to this one, that two of them ran with different inputs.
   input_mismatch: Int?,
+  // The latest earlier frame that only one of them settled, and that last ran on a wrong guess.
+  missed_rewind: Int? = none,
 }
 
 // Both machines have settled the frame, and their final checksums for it differ.
@@ -305,6 +307,49 @@ spec fn final_inputs(machine: Settled, frame: Int) -> [Text] {
   run.inputs.map(used => used.value)
 }
 
+// Only one party to the divergence settled the frame, and last ran it on a wrong guess.
+spec fn is_missed_alone(machines: [Settled], diverged: Int, frame: Int) -> Bool {
+  machines.count(machine => has_settled(machine, diverged) and has_settled(machine, frame)) == 1
+    and any machine in machines {
+      has_settled(machine, diverged)
+        and has_settled(machine, frame)
+        and ran_wrong(machine.timeline, frame)
+    }
+}
+
+fn missed_alone(machines: [Settled], diverged: Int, frame: Int) -> Bool {
+  claim result == is_missed_alone(machines, diverged, frame)
+
+  machines.count(machine => machine.has_both(diverged, frame)) == 1
+    and machines.any(
+      machine => machine.has_both(diverged, frame) and not machine.misguessed(frame).is_empty()
+    )
+}
+
+fn last_missed_rewind(machines: [Settled], diverged: Int) -> Int? {
+  claim if result is some(last) {
+    last < diverged and is_missed_alone(machines, diverged, last)
+  }
+
+  claim every frame: Int {
+    if frame < diverged and is_missed_alone(machines, diverged, frame) {
+      result is some(last) and frame <= last
+    }
+  }
+
+  starts = machines.filter_map(machine => if machine.has(diverged) {
+    machine.timeline.first_frame
+  } else {
+    none
+  })
+
+  for frame in reverse (try starts.min())..diverged {
+    if missed_alone(machines, diverged, frame) { return frame }
+  }
+
+  none
+}
+
 // The frames that every party to the divergence has settled, as a start and an end.
 fn shared_frames(machines: [Settled], diverged: Int) -> (Int, Int) {
   proved require any machine in machines { has_settled(machine, diverged) }
@@ -401,6 +446,18 @@ pub fn compare(machines: [Settled], tail: Int) -> Verdict {
       }
   }
 
+  // The missed rewind is the latest before the divergence, on a frame that only one party settled.
+  claim if result is :diverged(found) {
+    (if found.missed_rewind is some(last) {
+      last < found.frame and is_missed_alone(machines, found.frame, last)
+    })
+      and every frame: Int {
+        if frame < found.frame and is_missed_alone(machines, found.frame, frame) {
+          found.missed_rewind is some(last) and frame <= last
+        }
+      }
+  }
+
   compared = compared_frames(machines)
   frame = first_disagreement(machines) else {
     if compared.is_empty() { return :nothing_compared }
@@ -427,5 +484,6 @@ pub fn compare(machines: [Settled], tail: Int) -> Verdict {
     input_mismatch: compared.last_where(
       other => other <= frame and not have_same_inputs(machines, frame, other)
     ),
+    missed_rewind: last_missed_rewind(machines, frame),
   })
 }

@@ -343,6 +343,11 @@ fn has_mixed_inputs(logs: [Log], frame: Int) -> Bool {
   Set.of(settled.map(log => players.filter_map(player => log.last_used(frame, player)))).size >= 2
 }
 
+fn is_missed_alone(logs: [Log], frame: Int) -> Bool {
+  [only] = logs.filter(log => log.is_settled(frame, 0)) else return false
+  not players.all(player => only.ran_right(frame, player))
+}
+
 test "the verdict matches the model" (seed: u64) {
   var rng = random.new(seed), logs = List<Log>()
   for _ in 0..2 + rng.below(3) { logs.push(random_log(edit rng)) }
@@ -389,6 +394,8 @@ test "the verdict matches the model" (seed: u64) {
         == all_frames
           .filter(frame => frame <= found.frame and has_mixed_inputs(parties, frame))
           .max()
+      expect found.missed_rewind
+        == all_frames.filter(frame => frame < found.frame and is_missed_alone(parties, frame)).max()
     }
   }
 }

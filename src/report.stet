@@ -71,6 +71,7 @@ fn divergence_lines(found: Divergence, machines: [Settled]) -> List<Text> {
 
   lines + match found.input_mismatch {
     some(frame) => mismatch_lines(found.frame, frame, machines)
+    none if found.missed_rewind is some(frame) => missed_rewind_lines(found.frame, frame, machines)
     none if found.last_agreed is none => [
       "  Their inputs match on this frame, but they may have differed before it.",
     ]
@@ -80,7 +81,7 @@ fn divergence_lines(found: Divergence, machines: [Settled]) -> List<Text> {
 
 fn mismatch_lines(diverged: Int, frame: Int, machines: [Settled]) -> List<Text> {
   var lines: List<Text> = ["  They ran frame {frame} with different inputs:"]
-  for player, name in machines[0].timeline.players {
+  for player in 0..machines[0].timeline.players.size {
     values = machines.filter_map(machine => if machine.has_both(diverged, frame) {
       machine.final_run(frame).inputs[player].value
     } else {
@@ -90,15 +91,24 @@ fn mismatch_lines(diverged: Int, frame: Int, machines: [Settled]) -> List<Text> 
     if values.all(value => value == values[0]) { continue }
 
     for machine in machines {
-      if machine.has_both(diverged, frame) {
-        lines.push(
-          "    On {machine.timeline.machine}, {name}'s was {input_text(machine, frame, player)}"
-        )
-      }
+      if machine.has_both(diverged, frame) { lines.push(input_line(machine, frame, player)) }
     }
   }
 
   lines
+}
+
+fn missed_rewind_lines(diverged: Int, frame: Int, machines: [Settled]) -> List<Text> {
+  machine =
+    machines.first_where(party => party.has_both(diverged, frame)) else panic("one settled it")
+  missed = "{machine.timeline.machine} missed a rewind of frame {frame}"
+  ["  Their inputs match on every frame compared up to here, but {missed}:"]
+    + machine.misguessed(frame).map(player => input_line(machine, frame, player))
+}
+
+fn input_line(machine: Settled, frame: Int, player: Int) -> Text {
+  name = machine.timeline.players[player]
+  "    On {machine.timeline.machine}, {name}'s was {input_text(machine, frame, player)}"
 }
 
 fn input_text(machine: Settled, frame: Int, player: Int) -> Text {

@@ -66,8 +66,11 @@ test "the simulation isn't blamed for a rewind that was missed before the other 
   var log = "{guessed(0, "x")} input 0 ann L; input 0 bob N;"
   for frame in 1..20 { log.add(on_time(frame, "x")) }
   machines = [machine("ann", log), steady("bob", "a", first_frame: 15)]
-  expect verdict_text(machines)
-    .ends_with("Their inputs match on this frame, but they may have differed before it.")
+  expected = """
+      Their inputs match on every frame compared up to here, but ann missed a rewind of frame 0:
+        On ann, ann's was guessed as "N", and never replayed after "L" arrived
+    """
+  expect verdict_text(machines).ends_with(expected)
 }
 
 // A machine that joins at any of the first frames, and stays for a few, with any inputs and

@@ -97,3 +97,26 @@ pub fn Settled.final_run(self, frame: Int) -> read Run {
 
   @timeline.frame(frame).latest
 }
+
+// The frame last ran with a value that isn't the real input.
+pub spec fn ran_wrong(timeline: Timeline, frame: Int) -> Bool {
+  timeline.frames.get(frame - timeline.first_frame) is some(shown)
+    and any player, used in shown.latest.inputs {
+      timeline.confirmed.get((frame, player)) is some(real) and used.value != real.value
+    }
+}
+
+// The players for whom the frame last ran on a wrong guess, in order. If there are any, its rewind
+// was missed.
+pub fn Settled.misguessed(self, frame: Int) -> List<Int> {
+  require @has(frame)
+  claim (result.size > 0) == ran_wrong(@timeline, frame)
+
+  var players = List<Int>()
+  for player, used in @final_run(frame).inputs {
+    real = @timeline.confirmed.get((frame, player)) else panic("a settled input is confirmed")
+    if used.value != real.value { players.push(player) }
+  }
+
+  players
+}
