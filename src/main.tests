@@ -62,6 +62,47 @@ test "frames can list a part of one machine" with scenarios {
   })
 }
 
+test "frames quotes a value that looks like a guess, and gives each frame's status" with scenarios {
+  log = """
+    input 0-3 ann N; input 0 bob ok?; guess 1-3 bob N;
+    simulate 0 a; simulate 1 b; simulate 2 c; simulate 3 d;
+    input 1 bob R; guess 2 bob R; rewind 1; simulate 1 x; simulate 2 y
+    """
+  expected = """
+    Machine ann
+    frame  runs  first seen  inputs           final  inputs           status
+        0     1  a           ann=N bob="ok?"  a      ann=N bob="ok?"  settled
+        1     2  b           ann=N bob=N?     x      ann=N bob=R      settled, corrected
+        2     2  c           ann=N bob=N?     y      ann=N bob=R?     unsettled, corrected
+        3     1  d           ann=N bob=N?     d      ann=N bob=N?     undone
+
+    """
+  with_logs(() => {
+    write_file("ann", log_text("ann", log))
+    expect run_command("frames ann") == CommandResult { stdout: expected }
+  })
+}
+
+test "--from and --to apply to every machine, even one that has none of those frames"
+    with scenarios {
+  ann = "input 0-1 ann N; input 0-1 bob N; simulate 0 a; simulate 1 b"
+  bob = "input 1-4 ann N; input 1-4 bob N; simulate 1 b; simulate 2 c; simulate 3 d; simulate 4 e"
+  expected = """
+    Machine ann: no frames to list
+
+    Machine bob
+    frame  runs  first seen  inputs       final  inputs       status
+        2     1  c           ann=N bob=N  c      ann=N bob=N  settled
+        3     1  d           ann=N bob=N  d      ann=N bob=N  settled
+
+    """
+  with_logs(() => {
+    write_file("ann", log_text("ann", ann))
+    write_file("bob", log_text("bob", bob, first_frame: 1))
+    expect run_command("frames ann bob --from 2 --to 3") == CommandResult { stdout: expected }
+  })
+}
+
 test "a log that was cut off in a replay is read, with a warning" with scenarios {
   cut = log_text("ann", "input 0 ann L; guess 0 bob N; simulate 0 a0; rewind 0") + `{"type":"sim`
   with_logs(() => {
@@ -385,6 +426,118 @@ test "a rewind that was missed before the other log began is named" with scenari
     expect run_command("report ann bob --grace 1")
       == CommandResult { exit_code: 1, stdout: expected }
     expect run_command("summary ann bob --grace 1").stdout.starts_with("{verdict}\n\n")
+  })
+}
+
+test "a machine whose rewind is still due is left out of a divergence" with scenarios {
+  ann = """
+    input 0-3 ann N; input 0 bob N; input 1 bob R; input 2-3 bob N;
+    simulate 0 a; simulate 1 b; simulate 2 c; simulate 3 d
+    """
+  missed = """
+    input 0-2 ann N; input 0 bob N; simulate 0 a; guess 1 bob N; simulate 1 x;
+    input 1 bob R; input 2 bob N; simulate 2 y;
+    """
+  expected = """
+    Diverged at frame 1.
+      Checksum b on ann
+      Checksum x on bob
+      They last agreed on frame 0.
+      They agree on 1 of 2 later settled frames.
+      They ran frame 1 with different inputs:
+        On ann, bob's was confirmed as "R"
+        On bob, bob's was guessed as "N", and never replayed after "R" arrived
+
+    Machine ann showed frames 0-3, and settled 4.
+      0 late inputs, of which 0 matched the guess
+      0 rewinds, of which 0 changed what was shown
+
+    Machine bob showed frames 0-3, and settled 4.
+      1 late input, of which 0 matched the guess
+      0 rewinds, of which 0 changed what was shown
+
+    Machine cat showed frames 0-2, and settled 1.
+      Frame 1 isn't settled: bob's input was guessed wrong, and the log ends before a rewind.
+      1 late input, of which 0 matched the guess
+      0 rewinds, of which 0 changed what was shown
+
+    """
+  with_logs(() => {
+    write_file("ann", log_text("ann", ann))
+    write_file("bob", log_text("bob", "{missed} input 3 ann N; input 3 bob N; simulate 3 d"))
+    write_file("cat", log_text("cat", missed))
+    expect run_command("report ann bob cat --grace 1")
+      == CommandResult { exit_code: 1, stdout: expected }
+  })
+}
+
+test "the hint doesn't name a rewind that two machines both missed" with scenarios {
+  missed = """
+    input 0-2 ann N; guess 0 bob N; simulate 0 a; input 0 bob R;
+    input 1-2 bob N; simulate 1 b; simulate 2 x
+    """
+  cat = "input 1-2 ann N; input 1-2 bob N; simulate 1 b; simulate 2 c"
+  expected = """
+    Diverged at frame 2.
+      Checksum x on ann, bob
+      Checksum c on cat
+      They last agreed on frame 1.
+      Their inputs match on every frame compared up to here, so suspect the simulation.
+
+    Machine ann showed frames 0-2, and settled 3.
+      1 late input, of which 0 matched the guess
+      0 rewinds, of which 0 changed what was shown
+
+    Machine bob showed frames 0-2, and settled 3.
+      1 late input, of which 0 matched the guess
+      0 rewinds, of which 0 changed what was shown
+
+    Machine cat showed frames 1-2, and settled 2.
+      0 late inputs, of which 0 matched the guess
+      0 rewinds, of which 0 changed what was shown
+
+    """
+  with_logs(() => {
+    write_file("ann", log_text("ann", missed))
+    write_file("bob", log_text("bob", missed))
+    write_file("cat", log_text("cat", cat, first_frame: 1))
+    expect run_command("report ann bob cat --grace 0")
+      == CommandResult { exit_code: 1, stdout: expected }
+  })
+}
+
+test "agreed frames and changed frames are counted if they have holes" with scenarios {
+  ann = """
+    input 0-3 ann N; guess 0 bob N; input 1-3 bob N;
+    simulate 0 a; simulate 1 x; simulate 2 c; simulate 3 y;
+    input 0 bob R; rewind 0; simulate 0 a; simulate 1 b; simulate 2 c; simulate 3 d
+    """
+  bob = "input 0-1 ann N; input 0 bob R; input 1 bob N; simulate 0 a; simulate 1 b"
+  cat = "input 3 ann N; input 3 bob N; simulate 3 d"
+  expected = """
+    No divergence in 3 of frames 0-3, settled on two or more machines.
+
+    Machine ann showed frames 0-3, and settled 4.
+      1 late input, of which 0 matched the guess
+      1 rewind, of which 1 changed what was shown
+      Burst of 1 correction at frame 3
+        At frame 3, 2 of frames 1-3 changed
+          bob's input for frame 0 came 4 frames late: guessed "N", was "R"
+
+    Machine bob showed frames 0-1, and settled 2.
+      0 late inputs, of which 0 matched the guess
+      0 rewinds, of which 0 changed what was shown
+
+    Machine cat showed frame 3, and settled 1.
+      0 late inputs, of which 0 matched the guess
+      0 rewinds, of which 0 changed what was shown
+
+    """
+  with_logs(() => {
+    write_file("ann", log_text("ann", ann))
+    write_file("bob", log_text("bob", bob))
+    write_file("cat", log_text("cat", cat, first_frame: 3))
+    expect run_command("report ann bob cat") == CommandResult { stdout: expected }
   })
 }
 
@@ -844,6 +997,25 @@ test "--mixed refuses text that has a whole event in it" with scenarios {
     write_file("bob", log_text("bob", bob_log) + "[net] ping {last}" + each("", "32 ms"))
     expect run_command("report ann bob --mixed")
       == refusal("bob:9: there is an event in this line of text, and it needs a line of its own")
+  })
+}
+
+test "the message for refused text depends on whether it has an event, or zero bytes"
+    with scenarios {
+  steps = "input 0 ann N; input 0 bob N; simulate 0 a"
+  (rewind, zeros) = (`{"type":"rewind","frame":0}`, "\u{0}".repeat(3))
+  (ending, message) = each(
+    ("[net] pi{zeros}\n{rewind}\n", "there are zero bytes here, before the end of the log"),
+    (
+      "[net] ping {rewind}\n",
+      "there is an event in this line of text, and it needs a line of its own",
+    ),
+    ("[net] ping {rewind}{zeros}", "must be JSON, but has a syntax error at byte 1"),
+  )
+  with_logs(() => {
+    write_file("ann.log", log_text("ann", steps))
+    write_file("bob.log", log_text("bob", steps) + ending)
+    expect run_command("report ann.log bob.log --mixed") == refusal("bob.log:5: {message}")
   })
 }
 
