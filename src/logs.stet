@@ -51,10 +51,52 @@ pub type LogFile {
 
 pub data Loaded { timelines: List<Timeline>, cut_off_lines: List<Int>, passed_over: Int }
 
-const padding = ascii_set(" \t\n\r\u{c}\u{0}")
-
 pub fn LogFile.new(take earlier: List<Timeline>, is_mixed: Bool = false) -> LogFile {
   LogFile { earlier_machines: earlier.size, timelines: earlier, is_mixed }
+}
+
+// Whether this file has had a start line.
+fn LogFile.has_started(self) -> Bool { @timelines.size != @earlier_machines }
+
+fn LogFile.bad_line(self, take problem: Problem) -> BadLine {
+  BadLine { number: @line_number, problem }
+}
+
+// What a line is, apart from the padding at its end.
+type Line =
+  | blank
+  | event(Event)
+  | other                    // One of a game's other lines, in a file that's read as mixed.
+  | cut_off(reason: Text)    // The beginning of a JSON object, as a crash leaves it.
+  | half_pair                // One of our types, with half a surrogate pair in a field that's read.
+  | event_in_text            // It would be an other line, but for a whole event in it.
+  | malformed(reason: Text)  // Anything else.
+
+const padding = ascii_set(" \t\n\r\u{c}\u{0}")
+
+// This and `ends_in_zeros` run on every line, and calling them costs about 2% of a report.
+inline fn classify(raw_line: [u8], is_mixed: Bool) -> Line {
+  text = raw_line.trim_end_chars(padding).trim_start()
+  if text.is_empty() { return :blank }
+  if events.has_half_pair(text) { return :half_pair }
+
+  event = events.parse(text) catch e {
+    // A line with zero bytes is read just as it is without --mixed, unless they're all at its end
+    // and it's passed over.
+    if is_mixed and not text.has(0) {
+      kind = other_lines.kind_of(text)
+      if kind is :other { return :other }
+      if kind is :event_in_text and not raw_line.has(0) { return :event_in_text }
+    }
+
+    return if is_cut_off(text) { :cut_off("{e}") } else { :malformed("{e}") }
+  }
+
+  :event(event)
+}
+
+inline fn ends_in_zeros(raw_line: [u8]) -> Bool {
+  raw_line[raw_line.trim_end_chars(padding).size..].has(0)
 }
 
 pub fn LogFile.add_line(edit self, raw_line: [u8]) {
@@ -63,6 +105,14 @@ pub fn LogFile.add_line(edit self, raw_line: [u8]) {
   claim if succeeds { Timeline.apply never failed }
   claim if fails BadLine(bad) { bad.number == @line_number or old @crash == bad }
   claim @is_mixed == old @is_mixed
+
+  // A line that's accepted is blank, used as an event, listed for a warning, or passed over.
+  claim if succeeds {
+    raw_line.trim_end_chars(padding).is_empty()
+      or LogFile.add_event returned _
+      or @cut_off_lines.has(@line_number)
+      or @passed_over == old @passed_over + 1
+  }
 
   // Only --mixed passes over a line, and never one that reads as an event or has a zero byte inside
   // it. Such a line is counted, and changes no timeline, and no crash before it. Zero bytes at its
@@ -85,72 +135,43 @@ pub fn LogFile.add_line(edit self, raw_line: [u8]) {
   }
 
   @line_number += 1
-  line = raw_line.trim_end_chars(padding)
-  ends_in_zeros = raw_line[line.size..].has(0)
-  if not line.is_empty() {
-    @add_text(
-      line.trim_start(),
-      may_be_other: @is_mixed and not line.has(0),
-      ends_in_zeros: ends_in_zeros,
-    )
+  match classify(raw_line, @is_mixed) {
+    :blank => {}
+    :event(event) => @add_event(event)
+    :other => @passed_over += 1
+    :cut_off(reason) => @forgive_cut_off(reason)
+    :half_pair => fail @bad_line(:half_pair)
+    // If the log went on after a crash, that's the first fault.
+    :event_in_text => fail @crash else @bad_line(:event_in_text)
+    :malformed(reason) => fail @crash else @bad_line(:malformed(reason))
   }
 
-  if ends_in_zeros { @note_crash(:zero_bytes) }
+  if ends_in_zeros(raw_line) { @note_crash(:zero_bytes) }
 }
 
-fn LogFile.add_text(edit self, line: [u8], may_be_other: Bool, ends_in_zeros: Bool) {
-  // A line that's accepted is used as an event, listed for a warning, or counted as passed over.
-  claim if succeeds {
-    LogFile.add_event returned _
-      or @cut_off_lines.has(@line_number)
-      or (may_be_other and @passed_over == old @passed_over + 1)
-  }
-
-  if events.has_half_pair(line) { fail BadLine { number: @line_number, problem: :half_pair } }
-  event = events.parse(line) catch e {
-    kind: other_lines.Kind = if may_be_other { other_lines.kind_of(line) } else { :ours }
-    if kind is :other {
-      @passed_over += 1
-      return
-    }
-
-    if @crash is some(earlier) { fail earlier }
-
-    // A line with zero bytes that isn't passed over is refused just as it is without --mixed.
-    if kind is :event_in_text and not ends_in_zeros {
-      fail BadLine { number: @line_number, problem: :event_in_text }
-    }
-
-    problem = Problem.malformed("{e}")
-    if not is_cut_off(line) { fail BadLine { number: @line_number, problem } }
-    @note_crash(problem)
-    @cut_off_lines.push(@line_number)
-    return
-  }
-
-  if @crash.take() is some(earlier) and event is not :start(_) { fail earlier }
-  @add_event(event) catch e {
-    problem = match e {
-      Problem(own) => own
-      Contradiction(contradiction) => Problem.contradiction(contradiction)
-    }
-
-    fail BadLine { number: @line_number, problem }
-  }
+fn LogFile.forgive_cut_off(edit self, reason: Str) {
+  if @crash is some(earlier) { fail earlier }
+  @note_crash(:malformed(reason))
+  @cut_off_lines.push(@line_number)
 }
 
 fn LogFile.note_crash(edit self, take problem: Problem) {
-  if @timelines.size == @earlier_machines {
-    fail BadLine { number: @line_number, problem: :no_start }
-  }
-
-  if @crash is none { @crash = BadLine { number: @line_number, problem } }
+  if not @has_started() { fail @bad_line(:no_start) }
+  if @crash is none { @crash = @bad_line(problem) }
 }
 
 fn LogFile.add_event(edit self, event: Event) {
-  if event is :start(start) { return @start_machine(Timeline(start)) }
-  if @timelines.size == @earlier_machines { fail Problem.no_start }
-  @timelines[@timelines.size - 1].apply(event)
+  // A crash ends its machine's log, so only another's start line may follow it.
+  if event is :start(start) {
+    @crash = none
+    return @start_machine(Timeline(start))
+  }
+
+  if @crash is some(earlier) { fail earlier }
+  if not @has_started() { fail @bad_line(:no_start) }
+  @timelines[@timelines.size - 1].apply(event) catch contradiction {
+    fail @bad_line(:contradiction(contradiction))
+  }
 }
 
 fn LogFile.start_machine(edit self, take started: Timeline) {
@@ -160,15 +181,15 @@ fn LogFile.start_machine(edit self, take started: Timeline) {
   }
 
   for other in @timelines {
-    if other.machine == started.machine { fail Problem.repeated_machine(started.machine) }
-    if other.players != started.players { fail Problem.different_players(other.machine) }
+    if other.machine == started.machine { fail @bad_line(:repeated_machine(started.machine)) }
+    if other.players != started.players { fail @bad_line(:different_players(other.machine)) }
   }
 
   @timelines.push(started)
 }
 
 pub fn LogFile.finish(take self) -> Loaded {
-  if @timelines.size == @earlier_machines { fail BadLine { number: 1, problem: :no_start } }
+  if not @has_started() { fail BadLine { number: 1, problem: :no_start } }
   Loaded {
     passed_over: @passed_over,
     cut_off_lines: take @cut_off_lines,
