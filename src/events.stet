@@ -12,6 +12,19 @@ pub type Event =
   | rewind(Rewind)      // The machine went back, to simulate this frame again.
   | simulate(Simulate)  // The machine ran a frame, and the game state then had this checksum.
 
+// The same types by name, for a line that may not read as an event. A type's text fields are those
+// that hold a name, a value or a checksum.
+pub table EventType | text_fields: List<Text> {
+  start             | ["machine", "players"]
+  input             | ["player", "value"]
+  guess             | ["player", "value"]
+  rewind            | []
+  simulate          | ["checksum"]
+}
+
+// No type of event is left out of the table.
+claim every event: Event { EventType.from_name(event.name) is not none }
+
 pub data Start { machine: Word, players: Players, first_frame: FrameNumber = 0 }
 pub data Input { frame: FrameNumber, player: Text, value: Text }
 pub data Rewind { frame: FrameNumber }
@@ -25,23 +38,16 @@ pub Event is Json { tag = :member("type") }
 // Accepts all valid JSON, however deep it is and whatever names it repeats.
 pub const any_json = json.Options { allow_duplicates: true, keep_deeper_raw: true }
 
-// The fields of an event of this type that hold a name, a value or a checksum.
-fn text_fields(type_name: Str) -> List<Str> {
-  match type_name {
-    "start" => ["machine", "players"]
-    "input" | "guess" => ["player", "value"]
-    "simulate" => ["checksum"]
-    else => []
-  }
-}
+// Which of our types this value of "type" names, if any.
+pub fn type_named(value: json.Node) -> EventType? { EventType.from_name(try value.as_text()) }
 
-// Whether one of those has half a surrogate pair. `parse` reads every half as U+FFFD, so different
+// Whether a text field has half a surrogate pair. `parse` reads every half as U+FFFD, so different
 // strings would count as equal.
 pub fn has_half_pair(line: [u8]) -> Bool {
   if not json.has_lone_surrogate(line) { return false }
   object = json.parse_with(line, any_json) catch _ { return false }
-  type_name = object.at("type").as_text() else return false
-  text_fields(type_name).any(name => json.has_lone_surrogate(object.at(name).json()))
+  event_type = type_named(object.at("type")) else return false
+  event_type.text_fields.any(name => json.has_lone_surrogate(object.at(name).json()))
 }
 
 pub fn parse(line: [u8]) -> Event { json.decode<Event>(line) }
@@ -50,6 +56,3 @@ pub fn is_event(line: [u8]) -> Bool {
   _ = parse(line) catch _ { return false }
   true
 }
-
-// Whether this is the "type" of one of Event's cases.
-pub fn is_type(name: Str) -> Bool { name is "start" | "input" | "guess" | "rewind" | "simulate" }

@@ -29,7 +29,7 @@ fn is_other_object(text: [u8]) -> Bool {
 }
 
 fn names_our_type(member: json.Member) -> Bool {
-  member.name == "type" and member.value.as_text() is some(name) and events.is_type(name)
+  member.name == "type" and events.type_named(member.value) is not none
 }
 
 // The text before an event may leave a quote open, so it's read both ways.
