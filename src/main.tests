@@ -1,6 +1,6 @@
 // These tests run the real main on a simulated machine.
 import server/scenarios { CommandResult, run_command, start_command, write_file }
-import ./shorthand { log_text }
+import ./shorthand { log_text, on_time }
 
 // Ann guesses bob's input for frame 1 wrongly, and rewinds. She never hears of his next one.
 const ann_log = """
@@ -549,19 +549,9 @@ test "--gap decides where a burst ends" with scenarios {
   })
 }
 
-// These frames run with every input in time.
-fn quiet_frames(first: Int, count: Int) -> Text {
-  var log = ""
-  for frame in first..first + count {
-    log.add("input {frame} ann L; input {frame} bob N; simulate {frame} q;")
-  }
-
-  log
-}
-
 test "the gap is 15 frames, unless it's given" with scenarios {
   (distance, burst_count) = each((15, 1), (16, 2))
-  log = "{quiet_frames(0, 1)} rewind 0; simulate 0 x; {quiet_frames(1, distance)}"
+  log = "{on_time("q")} rewind 0; simulate 0 x; {on_time("q ".repeat(distance), from: 1)}"
     + "rewind {distance}; simulate {distance} x"
   with_logs(() => {
     expect run_command("{each("report", "summary")} -", input: log_text("ann", log)).stdout
@@ -573,7 +563,7 @@ test "the gap is 15 frames, unless it's given" with scenarios {
 test "summary lists 3 bursts, unless --top is given as 0 or more" with scenarios {
   var log = ""
   for frame in 0..5 {
-    log.add("{quiet_frames(frame, 1)} rewind {frame}; simulate {frame} x;")
+    log.add("{on_time("q", from: frame)} rewind {frame}; simulate {frame} x;")
   }
 
   (option, listed) = each(("", 3), ("--top 0", 0), ("--top 4", 4), ("--top {Int.max_value()}", 5))
@@ -590,7 +580,8 @@ test "summary lists 3 bursts, unless --top is given as 0 or more" with scenarios
 test "the grace is 10 frames, unless it's given" with scenarios {
   (option, waited, status) =
     each(("", 10, "unsettled"), ("", 11, "settled"), ("--grace 9", 10, "settled"))
-  log = "input 0 ann L; guess 0 bob U; simulate 0 z; input 0 bob N; {quiet_frames(1, waited)}"
+  log = "input 0 ann L; guess 0 bob U; simulate 0 z; input 0 bob N;"
+    + on_time("q ".repeat(waited), from: 1)
   with_logs(() => {
     expect run_command("frames - --to 0 {option}", input: log_text("ann", log)).stdout
       .ends_with("  {status}\n")
@@ -599,7 +590,7 @@ test "the grace is 10 frames, unless it's given" with scenarios {
 
 test "frames begins where the log does, and a replay alone isn't marked as corrected"
     with scenarios {
-  log = log_text("ann", "{quiet_frames(90, 1)} rewind 90; simulate 90 q", first_frame: 90)
+  log = log_text("ann", "{on_time("q", from: 90)} rewind 90; simulate 90 q", first_frame: 90)
   expected = """
     Machine ann
     frame  runs  first seen  inputs       final  inputs       status
@@ -629,14 +620,14 @@ test "the frames reported as agreed leave out those that only one machine has" w
 
 // Ann's log has lost the line that confirmed bob's input for this frame.
 fn log_with_lost_input(lost: Int, frame_count: Int) -> Text {
-  guessed = "input {lost} ann L; guess {lost} bob N; simulate {lost} q;"
-  log_text("ann", quiet_frames(0, lost) + guessed + quiet_frames(lost + 1, frame_count - lost - 1))
+  steps = on_time("q ".repeat(frame_count))
+  log_text("ann", steps.replace("input {lost} bob", "guess {lost} bob"))
 }
 
 test "a match that was mostly not compared gets no verdict" with scenarios {
   with_logs(() => {
     write_file("ann", log_with_lost_input(100, 1300))
-    write_file("bob", log_text("bob", quiet_frames(0, 1300).replace("900 q", "900 x")))
+    write_file("bob", log_text("bob", on_time("q ".repeat(1300)).replace("900 q", "900 x")))
     outcome = run_command("report ann bob")
     expect outcome.exit_code == 3
     expect outcome.stdout.lines()[0]
@@ -668,7 +659,7 @@ test "--tail says how many frames may go uncompared" with scenarios {
     """
   with_logs(() => {
     write_file("ann", log_with_lost_input(2, 6))
-    write_file("bob", log_text("bob", quiet_frames(0, 5).replace("4 q", "4 X")))
+    write_file("bob", log_text("bob", on_time("q ".repeat(5)).replace("4 q", "4 X")))
     expect run_command("report ann bob --tail {tail}")
       == CommandResult { exit_code, stdout: expected }
   })
@@ -678,11 +669,11 @@ test "the tail is 120 frames, unless it's given as 0 or more" with scenarios {
   with_logs(() => {
     write_file("ann", log_with_lost_input(1, 122))
     for (frame_count, exit_code) in [(121, 0), (122, 3)] {
-      write_file("bob", log_text("bob", quiet_frames(0, frame_count)))
+      write_file("bob", log_text("bob", on_time("q ".repeat(frame_count))))
       expect run_command("report ann bob").exit_code == exit_code
     }
 
-    write_file("bob", log_text("bob", quiet_frames(0, 2)))
+    write_file("bob", log_text("bob", on_time("q ".repeat(2))))
     expect run_command("report ann bob --tail 0").stdout.contains("in frame 0, but 1 frame that")
     expect run_command("report ann bob --tail -1").exit_code == 2
   })
@@ -795,7 +786,7 @@ test "summary has report's verdict, exit code and overview of each machine" with
     ("ann dan --tail 1", u8(0)),
     ("ann dan --tail 0", u8(3)),
   )
-  missed = "input 0 ann L; guess 0 bob U; simulate 0 z0; input 0 bob N; {quiet_frames(1, 1)}"
+  missed = "input 0 ann L; guess 0 bob U; simulate 0 z0; input 0 bob N; {on_time("q", from: 1)}"
   with_logs(() => {
     write_file("cat", log_text("cat", missed))
     write_file("dan", log_text("dan", ann_log))
@@ -841,14 +832,9 @@ test "a damaged log gets a report or a refusal, and never both" (position: u16, 
   })
 }
 
-fn two_frames(bob_input: Str, last_checksum: Str) -> Text {
-  "input 0 ann L; input 0 bob {bob_input}; simulate 0 a;"
-    + "input 1 ann L; input 1 bob {bob_input}; simulate 1 {last_checksum}"
-}
-
 test "a crashed log may have another joined after it, and may end in zero bytes" with scenarios {
-  ann = log_text("ann", two_frames("N", "b")) + `{"type":"inp`
-  bob = log_text("bob", two_frames("R", "z")).trim() + "\u{0}".repeat(4)
+  ann = log_text("ann", on_time("a b")) + `{"type":"inp`
+  bob = log_text("bob", on_time("a z", bob: "R")).trim() + "\u{0}".repeat(4)
   expected = """
     Diverged at frame 1.
       Checksum b on ann
@@ -891,7 +877,7 @@ test "each log in a file may have crashed, but only at its end" with scenarios {
 }
 
 test "zero bytes with a start line run on are refused" with scenarios {
-  joined = log_text("ann", two_frames("N", "b")) + "\u{0}\u{0}" + log_text("bob", "")
+  joined = log_text("ann", on_time("a b")) + "\u{0}\u{0}" + log_text("bob", "")
   with_logs(() => {
     outcome = run_command("report -", input: joined)
     expect (outcome.exit_code, outcome.stdout) == (2, "")
@@ -901,8 +887,8 @@ test "zero bytes with a start line run on are refused" with scenarios {
 
 test "a whole last event with junk after it is refused" with scenarios {
   with_logs(() => {
-    write_file("ann", log_text("ann", two_frames("N", "b")))
-    write_file("bob", log_text("bob", two_frames("N", "z")).trim() + " x")
+    write_file("ann", log_text("ann", on_time("a b")))
+    write_file("bob", log_text("bob", on_time("a z")).trim() + " x")
     outcome = run_command("report ann bob")
     expect (outcome.exit_code, outcome.stdout) == (2, "")
     expect outcome.stderr.starts_with("diverged: bob:7: must be JSON")

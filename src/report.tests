@@ -1,14 +1,5 @@
 import random
-import ./shorthand { rebuild }
-
-fn machine(name: Str, log: Str, first_frame: Int = 0) -> Settled {
-  settling.settle(rebuild(log, name, first_frame), 10)
-}
-
-// Runs a frame with every input in time.
-fn on_time(frame: Int, checksum: Str) -> Text {
-  "input {frame} ann L; input {frame} bob N; simulate {frame} {checksum};"
-}
+import ./shorthand { on_time, rebuild, settled, steady }
 
 // Runs a frame on a guess that nobody does anything.
 fn guessed(frame: Int, checksum: Str) -> Text {
@@ -18,9 +9,9 @@ fn guessed(frame: Int, checksum: Str) -> Text {
 test "a divergence quotes only what stood, on the machines that settled it" {
   corrected = "{guessed(0, "xx")} input 0 ann L; input 0 bob R; rewind 0; simulate 0 a0;"
   machines = [
-    machine("ann", corrected + on_time(1, "a1") + on_time(2, "a2") + on_time(3, "a3")),
-    machine("bob", on_time(0, "a0") + on_time(1, "b1") + on_time(2, "a2") + on_time(3, "b3")),
-    machine("cat", guessed(0, "c0") + on_time(1, "c1")),
+    settled(corrected + on_time("a1 a2 a3", from: 1), "ann"),
+    steady("a0 b1 a2 b3", "bob"),
+    settled(guessed(0, "c0") + on_time("c1", from: 1), "cat"),
   ]
   expected = """
     Diverged at frame 1.
@@ -35,37 +26,29 @@ test "a divergence quotes only what stood, on the machines that settled it" {
   expect verdict_lines(divergence.compare(machines, tail: 0), machines).join("\n") == expected
 }
 
-// Runs these checksums' frames, with every input in time.
-fn steady(name: Str, checksums: Str, first_frame: Int = 0) -> Settled {
-  var log = ""
-  for at, checksum in checksums.words().list() { log.add(on_time(first_frame + at, checksum)) }
-  machine(name, log, first_frame)
-}
-
 fn verdict_text(machines: [Settled]) -> Text {
   verdict_lines(divergence.compare(machines, tail: 0), machines).join("\n")
 }
 
 test "a divergence doesn't seem to heal when the odd machine leaves" {
-  machines = [steady("ann", "a b c d"), steady("bob", "a b c d"), steady("cat", "a x")]
+  machines = [steady("a b c d", "ann"), steady("a b c d", "bob"), steady("a x", "cat")]
   expect not verdict_text(machines).contains("They agree on")
 }
 
 test "a machine that joined with a wrong state isn't said to have agreed before" {
-  machines = [steady("ann", "a b c"), steady("bob", "a b c"), steady("cat", "x", first_frame: 2)]
+  machines = [steady("a b c", "ann"), steady("a b c", "bob"), steady("x", "cat", first_frame: 2)]
   expect not verdict_text(machines).contains("They last agreed")
 }
 
 test "a divergence isn't put down to the inputs of a machine that had left" {
-  left = machine("cat", "input 0 ann L; input 0 bob U; simulate 0 a")
-  machines = [steady("ann", "a b c"), steady("bob", "a b x"), left]
+  left = settled("input 0 ann L; input 0 bob U; simulate 0 a", "cat")
+  machines = [steady("a b c", "ann"), steady("a b x", "bob"), left]
   expect verdict_text(machines).ends_with("so suspect the simulation.")
 }
 
 test "the simulation isn't blamed for a rewind that was missed before the other machine joined" {
-  var log = "{guessed(0, "x")} input 0 ann L; input 0 bob N;"
-  for frame in 1..20 { log.add(on_time(frame, "x")) }
-  machines = [machine("ann", log), steady("bob", "a", first_frame: 15)]
+  log = "{guessed(0, "x")} input 0 ann L; input 0 bob N;" + on_time("x ".repeat(19), from: 1)
+  machines = [settled(log, "ann"), steady("a", "bob", first_frame: 15)]
   expected = """
       Their inputs match on every frame compared up to here, but ann missed a rewind of frame 0:
         On ann, ann's was guessed as "N", and never replayed after "L" arrived
@@ -83,7 +66,7 @@ fn passer_by(name: Str, edit rng: random.Rng) -> Settled {
     log.add("simulate {frame} {if rng.below(5) == 0 { "odd" } else { "usual" }};")
   }
 
-  machine(name, log, first_frame)
+  settled(log, name, first_frame)
 }
 
 test "a divergence reads the same without the machines that didn't settle its frame" (seed: u64) {
@@ -194,12 +177,12 @@ test "a burst lists each of its corrections, with each input that's blamed" {
         At frame 93, frame 92 changed
           ann's input for frame 92 came 2 frames late: guessed "N", was "U"
     """
-  expect machine_lines(machine("cat", log, first_frame: 90), 15).join("\n") == expected
+  expect machine_lines(settled(log, "cat", first_frame: 90), 15).join("\n") == expected
 }
 
 test "a replay that the log ends in changed nothing that was shown" {
   log = """
-    input 0 ann L; guess 0 bob N; simulate 0 a; {on_time(1, "b")}
+    input 0 ann L; guess 0 bob N; simulate 0 a; {on_time("b", from: 1)}
     guess 0 bob R; rewind 0; simulate 0 x; input 0 bob N; rewind 0
     """
   expected = """
@@ -208,10 +191,10 @@ test "a replay that the log ends in changed nothing that was shown" {
       1 late input, of which 1 matched the guess
       1 rewind, of which 0 changed what was shown
     """
-  expect machine_lines(machine("ann", log), 15).join("\n") == expected
+  expect machine_lines(settled(log, "ann"), 15).join("\n") == expected
 }
 
 test "a log that ends in a replay says so" {
-  expect machine_lines(machine("ann", "{on_time(0, "a")} rewind 0"), 15)[1]
+  expect machine_lines(settled("{on_time("a")} rewind 0", "ann"), 15)[1]
     == "  Frame 0 isn't settled: the log ends before its replay."
 }

@@ -2,6 +2,7 @@
 // An input or a guess may be for a range of frames, as in "input 0-5 ann L".
 import json
 import ./events { Event }
+import ./settling { Settled }
 import ./timeline { Timeline }
 
 fn number(word: Str) -> Int { word.to_int() else panic("not a number: {word}") }
@@ -42,7 +43,28 @@ pub fn rebuild(
   rebuilt
 }
 
-// The same log in full, as its machine would write it.
+// The machine that wrote this log, settled with the usual grace.
+pub fn settled(log: Str, machine: Str = "ann", first_frame: Int = 0) -> Settled {
+  settling.settle(rebuild(log, machine, first_frame), 10)
+}
+
+// Runs a frame for each of these checksums, with every input in time.
+pub fn on_time(checksums: Str, from: Int = 0, bob: Str = "N") -> Text {
+  var log = ""
+  for at, checksum in checksums.words().list() {
+    frame = from + at
+    log.add("input {frame} ann L; input {frame} bob {bob}; simulate {frame} {checksum};")
+  }
+
+  log
+}
+
+// A machine whose whole log is such frames.
+pub fn steady(checksums: Str, machine: Str = "ann", first_frame: Int = 0) -> Settled {
+  settled(on_time(checksums, first_frame), machine, first_frame)
+}
+
+// A log in full, as its machine would write it.
 pub fn log_text(machine: Str, log: Str, first_frame: Int = 0, players: Str = "ann bob") -> Text {
   start = Event.start(events.Start { machine, players: names(players), first_frame })
   var text = "{json.encode(start)}\n"
