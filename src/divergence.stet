@@ -1,13 +1,12 @@
 // Compares the machines' settled frames.
-import ./settling { Settled, ran_wrong }
+import ./coverage { Shortfall, is_compared }
+import ./settling { Settled, has_settled, ran_wrong }
 import ./timeline { Run }
 
 pub type Verdict =
   | agreed(frames: List<Int>)
   | diverged(Divergence)
-  | too_little_compared(agreed: List<Int>, uncompared: Int)
-  // Too little was compared on the machine at this position.
-  | machine_unchecked(agreed: List<Int>, machine: Int, uncompared: Int)
+  | too_little_compared(agreed: List<Int>, shortfall: Shortfall)
   | nothing_compared
 
 // The parties to a divergence are the machines that settled its frame. The rest is about them
@@ -34,67 +33,6 @@ spec fn differ(a: Settled, b: Settled, frame: Int) -> Bool {
 pub spec fn disagree(machines: [Settled], frame: Int) -> Bool {
   any a in machines {
     any b in machines { differ(a, b, frame) }
-  }
-}
-
-// Two or more machines have settled the frame.
-pub spec fn is_compared(machines: [Settled], frame: Int) -> Bool {
-  machines.count(machine => machine.timeline.first_frame <= frame < machine.end) >= 2
-}
-
-// Two or more machines showed the frame.
-spec fn is_shown_twice(machines: [Settled], frame: Int) -> Bool {
-  machines.count(machine => machine.timeline.first_frame <= frame < machine.timeline.shown_end())
-    >= 2
-}
-
-// Two or more machines showed the frame, but it can't be compared.
-spec fn is_uncompared(machines: [Settled], frame: Int) -> Bool {
-  not is_compared(machines, frame) and is_shown_twice(machines, frame)
-}
-
-// There are more than `tail` such frames.
-pub spec fn too_many_uncompared(machines: [Settled], tail: Int) -> Bool {
-  any frames: [Int] {
-    frames.size > tail
-      and frames.all_distinct(frame => frame)
-      and every frame in frames { is_uncompared(machines, frame) }
-  }
-}
-
-// How many frames this machine and another showed, that aren't among its compared frames.
-spec fn unchecked_count(machines: [Settled], machine: Settled) -> Int {
-  range_list(machine.timeline.first_frame, machine.timeline.shown_end()).count(
-    frame => is_shown_twice(machines, frame)
-      and not (has_settled(machine, frame) and is_compared(machines, frame))
-  )
-}
-
-pub spec fn has_unchecked_machine(machines: [Settled], tail: Int) -> Bool {
-  any machine in machines { unchecked_count(machines, machine) > tail }
-}
-
-// The machine at this position has this count. No other has more, and no earlier one has as many.
-spec fn is_least_checked(machines: [Settled], at: Int, count: Int) -> Bool {
-  0 <= at < machines.size
-    and unchecked_count(machines, machines[at]) == count
-    and (every other in machines { unchecked_count(machines, other) <= count })
-    and every earlier in 0..at { unchecked_count(machines, machines[earlier]) < count }
-}
-
-// A list that has each uncompared frame once is as long as any list of them can be.
-proof fn counts_uncompared(machines: [Settled], all: [Int]) {
-  require all.all_distinct(frame => frame)
-  require every frame: Int { all.has(frame) == is_uncompared(machines, frame) }
-  claim every limit: Int { too_many_uncompared(machines, limit) == (all.size > limit) }
-
-  prove every frames: [Int] {
-    if frames.all_distinct(frame => frame)
-        and every frame in frames { is_uncompared(machines, frame) } {
-      frames.size <= all.size
-    }
-  } by {
-    pigeonhole(frames, frame => frame, all)
   }
 }
 
@@ -143,112 +81,6 @@ fn first_disagreement(machines: [Settled]) -> Int? {
   earliest
 }
 
-// The frames that at least two of these spans cover, in order. Each span is a start and an end.
-fn overlap(spans: [(Int, Int)]) -> List<Int> {
-  claim every frame: Int {
-    result.has(frame) == (spans.count(span => span.0 <= frame < span.1) >= 2)
-  }
-
-  claim every at in 1..result.size { result[at - 1] < result[at] }
-  claim result.all_distinct(frame => frame)
-
-  var counts = Map<Int, Int>()
-  for at, (start, end) in spans {
-    // Each frame's count is that of the spans so far that cover it.
-    invariant every any_frame: Int {
-      (counts.get(any_frame) else 0) == spans[..at].count(done => done.0 <= any_frame < done.1)
-    }
-
-    for frame in start..end {
-      invariant every any_frame: Int {
-        (counts.get(any_frame) else 0)
-          == spans[..at].count(done => done.0 <= any_frame < done.1)
-            + (if start <= any_frame < frame { 1 } else { 0 })
-      }
-
-      counts.increment(frame)
-    }
-  }
-
-  counts.filter_map((frame, count) => if count >= 2 { frame } else { none }).sorted()
-}
-
-// The frames that at least two machines have settled, in order.
-fn compared_frames(machines: [Settled]) -> List<Int> {
-  claim every frame: Int { result.has(frame) == is_compared(machines, frame) }
-  claim every at in 1..result.size { result[at - 1] < result[at] }
-
-  overlap(machines.map(machine => (Int(machine.timeline.first_frame), machine.end)))
-}
-
-// For each machine, how many of its settled frames at least one other machine has settled too.
-pub fn compared_counts(machines: [Settled]) -> List<Int> {
-  claim result.size == machines.size
-  claim every at, machine in machines {
-    result[at] == range_list(machine.timeline.first_frame, machine.end)
-      .count(frame => is_compared(machines, frame))
-  }
-
-  compared = Set.of(compared_frames(machines))
-  machines.map(machine => count_settled(machine, compared))
-}
-
-fn count_settled(machine: Settled, frames: Set<Int>) -> Int {
-  claim result
-    == range_list(machine.timeline.first_frame, machine.end).count(frame => frames.has(frame))
-
-  var count = 0
-  for frame in machine.timeline.first_frame..machine.end {
-    if frames.has(frame) { count += 1 }
-  }
-
-  count
-}
-
-// The frames that at least two machines showed.
-fn shown_frames(machines: [Settled]) -> List<Int> {
-  claim every frame: Int { result.has(frame) == is_shown_twice(machines, frame) }
-  claim result.all_distinct(frame => frame)
-
-  overlap(
-    machines.map(machine => (Int(machine.timeline.first_frame), machine.timeline.shown_end()))
-  )
-}
-
-// How many frames at least two machines showed, other than those that were compared.
-fn count_uncompared(machines: [Settled], compared: Set<Int>) -> Int {
-  proved require every frame: Int { compared.has(frame) == is_compared(machines, frame) }
-  claim every limit: Int { (result > limit) == too_many_uncompared(machines, limit) }
-
-  uncompared = shown_frames(machines).filter(frame => not compared.has(frame))
-  proof counts_uncompared(machines, uncompared)
-  uncompared.size
-}
-
-// The position of the machine on which the most frames went uncompared, and how many those are.
-fn least_checked(machines: [Settled], compared: Set<Int>) -> (Int, Int) {
-  proved require machines.size > 0
-  proved require every frame: Int { compared.has(frame) == is_compared(machines, frame) }
-  claim is_least_checked(machines, result.0, result.1)
-
-  shown = Set.of(shown_frames(machines))
-  counts = machines.map(machine => count_unchecked(machine, shown, compared))
-  at = counts.find_max_by(count => count) else panic("there is a machine")
-  (at, counts[at])
-}
-
-fn count_unchecked(machine: Settled, shown: Set<Int>, compared: Set<Int>) -> Int {
-  claim result == range_list(machine.timeline.first_frame, machine.timeline.shown_end())
-    .count(frame => shown.has(frame) and not (has_settled(machine, frame) and compared.has(frame)))
-
-  var count = 0
-  for frame in machine.timeline.first_frame..machine.timeline.shown_end() {
-    if shown.has(frame) and not (machine.has(frame) and compared.has(frame)) { count += 1 }
-  }
-
-  count
-}
-
 // Whether the parties to the divergence that have settled the frame pass this test with each other.
 fn all_alike(
   machines: [Settled],
@@ -276,10 +108,6 @@ fn have_same_inputs(machines: [Settled], diverged: Int, frame: Int) -> Bool {
     frame,
     (a, b) => a.inputs.map(used => used.value) == b.inputs.map(used => used.value),
   )
-}
-
-spec fn has_settled(machine: Settled, frame: Int) -> Bool {
-  machine.timeline.first_frame <= frame < machine.end
 }
 
 // Every party to the divergence has settled the frame.
@@ -373,7 +201,6 @@ fn shared_frames(machines: [Settled], diverged: Int) -> (Int, Int) {
   (start, end)
 }
 
-// Up to `tail` frames may go uncompared, in all and on each machine, as a match's last few do.
 pub fn compare(machines: [Settled], tail: Int) -> Verdict {
   // A divergence is a settled frame on which two machines disagree.
   claim if result is :diverged(found) { disagree(machines, found.frame) }
@@ -387,30 +214,20 @@ pub fn compare(machines: [Settled], tail: Int) -> Verdict {
   claim (result is :nothing_compared) == every frame: Int { not is_compared(machines, frame) }
 
   // The frames reported as agreed are exactly those that were compared, each once and in order.
-  claim if result is :agreed(frames)
-      | :too_little_compared(frames, _)
-      | :machine_unchecked(frames, _, _) {
+  claim if result is :agreed(frames) | :too_little_compared(frames, _) {
     frames.size > 0
       and (every frame: Int { frames.has(frame) == is_compared(machines, frame) })
       and every at in 1..frames.size { frames[at - 1] < frames[at] }
   }
 
-  // A match passes only if few enough frames went uncompared. Otherwise their exact count is given.
-  claim if result is :agreed(_) { not too_many_uncompared(machines, tail) }
-  claim if result is :too_little_compared(_, count) {
-    count > tail
-      and too_many_uncompared(machines, tail)
-      and too_many_uncompared(machines, count - 1)
-      and not too_many_uncompared(machines, count)
+  // A match passes only if few enough frames went uncompared, in all and on each machine.
+  claim if result is :agreed(_) {
+    not coverage.too_many_in_match(machines, tail)
+      and not coverage.too_many_on_a_machine(machines, tail)
   }
 
-  // Nor does it pass if too many went uncompared on any one machine. If that's all that stops it,
-  // the worst machine is named, with its exact count.
-  claim if result is :agreed(_) { not has_unchecked_machine(machines, tail) }
-  claim if result is :machine_unchecked(_, at, count) {
-    count > tail
-      and is_least_checked(machines, at, count)
-      and not too_many_uncompared(machines, tail)
+  claim if result is :too_little_compared(_, shortfall) {
+    coverage.is_shortfall(shortfall, machines, tail)
   }
 
   // The last agreed frame is the latest one before the divergence that all of its parties settled.
@@ -458,15 +275,12 @@ pub fn compare(machines: [Settled], tail: Int) -> Verdict {
       }
   }
 
-  compared = compared_frames(machines)
+  compared = coverage.compared_frames(machines)
   frame = first_disagreement(machines) else {
     if compared.is_empty() { return :nothing_compared }
-    compared_set = Set.of(compared)
-    uncompared = count_uncompared(machines, compared_set)
-    if uncompared > tail { return :too_little_compared(compared, uncompared) }
-    (machine, unchecked) = least_checked(machines, compared_set)
-    if unchecked > tail { return :machine_unchecked(compared, machine, unchecked) }
-    return :agreed(compared)
+    shortfall =
+      coverage.find_shortfall(machines, Set.of(compared), tail) else return :agreed(compared)
+    return :too_little_compared(compared, shortfall)
   }
 
   proof disagreement_is_compared(machines, frame)

@@ -20,13 +20,7 @@ test "a replay's result is compared, and not the first one" {
 test "a predicted frame isn't compared" {
   predicted = settled(on_time("a") + "input 1 ann L; guess 1 bob U; simulate 1 x")
   expect compare([steady("a b"), predicted], tail: 1) == :agreed([0])
-  expect compare([steady("a b"), predicted], tail: 0) == :too_little_compared([0], 1)
-}
-
-test "a frame that a machine settled is uncompared on it if no other machine settled it" {
-  predicted = settled(on_time("a") + "input 1 ann L; guess 1 bob U; simulate 1 x")
-  stuck = settled("input 0 ann L; guess 0 bob U; simulate 0 x")
-  expect least_checked([steady("a b c"), stuck, predicted], Set.of([0])) == (0, 1)
+  expect compare([steady("a b"), predicted], tail: 0) == :too_little_compared([0], :in_match(1))
 }
 
 test "a machine that left early or joined late hides nothing" {
@@ -56,11 +50,4 @@ test "inputs that differ are found, even if the checksums differ only later" {
   other = on_time("a") + on_time("b", from: 1, bob: "U") + on_time("x", from: 2)
   expect compare([steady("a b c"), settled(other)], tail: 0)
     is :diverged(Divergence { frame: 2, input_mismatch: some(1), .. })
-}
-
-test "a machine's compared frames are those that another settled too, even after a divergence" {
-  unsettled = settled("input 0 ann L; guess 0 bob N; simulate 0 a")
-  machines = [steady("a b c d e"), steady("a x"), steady("d e f", first_frame: 3), unsettled]
-  expect compared_counts(machines) == [4, 2, 2, 0]
-  expect compared_counts([steady("a b")]) == [0]
 }

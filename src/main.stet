@@ -2,6 +2,7 @@
 import cli
 import io
 import system
+import ./coverage
 import ./divergence { Verdict }
 import ./events { FrameNumber }
 import ./frame_table
@@ -59,11 +60,10 @@ data Trouble { message: Text }
 const trouble_code: u8 = 2
 
 table exit_code(verdict: Verdict) -> u8 {
-  :agreed(_)                  => 0
-  :diverged(_)                => 1
-  :too_little_compared(_, _)  => 3
-  :machine_unchecked(_, _, _) => 3
-  :nothing_compared           => 3
+  :agreed(_)                 => 0
+  :diverged(_)               => 1
+  :too_little_compared(_, _) => 3
+  :nothing_compared          => 3
 }
 
 fn print_message(message: Str) { Log.line("diverged: {system.unquoted_line(message)}") }
@@ -106,9 +106,9 @@ fn print(text: Str) {
 spec fn is_right_exit_code(code: u8, machines: [Settled], tail: Int) -> Bool {
   if any frame: Int { divergence.disagree(machines, frame) } {
     code == 1
-  } else if any frame: Int { divergence.is_compared(machines, frame) } {
-    is_thin = divergence.too_many_uncompared(machines, tail)
-      or divergence.has_unchecked_machine(machines, tail)
+  } else if any frame: Int { coverage.is_compared(machines, frame) } {
+    is_thin =
+      coverage.too_many_in_match(machines, tail) or coverage.too_many_on_a_machine(machines, tail)
     code == if is_thin { 3 } else { 0 }
   } else {
     code == 3

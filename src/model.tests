@@ -3,6 +3,7 @@
 import json
 import random
 import ./corrections
+import ./coverage
 import ./divergence
 import ./events { Event }
 import ./lateness { Lateness }
@@ -354,32 +355,32 @@ test "the verdict matches the model" (seed: u64) {
   all_frames = List.filled_by(61, frame => frame)
   compared = all_frames.filter(frame => logs.count(log => log.is_settled(frame, 0)) >= 2)
   disputed = all_frames.filter(frame => checksum_count(logs, frame) >= 2)
-  uncompared = all_frames.count(
+  in_match = all_frames.count(
     frame => not compared.has(frame) and logs.count(log => not log.runs(frame).is_empty()) >= 2
   )
-  unchecked = logs.map(
+  on_machines = logs.map(
     log => all_frames.count(
       frame => not log.runs(frame).is_empty()
         and logs.count(other => not other.runs(frame).is_empty()) >= 2
         and not (log.is_settled(frame, 0) and compared.has(frame))
     )
   )
-  tail = each(rng.below(2 * uncompared + 1), uncompared)
+  tail = each(rng.below(2 * in_match + 1), in_match)
 
   match divergence.compare(logs.map(log => log.analyze(0)), tail) {
     :nothing_compared => { expect compared.is_empty() }
     :agreed(frames) => {
       expect frames == compared and not frames.is_empty() and disputed.is_empty()
-      expect uncompared <= tail and unchecked.all(count => count <= tail)
+      expect in_match <= tail and on_machines.all(count => count <= tail)
     }
-    :machine_unchecked(frames, at, count) => {
+    :too_little_compared(frames, :on_machine(at, count)) => {
       expect frames == compared and not frames.is_empty() and disputed.is_empty()
-      expect uncompared <= tail and count > tail
-      expect count == unchecked.max() and at == unchecked.find(count)
+      expect in_match <= tail and count > tail
+      expect count == on_machines.max() and at == on_machines.find(count)
     }
-    :too_little_compared(frames, count) => {
+    :too_little_compared(frames, :in_match(count)) => {
       expect frames == compared and not frames.is_empty() and disputed.is_empty()
-      expect count == uncompared and count > tail
+      expect count == in_match and count > tail
     }
     :diverged(found) => {
       expect found.frame == disputed.first()
@@ -403,7 +404,7 @@ test "the verdict matches the model" (seed: u64) {
 test "each machine's compared frames match the model" (seed: u64) {
   var rng = random.new(seed), logs = List<Log>()
   for _ in 0..1 + rng.below(4) { logs.push(random_log(edit rng)) }
-  counts = divergence.compared_counts(logs.map(log => log.analyze(0)))
+  counts = coverage.compared_counts(logs.map(log => log.analyze(0)))
   for at, log in logs {
     others = logs[..at] + logs[at + 1..]
     expect counts[at] == List

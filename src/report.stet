@@ -36,11 +36,11 @@ fn frames_text(frames: [Int]) -> Text {
 pub fn verdict_lines(verdict: Verdict, machines: [Settled]) -> List<Text> {
   match verdict {
     :agreed(frames) => ["No divergence in {frames_text(frames)}, settled on two or more machines."]
-    :too_little_compared(frames, uncompared) => [
+    :too_little_compared(frames, :in_match(uncompared)) => [
       "No verdict. No divergence in {frames_text(frames)}, but {uncompared.with_noun("frame")}"
         + " that two or more machines showed couldn't be compared.",
     ]
-    :machine_unchecked(frames, at, uncompared) => [
+    :too_little_compared(frames, :on_machine(at, uncompared)) => [
       "No verdict. No divergence in {frames_text(frames)}, but {uncompared.with_noun("frame")}"
         + " couldn't be compared on {machines[at].timeline.machine}.",
     ]

@@ -88,6 +88,10 @@ pub fn settle(take timeline: Timeline, grace: Int) -> Settled {
   Settled { end: timeline.shown_end(), timeline, holdup: none }
 }
 
+pub spec fn has_settled(machine: Settled, frame: Int) -> Bool {
+  machine.timeline.first_frame <= frame < machine.end
+}
+
 pub fn Settled.has(self, frame: Int) -> Bool { @timeline.first_frame <= frame < @end }
 
 pub fn Settled.has_both(self, a: Int, b: Int) -> Bool { @has(a) and @has(b) }

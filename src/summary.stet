@@ -1,6 +1,7 @@
 // Words the summary: the report's verdict, and then a few lines that sum up each machine's match.
 import ./causes { Cause }
 import ./corrections { Burst, Correction }
+import ./coverage
 import ./divergence { Verdict }
 import ./lateness { Lateness }
 import ./report
@@ -8,7 +9,7 @@ import ./settling { Settled }
 
 pub fn render(verdict: Verdict, machines: [Settled], gap: Int, top: Int) -> Text {
   var all_visible = List<Correction>(), sections = List<Text>()
-  compared = divergence.compared_counts(machines)
+  compared = coverage.compared_counts(machines)
   for at, machine in machines {
     replays = machine.timeline.replays()
     visible = corrections.visible_corrections(replays)
