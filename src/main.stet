@@ -3,7 +3,7 @@ import cli
 import io
 import system
 import ./coverage
-import ./divergence { Verdict }
+import ./disagreement
 import ./events { FrameNumber }
 import ./frame_table
 import ./logs { BadLine, LogFile }
@@ -11,6 +11,7 @@ import ./report
 import ./settling { Settled }
 import ./summary
 import ./timeline { Timeline }
+import ./verdicts { Verdict }
 
 // Finds where the machines in an online match diverged, from their rollback logs.
 data Options {
@@ -104,7 +105,7 @@ fn print(text: Str) {
 
 // What a script may conclude from the exit code of `report` or `summary`.
 spec fn is_right_exit_code(code: u8, machines: [Settled], tail: Int) -> Bool {
-  if any frame: Int { divergence.disagree(machines, frame) } {
+  if any frame: Int { disagreement.disagree(machines, frame) } {
     code == 1
   } else if any frame: Int { coverage.is_compared(machines, frame) } {
     is_thin =
@@ -118,7 +119,7 @@ spec fn is_right_exit_code(code: u8, machines: [Settled], tail: Int) -> Bool {
 fn print_report(machines: [Settled], options: ReportOptions) -> u8 {
   claim if succeeds { is_right_exit_code(result, machines, options.tail) }
 
-  verdict = divergence.compare(machines, options.tail)
+  verdict = verdicts.compare(machines, options.tail)
   print(report.render(verdict, machines, options.gap))
   exit_code(verdict)
 }
@@ -126,7 +127,7 @@ fn print_report(machines: [Settled], options: ReportOptions) -> u8 {
 fn print_summary(machines: [Settled], options: ReportOptions, top: BurstCount) -> u8 {
   claim if succeeds { is_right_exit_code(result, machines, options.tail) }
 
-  verdict = divergence.compare(machines, options.tail)
+  verdict = verdicts.compare(machines, options.tail)
   print(summary.render(verdict, machines, options.gap, top))
   exit_code(verdict)
 }

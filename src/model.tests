@@ -4,13 +4,13 @@ import json
 import random
 import ./corrections
 import ./coverage
-import ./divergence
 import ./events { Event }
 import ./lateness { Lateness }
 import ./logs { BadLine, LogFile }
 import ./settling { Settled }
 import ./summary
 import ./timeline { Timeline }
+import ./verdicts
 
 const players: List<events.Word> = ["ann", "bob"]
 
@@ -367,7 +367,7 @@ test "the verdict matches the model" (seed: u64) {
   )
   tail = each(rng.below(2 * in_match + 1), in_match)
 
-  match divergence.compare(logs.map(log => log.analyze(0)), tail) {
+  match verdicts.compare(logs.map(log => log.analyze(0)), tail) {
     :nothing_compared => { expect compared.is_empty() }
     :agreed(frames) => {
       expect frames == compared and not frames.is_empty() and disputed.is_empty()
@@ -464,7 +464,7 @@ test "a summary's causes and bursts match the model, whatever the gap and the to
   for _ in 0..1 + rng.below(3) { logs.push(random_log(edit rng, max_steps: 150)) }
   (gap, top) = (rng.below(4), rng.below(5))
   machines = logs.map(log => log.analyze(0))
-  page = summary.render(divergence.compare(machines, 0), machines, gap, top)
+  page = summary.render(verdicts.compare(machines, 0), machines, gap, top)
   parts = page.split_text("\n\n").map(part => part.lines().map(line => Text(line.trim())))
 
   found = logs.map(log => log.visible_corrections())

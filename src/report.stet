@@ -2,9 +2,10 @@
 import json
 import printf
 import ./corrections { Burst, Correction }
-import ./divergence { Divergence, Verdict }
+import ./divergence { Divergence }
 import ./settling { Holdup, Settled }
 import ./timeline { Replay, Timeline }
+import ./verdicts { Verdict }
 
 pub fn render(verdict: Verdict, machines: [Settled], gap: Int) -> Text {
   var lines = verdict_lines(verdict, machines)

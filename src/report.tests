@@ -23,11 +23,11 @@ test "a divergence quotes only what stood, on the machines that settled it" {
         On ann, bob's was confirmed as "R"
         On bob, bob's was confirmed as "N"
     """
-  expect verdict_lines(divergence.compare(machines, tail: 0), machines).join("\n") == expected
+  expect verdict_lines(verdicts.compare(machines, tail: 0), machines).join("\n") == expected
 }
 
 fn verdict_text(machines: [Settled]) -> Text {
-  verdict_lines(divergence.compare(machines, tail: 0), machines).join("\n")
+  verdict_lines(verdicts.compare(machines, tail: 0), machines).join("\n")
 }
 
 test "a divergence doesn't seem to heal when the odd machine leaves" {
@@ -72,7 +72,7 @@ fn passer_by(name: Str, edit rng: random.Rng) -> Settled {
 test "a divergence reads the same without the machines that didn't settle its frame" (seed: u64) {
   var rng = random.new(seed), machines = List<Settled>()
   for name in ["ann", "bob", "cat", "dan"] { machines.push(passer_by(name, edit rng)) }
-  :diverged(found) = divergence.compare(machines, tail: 0) else return
+  :diverged(found) = verdicts.compare(machines, tail: 0) else return
   expect verdict_text(machines) == verdict_text(machines.filter(other => other.has(found.frame)))
 }
 
@@ -82,7 +82,7 @@ test "the simulation is suspected exactly if the same state and inputs gave diff
   var rng = random.new(seed)
   ann = passer_by("ann", edit rng)
   bob = passer_by("bob", edit rng)
-  :diverged(found) = divergence.compare([ann, bob], tail: 0) else return
+  :diverged(found) = verdicts.compare([ann, bob], tail: 0) else return
   shared = List
     .filled_by(found.frame + 1, frame => frame)
     .filter(frame => ann.has(frame) and bob.has(frame))

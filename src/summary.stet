@@ -2,10 +2,10 @@
 import ./causes { Cause }
 import ./corrections { Burst, Correction }
 import ./coverage
-import ./divergence { Verdict }
 import ./lateness { Lateness }
 import ./report
 import ./settling { Settled }
+import ./verdicts { Verdict }
 
 pub fn render(verdict: Verdict, machines: [Settled], gap: Int, top: Int) -> Text {
   var all_visible = List<Correction>(), sections = List<Text>()

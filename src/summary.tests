@@ -4,7 +4,7 @@ import ./timeline { Timeline }
 // What the summary says about these machines, line by line.
 fn lines_of(timelines: [Timeline]) -> List<Text> {
   machines = timelines.map(rebuilt => settling.settle(rebuilt, 10))
-  render(divergence.compare(machines, tail: 120), machines, gap: 15, top: 3)
+  render(verdicts.compare(machines, tail: 120), machines, gap: 15, top: 3)
     .lines()
     .map(line => Text(line))
 }

@@ -1,10 +1,10 @@
 // Plays matches in a small rollback engine, where the truth is known, and checks the verdicts.
 import random
 import ./corrections
-import ./divergence
 import ./events { Event }
 import ./settling { Settled }
 import ./timeline { Timeline }
+import ./verdicts
 
 const players: List<events.Word> = ["ann", "bob", "cat"]
 const frame_count = 30
@@ -150,18 +150,18 @@ fn play_match(seed: u64, bug_frame: Int?, cuts_logs: Bool) -> List<Settled> {
 }
 
 test "a sound game agrees on every frame" (seed: u64) {
-  expect divergence.compare(play_match(seed, none, false), tail: 0)
+  expect verdicts.compare(play_match(seed, none, false), tail: 0)
     == :agreed(List.filled_by(frame_count, i => i))
 }
 
 test "a sound game never diverges, wherever its logs are cut" (seed: u64) {
-  expect divergence.compare(play_match(seed, none, true), tail: 0) is not :diverged(_)
+  expect verdicts.compare(play_match(seed, none, true), tail: 0) is not :diverged(_)
 }
 
 test "a planted bug is found at its frame" (seed: u64, position: u8) {
   bug_frame = Int(position) % frame_count
   :diverged(found) =
-    divergence.compare(play_match(seed, bug_frame, false), tail: 0) else panic("it was missed")
+    verdicts.compare(play_match(seed, bug_frame, false), tail: 0) else panic("it was missed")
   expect (found.frame, found.input_mismatch) == (bug_frame, none)
 }
 

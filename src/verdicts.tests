@@ -7,6 +7,7 @@ test "the first disagreement is reported, even if it heals" {
     later_compared: 2,
     later_agreed: 1,
     input_mismatch: none,
+    missed_rewind: none,
   })
 }
 
@@ -31,6 +32,7 @@ test "a machine that left early or joined late hides nothing" {
       later_compared: 1,
       later_agreed: 0,
       input_mismatch: none,
+      missed_rewind: none,
     })
 }
 
