@@ -5,6 +5,7 @@ import random
 import ./corrections
 import ./coverage
 import ./events { Event }
+import ./hints
 import ./lateness { Lateness }
 import ./logs { BadLine, LogFile }
 import ./settling { Settled }
@@ -367,7 +368,8 @@ test "the verdict matches the model" (seed: u64) {
   )
   tail = each(rng.below(2 * in_match + 1), in_match)
 
-  match verdicts.compare(logs.map(log => log.analyze(0)), tail) {
+  machines = logs.map(log => log.analyze(0))
+  match verdicts.compare(machines, tail) {
     :nothing_compared => { expect compared.is_empty() }
     :agreed(frames) => {
       expect frames == compared and not frames.is_empty() and disputed.is_empty()
@@ -391,12 +393,18 @@ test "the verdict matches the model" (seed: u64) {
       expect found.last_agreed == shared.filter(frame => frame < found.frame).max()
       expect found.later_compared == later.size
       expect found.later_agreed == later.count(frame => checksum_count(parties, frame) == 1)
-      expect found.input_mismatch
-        == all_frames
-          .filter(frame => frame <= found.frame and has_mixed_inputs(parties, frame))
-          .max()
-      expect found.missed_rewind
-        == all_frames.filter(frame => frame < found.frame and is_missed_alone(parties, frame)).max()
+
+      mismatch =
+        all_frames.last_where(frame => frame <= found.frame and has_mixed_inputs(parties, frame))
+      missed =
+        all_frames.last_where(frame => frame < found.frame and is_missed_alone(parties, frame))
+      expect hints.last_missed_rewind(machines, found.frame) == missed
+      expect match found.hint {
+        :different_inputs(frame, _) => frame == mismatch
+        :missed_rewind(frame, _, _) => mismatch is none and frame == missed
+        :unknown_past => mismatch is none and missed is none and found.last_agreed is none
+        :simulation => mismatch is none and missed is none and found.last_agreed is not none
+      }
     }
   }
 }

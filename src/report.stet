@@ -3,6 +3,7 @@ import json
 import printf
 import ./corrections { Burst, Correction }
 import ./divergence { Divergence }
+import ./hints { Hint, QuotedInput }
 import ./settling { Holdup, Settled }
 import ./timeline { Replay, Timeline }
 import ./verdicts { Verdict }
@@ -46,20 +47,13 @@ pub fn verdict_lines(verdict: Verdict, machines: [Settled]) -> List<Text> {
         + " couldn't be compared on {machines[at].timeline.machine}.",
     ]
     :nothing_compared => ["No verdict. No frame is settled on more than one machine."]
-    :diverged(found) => divergence_lines(found, machines)
+    :diverged(found) => divergence_lines(found)
   }
 }
 
-fn divergence_lines(found: Divergence, machines: [Settled]) -> List<Text> {
+fn divergence_lines(found: Divergence) -> List<Text> {
   var lines: List<Text> = ["Diverged at frame {found.frame}."]
-  var holders = Map<Text, List<Text>>()
-  for machine in machines {
-    if not machine.has(found.frame) { continue }
-    holders.get_or_insert(machine.final_run(found.frame).checksum, [])
-      .push(machine.timeline.machine)
-  }
-
-  for checksum, names in holders { lines.push("  Checksum {checksum} on {names.join(", ")}") }
+  for checksum, names in found.holders { lines.push("  Checksum {checksum} on {names.join(", ")}") }
   lines.push(match found.last_agreed {
     some(frame) => "  They last agreed on frame {frame}."
     none => "  No earlier frame could be compared on all of them."
@@ -70,53 +64,31 @@ fn divergence_lines(found: Divergence, machines: [Settled]) -> List<Text> {
     lines.push("  They agree on {found.later_agreed.with_commas()} of {later}.")
   }
 
-  lines + match found.input_mismatch {
-    some(frame) => mismatch_lines(found.frame, frame, machines)
-    none if found.missed_rewind is some(frame) => missed_rewind_lines(found.frame, frame, machines)
-    none if found.last_agreed is none => [
-      "  Their inputs match on this frame, but they may have differed before it.",
-    ]
-    none => ["  Their inputs match on every frame compared up to here, so suspect the simulation."]
+  lines + hint_lines(found.hint)
+}
+
+fn hint_lines(hint: Hint) -> List<Text> {
+  inputs_match = "Their inputs match on every frame compared up to here"
+  match hint {
+    :different_inputs(frame, inputs) =>
+      ["  They ran frame {frame} with different inputs:"] + inputs.map(input => input_line(input))
+    :missed_rewind(frame, machine, inputs) => [
+      "  {inputs_match}, but {machine} missed a rewind of frame {frame}:",
+    ] + inputs.map(input => input_line(input))
+    :unknown_past => ["  Their inputs match on this frame, but they may have differed before it."]
+    :simulation => ["  {inputs_match}, so suspect the simulation."]
   }
 }
 
-fn mismatch_lines(diverged: Int, frame: Int, machines: [Settled]) -> List<Text> {
-  var lines: List<Text> = ["  They ran frame {frame} with different inputs:"]
-  for player in 0..machines[0].timeline.players.size {
-    values = machines.filter_map(machine => if machine.has_both(diverged, frame) {
-      machine.final_run(frame).inputs[player].value
-    } else {
-      none
-    })
-
-    if values.all(value => value == values[0]) { continue }
-
-    for machine in machines {
-      if machine.has_both(diverged, frame) { lines.push(input_line(machine, frame, player)) }
-    }
+fn input_line(input: QuotedInput) -> Text {
+  used = json.quote(input.used)
+  history = if input.used == input.real {
+    "confirmed as {used}"
+  } else {
+    "guessed as {used}, and never replayed after {json.quote(input.real)} arrived"
   }
 
-  lines
-}
-
-fn missed_rewind_lines(diverged: Int, frame: Int, machines: [Settled]) -> List<Text> {
-  machine =
-    machines.first_where(party => party.has_both(diverged, frame)) else panic("one settled it")
-  missed = "{machine.timeline.machine} missed a rewind of frame {frame}"
-  ["  Their inputs match on every frame compared up to here, but {missed}:"]
-    + machine.misguessed(frame).map(player => input_line(machine, frame, player))
-}
-
-fn input_line(machine: Settled, frame: Int, player: Int) -> Text {
-  name = machine.timeline.players[player]
-  "    On {machine.timeline.machine}, {name}'s was {input_text(machine, frame, player)}"
-}
-
-fn input_text(machine: Settled, frame: Int, player: Int) -> Text {
-  used = machine.final_run(frame).inputs[player].value
-  real = machine.timeline.confirmed.get((frame, player)) else panic("a settled input is confirmed")
-  if used == real.value { return "confirmed as {json.quote(used)}" }
-  "guessed as {json.quote(used)}, and never replayed after {json.quote(real.value)} arrived"
+  "    On {input.machine}, {input.player}'s was {history}"
 }
 
 fn machine_lines(machine: Settled, gap: Int) -> List<Text> {

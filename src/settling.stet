@@ -102,6 +102,11 @@ pub fn Settled.final_run(self, frame: Int) -> read Run {
   @timeline.frame(frame).latest
 }
 
+pub fn Settled.real_input(self, frame: Int, player: Int) -> Str {
+  real = @timeline.confirmed.get((frame, player)) else panic("a settled input is confirmed")
+  real.value
+}
+
 // The frame last ran with a value that isn't the real input.
 pub spec fn ran_wrong(timeline: Timeline, frame: Int) -> Bool {
   timeline.frames.get(frame - timeline.first_frame) is some(shown)
@@ -118,8 +123,7 @@ pub fn Settled.misguessed(self, frame: Int) -> List<Int> {
 
   var players = List<Int>()
   for player, used in @final_run(frame).inputs {
-    real = @timeline.confirmed.get((frame, player)) else panic("a settled input is confirmed")
-    if used.value != real.value { players.push(player) }
+    if used.value != @real_input(frame, player) { players.push(player) }
   }
 
   players

@@ -162,7 +162,8 @@ test "a planted bug is found at its frame" (seed: u64, position: u8) {
   bug_frame = Int(position) % frame_count
   :diverged(found) =
     verdicts.compare(play_match(seed, bug_frame, false), tail: 0) else panic("it was missed")
-  expect (found.frame, found.input_mismatch) == (bug_frame, none)
+  expect found.frame == bug_frame
+  expect found.hint == if bug_frame == 0 { :unknown_past } else { :simulation }
 }
 
 test "in a sound game, every correction is blamed on other players' real presses" (seed: u64) {

@@ -1,13 +1,14 @@
 import ./shorthand { on_time, settled, steady }
 
 test "the first disagreement is reported, even if it heals" {
-  expect compare([steady("a b c d e"), steady("a b x d y")], tail: 0) == :diverged(Divergence {
+  machines = [steady("a b c d e", "ann"), steady("a b x d y", "bob")]
+  expect compare(machines, tail: 0) == :diverged(Divergence {
     frame: 2,
+    holders: Map.of_pairs([("c", ["ann"]), ("x", ["bob"])]),
     last_agreed: 1,
     later_compared: 2,
     later_agreed: 1,
-    input_mismatch: none,
-    missed_rewind: none,
+    hint: :simulation,
   })
 }
 
@@ -25,15 +26,15 @@ test "a predicted frame isn't compared" {
 }
 
 test "a machine that left early or joined late hides nothing" {
-  expect compare([steady("a"), steady("a b c x"), steady("y d", first_frame: 2)], tail: 0)
-    == :diverged(Divergence {
-      frame: 2,
-      last_agreed: none,  // One of the two that differ wasn't there for frame 0 or 1.
-      later_compared: 1,
-      later_agreed: 0,
-      input_mismatch: none,
-      missed_rewind: none,
-    })
+  machines = [steady("a", "ann"), steady("a b c x", "bob"), steady("y d", "cat", first_frame: 2)]
+  expect compare(machines, tail: 0) == :diverged(Divergence {
+    frame: 2,
+    holders: Map.of_pairs([("c", ["bob"]), ("y", ["cat"])]),
+    last_agreed: none,  // One of the two that differ wasn't there for frame 0 or 1.
+    later_compared: 1,
+    later_agreed: 0,
+    hint: :unknown_past,
+  })
 }
 
 test "logs with no settled frame in common don't count as agreeing" {
@@ -45,11 +46,11 @@ test "logs with no settled frame in common don't count as agreeing" {
 test "the latest frame with different inputs is named, up to the divergence" {
   other = on_time("a b", bob: "U") + on_time("x", from: 2) + on_time("y", from: 3, bob: "U")
   expect compare([steady("a b c d"), settled(other)], tail: 0)
-    is :diverged(Divergence { frame: 2, input_mismatch: some(1), .. })
+    is :diverged(Divergence { frame: 2, hint: :different_inputs(1, _), .. })
 }
 
 test "inputs that differ are found, even if the checksums differ only later" {
   other = on_time("a") + on_time("b", from: 1, bob: "U") + on_time("x", from: 2)
   expect compare([steady("a b c"), settled(other)], tail: 0)
-    is :diverged(Divergence { frame: 2, input_mismatch: some(1), .. })
+    is :diverged(Divergence { frame: 2, hint: :different_inputs(1, _), .. })
 }
