@@ -64,6 +64,11 @@ pub fn steady(checksums: Str, machine: Str = "ann", first_frame: Int = 0) -> Set
   settled(on_time(checksums, first_frame), machine, first_frame)
 }
 
+// Runs a frame on a guess that nobody does anything.
+pub fn on_guesses(frame: Int, checksum: Str) -> Text {
+  "guess {frame} ann N; guess {frame} bob N; simulate {frame} {checksum};"
+}
+
 // A log in full, as its machine would write it.
 pub fn log_text(machine: Str, log: Str, first_frame: Int = 0, players: Str = "ann bob") -> Text {
   start = Event.start(events.Start { machine, players: names(players), first_frame })

@@ -3,9 +3,9 @@ import ./causes { Cause }
 import ./corrections { Burst, Correction }
 import ./coverage
 import ./lateness { Lateness }
-import ./report
 import ./settling { Settled }
 import ./verdicts { Verdict }
+import ./wording
 
 pub fn render(verdict: Verdict, machines: [Settled], gap: Int, top: Int) -> Text {
   var all_visible = List<Correction>(), sections = List<Text>()
@@ -14,7 +14,7 @@ pub fn render(verdict: Verdict, machines: [Settled], gap: Int, top: Int) -> Text
     replays = machine.timeline.replays()
     visible = corrections.visible_corrections(replays)
     sections.push("")
-    sections.append(report.overview_lines(machine, replays, visible))
+    sections.append(wording.overview_lines(machine, replays, visible))
     if not machine.timeline.frames.is_empty() {
       sections.append(detail_lines(machine, visible, compared[at]))
       sections.append(burst_lines(corrections.bursts(visible, gap), top, machine.timeline.players))
@@ -26,7 +26,7 @@ pub fn render(verdict: Verdict, machines: [Settled], gap: Int, top: Int) -> Text
   // Every machine has the same players, in the same order.
   totals = ["", "All machines: {all_visible.size.with_noun("correction")}"]
     + cause_lines(all_visible, machines[0].timeline.players, indent: "  ")
-  report.printable(report.verdict_lines(verdict, machines) + totals + sections)
+  wording.printable(wording.verdict_lines(verdict, machines) + totals + sections)
 }
 
 fn detail_lines(machine: Settled, visible: [Correction], compared: Int) -> List<Text> {
@@ -68,6 +68,6 @@ fn burst_line(burst: Burst, players: [Text]) -> Text {
   worst = corrections.worst_of(burst)
   names = causes.blamed_players(worst).map(player => players[player])
   blame = if names.is_empty() { "unexplained" } else { "blamed on {names.join(", ")}" }
-  "    {report.burst_title(burst)}, worst at frame {worst.screen_frame}:"
+  "    {wording.burst_title(burst)}, worst at frame {worst.screen_frame}:"
     + " {worst.changed.size.with_noun("frame")} changed, {blame}"
 }
