@@ -15,12 +15,12 @@ const bob_log = """
   input 1 bob R; input 1 ann L; simulate 1 a1;
   """
 
-fn with_logs(scene: fn()) {
-  scenarios.run(main, autostart: false, () => {
-    write_file("ann", log_text("ann", ann_log))
-    write_file("bob", log_text("bob", bob_log))
-    scene()
-  })
+// The disk starts empty, so each test writes the logs that it reads.
+fn with_program(scene: fn()) { scenarios.run(main, autostart: false, scene) }
+
+// Writes a machine's log, in a file that has the machine's name.
+fn write_log(machine: Str, log: Str, first_frame: Int = 0, players: Str = "ann bob") {
+  write_file(machine, log_text(machine, log, first_frame, players))
 }
 
 fn refusal(message: Str) -> CommandResult {
@@ -41,7 +41,9 @@ test "frames lists what was first seen beside what stood" with scenarios {
         1     1  a1          ann=L bob=R   a1     ann=L bob=R   settled
 
     """
-  with_logs(() => {
+  with_program(() => {
+    write_log("ann", ann_log)
+    write_log("bob", bob_log)
     expect run_command("frames ann bob") == CommandResult { stdout: expected }
   })
 }
@@ -53,7 +55,9 @@ test "frames can list a part of one machine" with scenarios {
         1     2  xx          ann=L bob=N?  a1     ann=L bob=R  settled, corrected
 
     """
-  with_logs(() => {
+  with_program(() => {
+    write_log("ann", ann_log)
+    write_log("bob", bob_log)
     expect run_command("frames ann bob --machine ann --from 1 --to 1")
       == CommandResult { stdout: expected }
     expect run_command("frames ann --from 3").stdout == "Machine ann: no frames to list\n"
@@ -77,8 +81,8 @@ test "frames quotes a value that looks like a guess, and gives each frame's stat
         3     1  d           ann=N bob=N?     d      ann=N bob=N?     undone
 
     """
-  with_logs(() => {
-    write_file("ann", log_text("ann", log))
+  with_program(() => {
+    write_log("ann", log)
     expect run_command("frames ann") == CommandResult { stdout: expected }
   })
 }
@@ -96,16 +100,16 @@ test "--from and --to apply to every machine, even one that has none of those fr
         3     1  d           ann=N bob=N  d      ann=N bob=N  settled
 
     """
-  with_logs(() => {
-    write_file("ann", log_text("ann", ann))
-    write_file("bob", log_text("bob", bob, first_frame: 1))
+  with_program(() => {
+    write_log("ann", ann)
+    write_log("bob", bob, first_frame: 1)
     expect run_command("frames ann bob --from 2 --to 3") == CommandResult { stdout: expected }
   })
 }
 
 test "a log that was cut off in a replay is read, with a warning" with scenarios {
   cut = log_text("ann", "input 0 ann L; guess 0 bob N; simulate 0 a0; rewind 0") + `{"type":"sim`
-  with_logs(() => {
+  with_program(() => {
     outcome = run_command("frames -", input: cut)
     expect outcome.exit_code == 0 and outcome.stdout.ends_with("  undone\n")
     expect outcome.stderr == "diverged: -:6: the last line is cut off, and was ignored\n"
@@ -113,8 +117,9 @@ test "a log that was cut off in a replay is read, with a warning" with scenarios
 }
 
 test "a bad log is refused, with its file and line" with scenarios {
-  with_logs(() => {
-    write_file("cat", log_text("cat", "input 0 ann L; simulate 0 a0"))
+  with_program(() => {
+    write_log("ann", ann_log)
+    write_log("cat", "input 0 ann L; simulate 0 a0")
     expect run_command("frames ann cat")
       == refusal("cat:3: frame 0 ran with neither an input nor a guess for bob")
     expect run_command("frames ann ann")
@@ -132,14 +137,16 @@ table Contradictory | lines: Str      | message: Str {
 
 test "a contradiction after a divergence still gets no verdict" with scenarios {
   bad = each(Contradictory.all)
-  with_logs(() => {
+  with_program(() => {
+    write_log("bob", bob_log)
     write_file("cat", log_text("cat", ann_log.replace("a0", "zz") + bad.lines))
     expect run_command("{each("report", "summary")} bob cat") == refusal("cat:14: {bad.message}")
   })
 }
 
 test "a reader that goes away ends the tool with 141" with scenarios {
-  with_logs(() => {
+  with_program(() => {
+    write_log("ann", ann_log)
     process = start_command("frames ann")
     process.close_output()
     expect process.wait_for_exit(1m) == 141
@@ -163,7 +170,9 @@ test "an ordinary rewind is reported as a correction, and not a divergence" with
       0 rewinds, of which 0 changed what was shown
 
     """
-  with_logs(() => {
+  with_program(() => {
+    write_log("ann", ann_log)
+    write_log("bob", bob_log)
     expect run_command("report ann bob") == CommandResult { stdout: expected }
   })
 }
@@ -182,7 +191,7 @@ test "a replay that ends as it began is no correction, and its input matched" wi
       1 rewind, of which 0 changed what was shown
 
     """
-  with_logs(() => {
+  with_program(() => {
     expect run_command("report -", input: log_text("ann", log))
       == CommandResult { exit_code: 3, stdout: expected }
   })
@@ -202,8 +211,8 @@ fn expect_report(log: Str, ann_part: Str) {
       0 late inputs, of which 0 matched the guess
       0 rewinds, of which 0 changed what was shown
     """
-  write_file("ann", log_text("ann", log))
-  write_file("bob", log_text("bob", on_time))
+  write_log("ann", log)
+  write_log("bob", on_time)
   expect run_command("report ann bob") == CommandResult { stdout: "{ann_part}\n\n{bob_part}\n" }
 }
 
@@ -223,7 +232,7 @@ test "a guess that's replaced before the next new frame was never seen" with sce
         At frame 1, frames 0-1 changed
           bob's input for frame 0 came 2 frames late: guessed "N", was "R"
     """
-  with_logs(() => expect_report(log, expected))
+  with_program(() => expect_report(log, expected))
 }
 
 test "a wrong guess is blamed though a replay guessed the real input just before it came"
@@ -250,9 +259,9 @@ test "a wrong guess is blamed though a replay guessed the real input just before
       0 rewinds, of which 0 changed what was shown
 
     """
-  with_logs(() => {
-    write_file("ann", log_text("ann", ann))
-    write_file("bob", log_text("bob", bob))
+  with_program(() => {
+    write_log("ann", ann)
+    write_log("bob", bob)
     expect run_command("report ann bob") == CommandResult { stdout: expected }
     expect run_command("summary ann bob").stdout.contains("bob: 2 late inputs, 2 blamed;")
     expect run_command("frames ann --from 1 --to 1").stdout
@@ -289,8 +298,8 @@ test "a replay's guess isn't taken for an input that comes later, or with anothe
           bob's input for frame 2 came 1 frame late: guessed "U", was "D"
 
     """
-  with_logs(() => {
-    write_file("ann", log_text("ann", log))
+  with_program(() => {
+    write_log("ann", log)
     expect run_command("report ann") == CommandResult { exit_code: 3, stdout: expected }
     expect run_command("summary ann").stdout
       .contains("\n  2 from bob alone\n  2 that no late input explains\n")
@@ -315,7 +324,7 @@ test "a guess that stands when a new frame runs was seen" with scenarios {
         At frame 2, frames 1-2 changed
           bob's input for frame 1 came 2 frames late: guessed "R", was "N"
     """
-  with_logs(() => expect_report(log, expected))
+  with_program(() => expect_report(log, expected))
 }
 
 test "rewinds after the last new frame are one, and may undo each other" with scenarios {
@@ -331,7 +340,7 @@ test "rewinds after the last new frame are one, and may undo each other" with sc
       1 rewind, of which 0 changed what was shown
 
     """
-  with_logs(() => {
+  with_program(() => {
     expect run_command("report -", input: log_text("ann", log))
       == CommandResult { exit_code: 3, stdout: expected }
   })
@@ -346,7 +355,7 @@ test "rewinds make no correction if the log ends before the last is replayed" wi
       2 late inputs, of which 1 matched the guess
       1 rewind, of which 0 changed what was shown
     """
-  with_logs(() => expect_report("{first_packet} input 1 bob N; rewind 1", expected))
+  with_program(() => expect_report("{first_packet} input 1 bob N; rewind 1", expected))
 }
 
 test "a divergence says which machines had which checksum, and exits with 1" with scenarios {
@@ -359,8 +368,10 @@ test "a divergence says which machines had which checksum, and exits with 1" wit
 
 
     """
-  with_logs(() => {
-    write_file("cat", log_text("cat", "{bob_log} rewind 1; simulate 1 zz"))
+  with_program(() => {
+    write_log("ann", ann_log)
+    write_log("bob", bob_log)
+    write_log("cat", "{bob_log} rewind 1; simulate 1 zz")
     outcome = run_command("report ann bob cat")
     expect outcome.exit_code == 1 and outcome.stdout.starts_with(expected)
     expect outcome.stdout.ends_with("frame 1 changed\n      No late input explains this\n")
@@ -384,8 +395,9 @@ test "a missed rewind is named, once the grace has run out" with scenarios {
 
 
     """
-  with_logs(() => {
-    write_file("cat", log_text("cat", missed))
+  with_program(() => {
+    write_log("bob", bob_log)
+    write_log("cat", missed)
     expect run_command("report bob cat --grace 0").stdout.starts_with(expected)
 
     early = run_command("report bob cat")
@@ -420,9 +432,9 @@ test "a rewind that was missed before the other log began is named" with scenari
       0 rewinds, of which 0 changed what was shown
 
     """
-  with_logs(() => {
-    write_file("ann", log_text("ann", ann))
-    write_file("bob", log_text("bob", bob, first_frame: 2))
+  with_program(() => {
+    write_log("ann", ann)
+    write_log("bob", bob, first_frame: 2)
     expect run_command("report ann bob --grace 1")
       == CommandResult { exit_code: 1, stdout: expected }
     expect run_command("summary ann bob --grace 1").stdout.starts_with("{verdict}\n\n")
@@ -462,10 +474,10 @@ test "a machine whose rewind is still due is left out of a divergence" with scen
       0 rewinds, of which 0 changed what was shown
 
     """
-  with_logs(() => {
-    write_file("ann", log_text("ann", ann))
-    write_file("bob", log_text("bob", "{missed} input 3 ann N; input 3 bob N; simulate 3 d"))
-    write_file("cat", log_text("cat", missed))
+  with_program(() => {
+    write_log("ann", ann)
+    write_log("bob", "{missed} input 3 ann N; input 3 bob N; simulate 3 d")
+    write_log("cat", missed)
     expect run_command("report ann bob cat --grace 1")
       == CommandResult { exit_code: 1, stdout: expected }
   })
@@ -497,10 +509,10 @@ test "the hint doesn't name a rewind that two machines both missed" with scenari
       0 rewinds, of which 0 changed what was shown
 
     """
-  with_logs(() => {
-    write_file("ann", log_text("ann", missed))
-    write_file("bob", log_text("bob", missed))
-    write_file("cat", log_text("cat", cat, first_frame: 1))
+  with_program(() => {
+    write_log("ann", missed)
+    write_log("bob", missed)
+    write_log("cat", cat, first_frame: 1)
     expect run_command("report ann bob cat --grace 0")
       == CommandResult { exit_code: 1, stdout: expected }
   })
@@ -533,17 +545,17 @@ test "agreed frames and changed frames are counted if they have holes" with scen
       0 rewinds, of which 0 changed what was shown
 
     """
-  with_logs(() => {
-    write_file("ann", log_text("ann", ann))
-    write_file("bob", log_text("bob", bob))
-    write_file("cat", log_text("cat", cat, first_frame: 3))
+  with_program(() => {
+    write_log("ann", ann)
+    write_log("bob", bob)
+    write_log("cat", cat, first_frame: 3)
     expect run_command("report ann bob cat") == CommandResult { stdout: expected }
   })
 }
 
 test "--gap decides where a burst ends" with scenarios {
-  with_logs(() => {
-    write_file("ann", log_text("ann", "{ann_log} input 2 bob U; rewind 2; simulate 2 b2"))
+  with_program(() => {
+    write_log("ann", "{ann_log} input 2 bob U; rewind 2; simulate 2 b2")
     expect run_command("report ann").stdout.contains("Burst of 2 corrections at frames 1-2\n")
     expect run_command("report ann --gap 0").stdout.count("Burst of 1 correction") == 2
   })
@@ -553,7 +565,7 @@ test "the gap is 15 frames, unless it's given" with scenarios {
   (distance, burst_count) = each((15, 1), (16, 2))
   log = "{on_time("q")} rewind 0; simulate 0 x; {on_time("q ".repeat(distance), from: 1)}"
     + "rewind {distance}; simulate {distance} x"
-  with_logs(() => {
+  with_program(() => {
     expect run_command("{each("report", "summary")} -", input: log_text("ann", log)).stdout
         .count("Burst of")
       == burst_count
@@ -567,8 +579,8 @@ test "summary lists 3 bursts, unless --top is given as 0 or more" with scenarios
   }
 
   (option, listed) = each(("", 3), ("--top 0", 0), ("--top 4", 4), ("--top {Int.max_value()}", 5))
-  with_logs(() => {
-    write_file("ann", log_text("ann", log))
+  with_program(() => {
+    write_log("ann", log)
     page = run_command("summary ann --gap 0 {option}").stdout
     expect page.contains("\n  5 bursts\n") and page.count("Burst of") == listed
     expect page.count("5 that no late input explains") == 2
@@ -582,7 +594,7 @@ test "the grace is 10 frames, unless it's given" with scenarios {
     each(("", 10, "unsettled"), ("", 11, "settled"), ("--grace 9", 10, "settled"))
   log = "input 0 ann L; guess 0 bob U; simulate 0 z; input 0 bob N;"
     + on_time("q ".repeat(waited), from: 1)
-  with_logs(() => {
+  with_program(() => {
     expect run_command("frames - --to 0 {option}", input: log_text("ann", log)).stdout
       .ends_with("  {status}\n")
   })
@@ -597,7 +609,7 @@ test "frames begins where the log does, and a replay alone isn't marked as corre
        90     2  q           ann=L bob=N  q      ann=L bob=N  settled
 
     """
-  with_logs(() => {
+  with_program(() => {
     expect run_command("frames -", input: log) == CommandResult { stdout: expected }
   })
 }
@@ -605,12 +617,10 @@ test "frames begins where the log does, and a replay alone isn't marked as corre
 test "the frames reported as agreed leave out those that only one machine has" with scenarios {
   later =
     "input 2 ann L; input 2 bob R; simulate 2 a2; input 3 ann L; input 3 bob R; simulate 3 a3;"
-  with_logs(() => {
-    write_file("cat", log_text("cat", bob_log + later))
-    write_file(
-      "dan",
-      log_text("dan", "input 3 ann L; input 3 bob R; simulate 3 a3", first_frame: 3),
-    )
+  with_program(() => {
+    write_log("bob", bob_log)
+    write_log("cat", bob_log + later)
+    write_log("dan", "input 3 ann L; input 3 bob R; simulate 3 a3", first_frame: 3)
     outcome = run_command("report bob cat dan")
     expect outcome.exit_code == 0
       and outcome.stdout.starts_with("No divergence in 3 of frames 0-3,")
@@ -625,9 +635,9 @@ fn log_with_lost_input(lost: Int, frame_count: Int) -> Text {
 }
 
 test "a match that was mostly not compared gets no verdict" with scenarios {
-  with_logs(() => {
+  with_program(() => {
     write_file("ann", log_with_lost_input(100, 1300))
-    write_file("bob", log_text("bob", on_time("q ".repeat(1300)).replace("900 q", "900 x")))
+    write_log("bob", on_time("q ".repeat(1300)).replace("900 q", "900 x"))
     outcome = run_command("report ann bob")
     expect outcome.exit_code == 3
     expect outcome.stdout.lines()[0]
@@ -657,23 +667,23 @@ test "--tail says how many frames may go uncompared" with scenarios {
       0 rewinds, of which 0 changed what was shown
 
     """
-  with_logs(() => {
+  with_program(() => {
     write_file("ann", log_with_lost_input(2, 6))
-    write_file("bob", log_text("bob", on_time("q ".repeat(5)).replace("4 q", "4 X")))
+    write_log("bob", on_time("q ".repeat(5)).replace("4 q", "4 X"))
     expect run_command("report ann bob --tail {tail}")
       == CommandResult { exit_code, stdout: expected }
   })
 }
 
 test "the tail is 120 frames, unless it's given as 0 or more" with scenarios {
-  with_logs(() => {
+  with_program(() => {
     write_file("ann", log_with_lost_input(1, 122))
     for (frame_count, exit_code) in [(121, 0), (122, 3)] {
-      write_file("bob", log_text("bob", on_time("q ".repeat(frame_count))))
+      write_log("bob", on_time("q ".repeat(frame_count)))
       expect run_command("report ann bob").exit_code == exit_code
     }
 
-    write_file("bob", log_text("bob", on_time("q ".repeat(2))))
+    write_log("bob", on_time("q ".repeat(2)))
     expect run_command("report ann bob --tail 0").stdout.contains("in frame 0, but 1 frame that")
     expect run_command("report ann bob --tail -1").exit_code == 2
   })
@@ -708,7 +718,7 @@ test "a match gets no verdict if one machine of three was mostly not compared" w
       0 rewinds, of which 0 changed what was shown
 
     """
-  with_logs(() => {
+  with_program(() => {
     write_file("ann", three_player_log("ann", 4))
     write_file("bob", three_player_log("bob", 4))
     write_file("cat", three_player_log("cat", 4, lost: 1).replace("c2", "x2").replace("c3", "x3"))
@@ -724,7 +734,7 @@ test "the machine that was compared least is named, or the first given of a tie"
     ("ann bob eve dan --tail 0", "1 frame couldn't be compared on eve"),
     ("dan ann bob eve --tail 0", "1 frame couldn't be compared on dan"),
   )
-  with_logs(() => {
+  with_program(() => {
     write_file("ann", three_player_log("ann", 1000))
     write_file("bob", three_player_log("bob", 1000))
     write_file("cat", three_player_log("cat", 1000, lost: 0))
@@ -769,7 +779,7 @@ test "each machine has a tail of its own, without the frames that it alone showe
       0 bursts
 
     """
-  with_logs(() => {
+  with_program(() => {
     write_file("ann", three_player_log("ann", 6))
     write_file("bob", three_player_log("bob", 6, lost: 4))
     write_file("cat", three_player_log("cat", 3, lost: 1))
@@ -787,10 +797,12 @@ test "summary has report's verdict, exit code and overview of each machine" with
     ("ann dan --tail 0", u8(3)),
   )
   missed = "input 0 ann L; guess 0 bob U; simulate 0 z0; input 0 bob N; {on_time("q", from: 1)}"
-  with_logs(() => {
-    write_file("cat", log_text("cat", missed))
-    write_file("dan", log_text("dan", ann_log))
-    write_file("idle", log_text("idle", ""))
+  with_program(() => {
+    write_log("ann", ann_log)
+    write_log("bob", bob_log)
+    write_log("cat", missed)
+    write_log("dan", ann_log)
+    write_log("idle", "")
     full = run_command("report {args}")
     brief = run_command("summary {args}")
     expect (full.exit_code, brief.exit_code) == (exit_code, exit_code)
@@ -806,7 +818,8 @@ test "summary has report's verdict, exit code and overview of each machine" with
 test "a log can't control the terminal" with scenarios {
   escape = "\u{1b}"
   hostile = log_text("{escape}[2J", "input 0 ann {escape}; input 0 bob N; simulate 0 {escape}")
-  with_logs(() => {
+  with_program(() => {
+    write_log("ann", ann_log)
     outcome = run_command(
       each("report ann -", "summary ann -", "frames -", "report - cat"),
       input: hostile + each("", hostile),
@@ -821,7 +834,8 @@ test "a damaged log gets a report or a refusal, and never both" (position: u16, 
   var damaged = log_text("ann", ann_log).into_bytes()
   index = Int(position) % damaged.size
   if new_byte is some(byte) { damaged[index] = byte } else { damaged.truncate(index) }
-  with_logs(() => {
+  with_program(() => {
+    write_log("bob", bob_log)
     write_file("ann", damaged)
     outcome = run_command("report bob ann")
     if outcome.exit_code == 2 {
@@ -853,7 +867,7 @@ test "a crashed log may have another joined after it, and may end in zero bytes"
       0 rewinds, of which 0 changed what was shown
 
     """
-  with_logs(() => {
+  with_program(() => {
     write_file("match", "{ann}\n{bob}")
     expect run_command("report match") == CommandResult {
       exit_code: 1,
@@ -865,7 +879,7 @@ test "a crashed log may have another joined after it, and may end in zero bytes"
 
 test "each log in a file may have crashed, but only at its end" with scenarios {
   ann = log_text("ann", "") + `{"ty` + "\n\u{0}\n"
-  with_logs(() => {
+  with_program(() => {
     expect run_command("frames -", input: ann + log_text("bob", "") + `{`).stderr == """
       diverged: -:2: the last line is cut off, and was ignored
       diverged: -:5: the last line is cut off, and was ignored
@@ -878,7 +892,7 @@ test "each log in a file may have crashed, but only at its end" with scenarios {
 
 test "zero bytes with a start line run on are refused" with scenarios {
   joined = log_text("ann", on_time("a b")) + "\u{0}\u{0}" + log_text("bob", "")
-  with_logs(() => {
+  with_program(() => {
     outcome = run_command("report -", input: joined)
     expect (outcome.exit_code, outcome.stdout) == (2, "")
     expect outcome.stderr.starts_with("diverged: -:8: must be JSON")
@@ -886,8 +900,8 @@ test "zero bytes with a start line run on are refused" with scenarios {
 }
 
 test "a whole last event with junk after it is refused" with scenarios {
-  with_logs(() => {
-    write_file("ann", log_text("ann", on_time("a b")))
+  with_program(() => {
+    write_log("ann", on_time("a b"))
     write_file("bob", log_text("bob", on_time("a z")).trim() + " x")
     outcome = run_command("report ann bob")
     expect (outcome.exit_code, outcome.stdout) == (2, "")
@@ -905,7 +919,7 @@ fn raw_log(machine: Str, value: Str, checksum: Str) -> Text {
 const half_pair_message = "a checksum, a value or a name has half a surrogate pair"
 
 test "checksums that differ in half a surrogate pair are refused" with scenarios {
-  with_logs(() => {
+  with_program(() => {
     write_file("ann", raw_log("ann", "N", `\ud801`))
     write_file("bob", raw_log("bob", "N", `\ud802`))
     expect run_command("{each("report", "summary", "frames")} ann bob {each("", "--mixed")}")
@@ -930,7 +944,7 @@ test "whole pairs, U+FFFD and half a pair in an ignored field are read" with sce
       0 rewinds, of which 0 changed what was shown
 
     """
-  with_logs(() => {
+  with_program(() => {
     write_file("ann", raw_log("ann", `\ufffd","note":"\ud801`, `\ud83d\ude00`))
     write_file("bob", raw_log("bob", `\ufffd`, `\ud83d\ude01`))
     expect run_command("report ann bob") == CommandResult { exit_code: 1, stdout: expected }
@@ -941,7 +955,7 @@ test "--mixed passes over half a pair in other lines, but not an event in text" 
   log = log_text("ann", "")
   event = `{"type":"simulate","frame":0,"checksum":"\ud801"}`
   other = each(`[chat] \ud801`, `{"type":"chat","value":"\ud801"}`, `{"sent":` + event + "}")
-  with_logs(() => {
+  with_program(() => {
     expect run_command("frames - --mixed", input: log + other).exit_code == 0
     expect run_command("frames - --mixed", input: "{log}[net] {event}")
       == refusal("-:2: there is an event in this line of text, and it needs a line of its own")
@@ -953,7 +967,9 @@ test "--mixed gives the answer of the same files without their other lines" with
   command = each("report", "summary", "frames")
   other = concat([[0xff], " [net] ping\r\n \n", `{"type":"chat"}`, "\n"])
   mixed = log_text("ann", ann_log).lines().flat_map(line => concat([other, line, "\n"]))
-  with_logs(() => {
+  with_program(() => {
+    write_log("ann", ann_log)
+    write_log("bob", bob_log)
     plain = run_command("{command} ann bob")
     expect run_command("{command} ann bob --mixed") == plain
 
@@ -965,7 +981,8 @@ test "--mixed gives the answer of the same files without their other lines" with
 }
 
 test "each file has one count of other lines, after its warnings" with scenarios {
-  with_logs(() => {
+  with_program(() => {
+    write_log("bob", bob_log)
     write_file("cat", log_text("cat", "") + "x\n".repeat(1199) + log_text("dan", "") + "x")
     expect run_command("frames cat bob - --mixed", input: log_text("ann", "") + "\{\nx").stderr
       == """
@@ -979,7 +996,8 @@ test "each file has one count of other lines, after its warnings" with scenarios
 
 test "--mixed refuses text that has a whole event in it" with scenarios {
   last = `{"type":"simulate","frame":2,"checksum":"zz"}`
-  with_logs(() => {
+  with_program(() => {
+    write_log("ann", ann_log)
     write_file("bob", log_text("bob", bob_log) + "[net] ping {last}" + each("", "32 ms"))
     expect run_command("report ann bob --mixed")
       == refusal("bob:9: there is an event in this line of text, and it needs a line of its own")
@@ -998,7 +1016,7 @@ test "the message for refused text depends on whether it has an event, or zero b
     ),
     ("[net] ping {rewind}{zeros}", "must be JSON, but has a syntax error at byte 1"),
   )
-  with_logs(() => {
+  with_program(() => {
     write_file("ann.log", log_text("ann", steps))
     write_file("bob.log", log_text("bob", steps) + ending)
     expect run_command("report ann.log bob.log --mixed") == refusal("bob.log:5: {message}")
@@ -1008,7 +1026,7 @@ test "the message for refused text depends on whether it has an event, or zero b
 test "--mixed refuses zero bytes after an other line, unless they end a machine's log"
     with scenarios {
   (log, line) = (log_text("ann", ""), each("x\u{0}", "\{}\u{0}"))
-  with_logs(() => {
+  with_program(() => {
     expect run_command("frames - --mixed", input: "{log}{line}\n" + `{"type":"rewind","frame":0}`)
       == refusal("-:2: there are zero bytes here, before the end of the log")
     expect run_command("frames - --mixed", input: "{line}\n{log}")
@@ -1028,14 +1046,16 @@ test "--mixed reads any other line with a zero byte, a broken object or a bad ev
   in_text = `x {"type":"rewind","frame":0}` + "\u{0}"
   line = each("x\u{0}x\u{0}", "\u{0}x", in_text, "\u{0}", "\{x}", `{"a":`, `{"type":"rewind"}`)
   log = log_text("ann", "") + line + each("", "\n" + `{"type":"rewind","frame":0}`)
-  with_logs(() => {
+  with_program(() => {
     expect run_command("frames - --mixed", input: log) == run_command("frames -", input: log)
   })
 }
 
 test "--mixed still reads an event after a byte-order mark" with scenarios {
   joined = "\u{feff}{log_text("ann", ann_log)}\u{feff}{log_text("bob", bob_log)}"
-  with_logs(() => {
+  with_program(() => {
+    write_log("ann", ann_log)
+    write_log("bob", bob_log)
     expect run_command("report - --mixed", input: joined) == run_command("report ann bob")
   })
 }
@@ -1086,7 +1106,7 @@ test "events are read out of a game's ordinary log" with scenarios {
       0 rewinds, of which 0 changed what was shown
 
     """
-  with_logs(() => {
+  with_program(() => {
     write_file("ann.log", ann)
     write_file("bob.log", log_text("bob", timely_frames))
     expect run_command("report ann.log bob.log --mixed") == CommandResult {
@@ -1106,7 +1126,7 @@ test "an object of another type is refused, unless --mixed is given" with scenar
         2     1  a2          ann=N bob=L   a2     ann=N bob=L  settled
 
     """
-  with_logs(() => {
+  with_program(() => {
     write_file("ann.log", ann)
     write_file("bob.log", log_text("bob", timely_frames))
     expect run_command("report ann.log bob.log")
@@ -1145,7 +1165,7 @@ test "mixed logs may be joined on standard input" with scenarios {
       0 bursts
 
     """
-  with_logs(() => {
+  with_program(() => {
     expect run_command("summary - --mixed", input: "==> ann.log <==\n{ann}\n==> bob.log <==\n{bob}")
       == CommandResult {
         exit_code: 1,
@@ -1172,7 +1192,7 @@ test "a cut-off line is forgiven if only other lines follow it" with scenarios {
     diverged: bob.log: passed over 2 other lines
 
     """
-  with_logs(() => {
+  with_program(() => {
     write_file("ann.log", log_text("ann", corrected_frames))
     write_file("bob.log", "Skyduel 1.4.2 starting\n{cut}Segmentation fault\n")
     expect run_command("report ann.log bob.log --mixed")
@@ -1204,7 +1224,7 @@ test "--mixed accepts a log that a crash left with an other line and zero bytes"
 
     """
   zeros = "\u{0}".repeat(4)
-  with_logs(() => {
+  with_program(() => {
     write_file("ann.log", "[net] ping 32 ms\n{log_text("ann", steps)}[net] pi{zeros}")
     write_file(
       "bob.log",
@@ -1222,7 +1242,7 @@ test "a refusal under --mixed counts every line, and gives no count of other lin
   cut_chat =
     with_lines(bob, [(2, "[net] connected"), (6, `{"type":"chat","te`), (7, "[net] ping 32 ms")])
   no_events = "{banner}\n" + `{"type":"chat","text":"anyone here?"}` + "\n"
-  with_logs(() => {
+  with_program(() => {
     write_file("ann.log", log_text("ann", corrected_frames))
     write_file("bob.log", bad_event)
     expect run_command("report ann.log bob.log --mixed") == refusal(`bob.log:7: "frame": is needed`)
@@ -1273,7 +1293,7 @@ test "the example match is summed up on a page" with scenarios {
         Burst of 1 correction at frame 3, worst at frame 3: 2 frames changed, blamed on ann
 
     """
-  with_logs(() => {
+  with_program(() => {
     write_file("ann.jsonl", ann_example)
     write_file("bob.jsonl", bob_example)
     expect run_command("summary ann.jsonl bob.jsonl")
@@ -1326,10 +1346,10 @@ test "a correction is from one player, from several or from none" with scenarios
       0 bursts
 
     """
-  with_logs(() => {
-    write_file("ann.jsonl", log_text("ann", ann, players: "dan cat bob ann"))
-    write_file("tv.jsonl", log_text("tv", tv, players: "dan cat bob ann"))
-    expect run_command("summary ann.jsonl tv.jsonl") == CommandResult { stdout: expected }
+  with_program(() => {
+    write_log("ann", ann, players: "dan cat bob ann")
+    write_log("tv", tv, players: "dan cat bob ann")
+    expect run_command("summary ann tv") == CommandResult { stdout: expected }
   })
 }
 
@@ -1372,11 +1392,11 @@ test "the worst bursts come first, and --top changes nothing else" with scenario
         Burst of 3 corrections at frames 0-2, worst at frame 0: 1 frame changed, blamed on bob
 
     """
-  with_logs(() => {
-    write_file("ann.jsonl", log_text("ann", ann))
-    expect run_command("summary ann.jsonl --gap 2 --top 9")
+  with_program(() => {
+    write_log("ann", ann)
+    expect run_command("summary ann --gap 2 --top 9")
       == CommandResult { exit_code: 3, stdout: counts + worst }
-    expect run_command("summary ann.jsonl --gap 2 --top 0")
+    expect run_command("summary ann --gap 2 --top 0")
       == CommandResult { exit_code: 3, stdout: counts }
   })
 }
@@ -1418,10 +1438,10 @@ test "lateness covers the inputs that matched, each as late as it first came" wi
       0 bursts
 
     """
-  with_logs(() => {
-    write_file("ann.jsonl", log_text("ann", ann, first_frame: 1000, players: "ann bob cat"))
-    write_file("bob.jsonl", log_text("bob", bob, first_frame: 1000, players: "ann bob cat"))
-    expect run_command("summary ann.jsonl bob.jsonl") == CommandResult { stdout: expected }
+  with_program(() => {
+    write_log("ann", ann, first_frame: 1000, players: "ann bob cat")
+    write_log("bob", bob, first_frame: 1000, players: "ann bob cat")
+    expect run_command("summary ann bob") == CommandResult { stdout: expected }
   })
 }
 
@@ -1470,13 +1490,12 @@ test "machines keep their order, and one that was never checked is exposed" with
     Machine idle showed no frames.
 
     """
-  with_logs(() => {
-    write_file("bob.jsonl", log_text("bob", bob))
-    write_file("ann.jsonl", log_text("ann", ann))
-    write_file("tv.jsonl", log_text("tv", tv))
-    write_file("idle.jsonl", log_text("idle", ""))
-    expect run_command("summary bob.jsonl ann.jsonl tv.jsonl idle.jsonl")
-      == CommandResult { stdout: expected }
+  with_program(() => {
+    write_log("bob", bob)
+    write_log("ann", ann)
+    write_log("tv", tv)
+    write_log("idle", "")
+    expect run_command("summary bob ann tv idle") == CommandResult { stdout: expected }
   })
 }
 
@@ -1514,19 +1533,19 @@ test "a summary may have no verdict, and an unfinished replay blames nobody" wit
       0 bursts
 
     """
-  with_logs(() => {
-    write_file("ann.jsonl", log_text("ann", ann, players: "ann bob cat"))
-    write_file("bob.jsonl", log_text("bob", bob, players: "ann bob cat"))
-    expect run_command("summary ann.jsonl bob.jsonl --tail 1")
+  with_program(() => {
+    write_log("ann", ann, players: "ann bob cat")
+    write_log("bob", bob, players: "ann bob cat")
+    expect run_command("summary ann bob --tail 1")
       == CommandResult { exit_code: 3, stdout: expected }
   })
 }
 
 test "a log that contradicts itself gets no summary" with scenarios {
   ann = "input 0 ann N; input 0 bob N; simulate 0 z0; input 0 bob R"
-  with_logs(() => {
-    write_file("ann.jsonl", log_text("ann", ann))
-    expect run_command("summary ann.jsonl")
-      == refusal("ann.jsonl:5: bob's input for frame 0 was already confirmed, with another value")
+  with_program(() => {
+    write_log("ann", ann)
+    expect run_command("summary ann")
+      == refusal("ann:5: bob's input for frame 0 was already confirmed, with another value")
   })
 }
