@@ -1,110 +1,31 @@
-// These tests run the real main on a simulated machine.
+// Runs the real main on a simulated machine. The tests of each subject are in scenes/, and share
+// these helpers.
 import server/scenarios { CommandResult, run_command, start_command, write_file }
 import ./shorthand { log_text, on_time }
 
 // Ann guesses bob's input for frame 1 wrongly, and rewinds. She never hears of his next one.
-const ann_log = """
+pub const ann_log = """
   input 0 ann L; input 0 bob N; simulate 0 a0;
   input 1 ann L; guess 1 bob N; simulate 1 xx;
   input 1 bob R; rewind 1; simulate 1 a1;
   input 2 ann L; guess 2 bob R; simulate 2 a2;
   """
 
-const bob_log = """
+pub const bob_log = """
   input 0 bob N; guess 0 ann L; simulate 0 a0; input 0 ann L;
   input 1 bob R; input 1 ann L; simulate 1 a1;
   """
 
 // The disk starts empty, so each test writes the logs that it reads.
-fn with_program(scene: fn()) { scenarios.run(main, autostart: false, scene) }
+pub fn with_program(scene: fn()) { scenarios.run(main, autostart: false, scene) }
 
 // Writes a machine's log, in a file that has the machine's name.
-fn write_log(machine: Str, log: Str, first_frame: Int = 0, players: Str = "ann bob") {
+pub fn write_log(machine: Str, log: Str, first_frame: Int = 0, players: Str = "ann bob") {
   write_file(machine, log_text(machine, log, first_frame, players))
 }
 
-fn refusal(message: Str) -> CommandResult {
+pub fn refusal(message: Str) -> CommandResult {
   CommandResult { exit_code: 2, stderr: "diverged: {message}\n" }
-}
-
-test "frames lists what was first seen beside what stood" with scenarios {
-  expected = """
-    Machine ann
-    frame  runs  first seen  inputs        final  inputs        status
-        0     1  a0          ann=L bob=N   a0     ann=L bob=N   settled
-        1     2  xx          ann=L bob=N?  a1     ann=L bob=R   settled, corrected
-        2     1  a2          ann=L bob=R?  a2     ann=L bob=R?  unsettled
-
-    Machine bob
-    frame  runs  first seen  inputs        final  inputs        status
-        0     1  a0          ann=L? bob=N  a0     ann=L? bob=N  settled
-        1     1  a1          ann=L bob=R   a1     ann=L bob=R   settled
-
-    """
-  with_program(() => {
-    write_log("ann", ann_log)
-    write_log("bob", bob_log)
-    expect run_command("frames ann bob") == CommandResult { stdout: expected }
-  })
-}
-
-test "frames can list a part of one machine" with scenarios {
-  expected = """
-    Machine ann
-    frame  runs  first seen  inputs        final  inputs       status
-        1     2  xx          ann=L bob=N?  a1     ann=L bob=R  settled, corrected
-
-    """
-  with_program(() => {
-    write_log("ann", ann_log)
-    write_log("bob", bob_log)
-    expect run_command("frames ann bob --machine ann --from 1 --to 1")
-      == CommandResult { stdout: expected }
-    expect run_command("frames ann --from 3").stdout == "Machine ann: no frames to list\n"
-    expect run_command("frames ann --machine cat") == refusal("there is no log for the machine cat")
-    expect run_command("frames ann --from 2 --to 1").exit_code == 2
-  })
-}
-
-test "frames quotes a value that looks like a guess, and gives each frame's status" with scenarios {
-  log = """
-    input 0-3 ann N; input 0 bob ok?; guess 1-3 bob N;
-    simulate 0 a; simulate 1 b; simulate 2 c; simulate 3 d;
-    input 1 bob R; guess 2 bob R; rewind 1; simulate 1 x; simulate 2 y
-    """
-  expected = """
-    Machine ann
-    frame  runs  first seen  inputs           final  inputs           status
-        0     1  a           ann=N bob="ok?"  a      ann=N bob="ok?"  settled
-        1     2  b           ann=N bob=N?     x      ann=N bob=R      settled, corrected
-        2     2  c           ann=N bob=N?     y      ann=N bob=R?     unsettled, corrected
-        3     1  d           ann=N bob=N?     d      ann=N bob=N?     undone
-
-    """
-  with_program(() => {
-    write_log("ann", log)
-    expect run_command("frames ann") == CommandResult { stdout: expected }
-  })
-}
-
-test "--from and --to apply to every machine, even one that has none of those frames"
-    with scenarios {
-  ann = "input 0-1 ann N; input 0-1 bob N; simulate 0 a; simulate 1 b"
-  bob = "input 1-4 ann N; input 1-4 bob N; simulate 1 b; simulate 2 c; simulate 3 d; simulate 4 e"
-  expected = """
-    Machine ann: no frames to list
-
-    Machine bob
-    frame  runs  first seen  inputs       final  inputs       status
-        2     1  c           ann=N bob=N  c      ann=N bob=N  settled
-        3     1  d           ann=N bob=N  d      ann=N bob=N  settled
-
-    """
-  with_program(() => {
-    write_log("ann", ann)
-    write_log("bob", bob, first_frame: 1)
-    expect run_command("frames ann bob --from 2 --to 3") == CommandResult { stdout: expected }
-  })
 }
 
 test "a log that was cut off in a replay is read, with a warning" with scenarios {
@@ -586,31 +507,6 @@ test "summary lists 3 bursts, unless --top is given as 0 or more" with scenarios
     expect page.count("5 that no late input explains") == 2
     expect run_command("summary ann --top -1").exit_code == 2
     expect run_command("report ann --top 1").exit_code == 2
-  })
-}
-
-test "the grace is 10 frames, unless it's given" with scenarios {
-  (option, waited, status) =
-    each(("", 10, "unsettled"), ("", 11, "settled"), ("--grace 9", 10, "settled"))
-  log = "input 0 ann L; guess 0 bob U; simulate 0 z; input 0 bob N;"
-    + on_time("q ".repeat(waited), from: 1)
-  with_program(() => {
-    expect run_command("frames - --to 0 {option}", input: log_text("ann", log)).stdout
-      .ends_with("  {status}\n")
-  })
-}
-
-test "frames begins where the log does, and a replay alone isn't marked as corrected"
-    with scenarios {
-  log = log_text("ann", "{on_time("q", from: 90)} rewind 90; simulate 90 q", first_frame: 90)
-  expected = """
-    Machine ann
-    frame  runs  first seen  inputs       final  inputs       status
-       90     2  q           ann=L bob=N  q      ann=L bob=N  settled
-
-    """
-  with_program(() => {
-    expect run_command("frames -", input: log) == CommandResult { stdout: expected }
   })
 }
 
