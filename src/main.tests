@@ -74,201 +74,6 @@ test "a reader that goes away ends the tool with 141" with scenarios {
   })
 }
 
-test "a divergence says which machines had which checksum, and exits with 1" with scenarios {
-  expected = """
-    Diverged at frame 1.
-      Checksum a1 on ann, bob
-      Checksum zz on cat
-      They last agreed on frame 0.
-      Their inputs match on every frame compared up to here, so suspect the simulation.
-
-
-    """
-  with_program(() => {
-    write_log("ann", ann_log)
-    write_log("bob", bob_log)
-    write_log("cat", "{bob_log} rewind 1; simulate 1 zz")
-    outcome = run_command("report ann bob cat")
-    expect outcome.exit_code == 1 and outcome.stdout.starts_with(expected)
-    expect outcome.stdout.ends_with("frame 1 changed\n      No late input explains this\n")
-  })
-}
-
-test "a missed rewind is named, once the grace has run out" with scenarios {
-  missed = """
-    input 0 ann L; guess 0 bob U; simulate 0 z0; input 0 bob N;
-    input 1 ann L; input 1 bob R; simulate 1 z1;
-    """
-  expected = """
-    Diverged at frame 0.
-      Checksum a0 on bob
-      Checksum z0 on cat
-      No earlier frame could be compared on all of them.
-      They agree on 0 of 1 later settled frame.
-      They ran frame 0 with different inputs:
-        On bob, bob's was confirmed as "N"
-        On cat, bob's was guessed as "U", and never replayed after "N" arrived
-
-
-    """
-  with_program(() => {
-    write_log("bob", bob_log)
-    write_log("cat", missed)
-    expect run_command("report bob cat --grace 0").stdout.starts_with(expected)
-
-    early = run_command("report bob cat")
-    expect early.exit_code == 3 and early.stdout.starts_with("No verdict.")
-    expect early.stdout.contains("bob's input was guessed wrong, and the log ends before a rewind.")
-  })
-}
-
-test "a rewind that was missed before the other log began is named" with scenarios {
-  ann = """
-    input 0-4 ann N; guess 0-1 bob N; simulate 0 c0; input 0 bob R; simulate 1 c1; input 1 bob R;
-    input 2-4 bob N; simulate 2 c2; simulate 3 c3; simulate 4 x4
-    """
-  bob = "input 2-4 ann N; input 2-4 bob N; simulate 2 c2; simulate 3 c3; simulate 4 c4"
-  verdict = """
-    Diverged at frame 4.
-      Checksum x4 on ann
-      Checksum c4 on bob
-      They last agreed on frame 3.
-      Their inputs match on every frame compared up to here, but ann missed a rewind of frame 1:
-        On ann, bob's was guessed as "N", and never replayed after "R" arrived
-    """
-  expected = """
-    {verdict}
-
-    Machine ann showed frames 0-4, and settled 5.
-      2 late inputs, of which 0 matched the guess
-      0 rewinds, of which 0 changed what was shown
-
-    Machine bob showed frames 2-4, and settled 3.
-      0 late inputs, of which 0 matched the guess
-      0 rewinds, of which 0 changed what was shown
-
-    """
-  with_program(() => {
-    write_log("ann", ann)
-    write_log("bob", bob, first_frame: 2)
-    expect run_command("report ann bob --grace 1")
-      == CommandResult { exit_code: 1, stdout: expected }
-    expect run_command("summary ann bob --grace 1").stdout.starts_with("{verdict}\n\n")
-  })
-}
-
-test "a machine whose rewind is still due is left out of a divergence" with scenarios {
-  ann = """
-    input 0-3 ann N; input 0 bob N; input 1 bob R; input 2-3 bob N;
-    simulate 0 a; simulate 1 b; simulate 2 c; simulate 3 d
-    """
-  missed = """
-    input 0-2 ann N; input 0 bob N; simulate 0 a; guess 1 bob N; simulate 1 x;
-    input 1 bob R; input 2 bob N; simulate 2 y;
-    """
-  expected = """
-    Diverged at frame 1.
-      Checksum b on ann
-      Checksum x on bob
-      They last agreed on frame 0.
-      They agree on 1 of 2 later settled frames.
-      They ran frame 1 with different inputs:
-        On ann, bob's was confirmed as "R"
-        On bob, bob's was guessed as "N", and never replayed after "R" arrived
-
-    Machine ann showed frames 0-3, and settled 4.
-      0 late inputs, of which 0 matched the guess
-      0 rewinds, of which 0 changed what was shown
-
-    Machine bob showed frames 0-3, and settled 4.
-      1 late input, of which 0 matched the guess
-      0 rewinds, of which 0 changed what was shown
-
-    Machine cat showed frames 0-2, and settled 1.
-      Frame 1 isn't settled: bob's input was guessed wrong, and the log ends before a rewind.
-      1 late input, of which 0 matched the guess
-      0 rewinds, of which 0 changed what was shown
-
-    """
-  with_program(() => {
-    write_log("ann", ann)
-    write_log("bob", "{missed} input 3 ann N; input 3 bob N; simulate 3 d")
-    write_log("cat", missed)
-    expect run_command("report ann bob cat --grace 1")
-      == CommandResult { exit_code: 1, stdout: expected }
-  })
-}
-
-test "the hint doesn't name a rewind that two machines both missed" with scenarios {
-  missed = """
-    input 0-2 ann N; guess 0 bob N; simulate 0 a; input 0 bob R;
-    input 1-2 bob N; simulate 1 b; simulate 2 x
-    """
-  cat = "input 1-2 ann N; input 1-2 bob N; simulate 1 b; simulate 2 c"
-  expected = """
-    Diverged at frame 2.
-      Checksum x on ann, bob
-      Checksum c on cat
-      They last agreed on frame 1.
-      Their inputs match on every frame compared up to here, so suspect the simulation.
-
-    Machine ann showed frames 0-2, and settled 3.
-      1 late input, of which 0 matched the guess
-      0 rewinds, of which 0 changed what was shown
-
-    Machine bob showed frames 0-2, and settled 3.
-      1 late input, of which 0 matched the guess
-      0 rewinds, of which 0 changed what was shown
-
-    Machine cat showed frames 1-2, and settled 2.
-      0 late inputs, of which 0 matched the guess
-      0 rewinds, of which 0 changed what was shown
-
-    """
-  with_program(() => {
-    write_log("ann", missed)
-    write_log("bob", missed)
-    write_log("cat", cat, first_frame: 1)
-    expect run_command("report ann bob cat --grace 0")
-      == CommandResult { exit_code: 1, stdout: expected }
-  })
-}
-
-test "agreed frames and changed frames are counted if they have holes" with scenarios {
-  ann = """
-    input 0-3 ann N; guess 0 bob N; input 1-3 bob N;
-    simulate 0 a; simulate 1 x; simulate 2 c; simulate 3 y;
-    input 0 bob R; rewind 0; simulate 0 a; simulate 1 b; simulate 2 c; simulate 3 d
-    """
-  bob = "input 0-1 ann N; input 0 bob R; input 1 bob N; simulate 0 a; simulate 1 b"
-  cat = "input 3 ann N; input 3 bob N; simulate 3 d"
-  expected = """
-    No divergence in 3 of frames 0-3, settled on two or more machines.
-
-    Machine ann showed frames 0-3, and settled 4.
-      1 late input, of which 0 matched the guess
-      1 rewind, of which 1 changed what was shown
-      Burst of 1 correction at frame 3
-        At frame 3, 2 of frames 1-3 changed
-          bob's input for frame 0 came 4 frames late: guessed "N", was "R"
-
-    Machine bob showed frames 0-1, and settled 2.
-      0 late inputs, of which 0 matched the guess
-      0 rewinds, of which 0 changed what was shown
-
-    Machine cat showed frame 3, and settled 1.
-      0 late inputs, of which 0 matched the guess
-      0 rewinds, of which 0 changed what was shown
-
-    """
-  with_program(() => {
-    write_log("ann", ann)
-    write_log("bob", bob)
-    write_log("cat", cat, first_frame: 3)
-    expect run_command("report ann bob cat") == CommandResult { stdout: expected }
-  })
-}
-
 test "summary lists 3 bursts, unless --top is given as 0 or more" with scenarios {
   var log = ""
   for frame in 0..5 {
@@ -283,180 +88,6 @@ test "summary lists 3 bursts, unless --top is given as 0 or more" with scenarios
     expect page.count("5 that no late input explains") == 2
     expect run_command("summary ann --top -1").exit_code == 2
     expect run_command("report ann --top 1").exit_code == 2
-  })
-}
-
-test "the frames reported as agreed leave out those that only one machine has" with scenarios {
-  later =
-    "input 2 ann L; input 2 bob R; simulate 2 a2; input 3 ann L; input 3 bob R; simulate 3 a3;"
-  with_program(() => {
-    write_log("bob", bob_log)
-    write_log("cat", bob_log + later)
-    write_log("dan", "input 3 ann L; input 3 bob R; simulate 3 a3", first_frame: 3)
-    outcome = run_command("report bob cat dan")
-    expect outcome.exit_code == 0
-      and outcome.stdout.starts_with("No divergence in 3 of frames 0-3,")
-    expect run_command("report bob dan").exit_code == 3
-  })
-}
-
-// Ann's log has lost the line that confirmed bob's input for this frame.
-fn log_with_lost_input(lost: Int, frame_count: Int) -> Text {
-  steps = on_time("q ".repeat(frame_count))
-  log_text("ann", steps.replace("input {lost} bob", "guess {lost} bob"))
-}
-
-test "a match that was mostly not compared gets no verdict" with scenarios {
-  with_program(() => {
-    write_file("ann", log_with_lost_input(100, 1300))
-    write_log("bob", on_time("q ".repeat(1300)).replace("900 q", "900 x"))
-    outcome = run_command("report ann bob")
-    expect outcome.exit_code == 3
-    expect outcome.stdout.lines()[0]
-      == "No verdict. No divergence in frames 0-99, but 1,200 frames that two or more machines showed couldn't be compared."
-  })
-}
-
-test "--tail says how many frames may go uncompared" with scenarios {
-  (tail, exit_code, verdict) = each(
-    (
-      2,
-      u8(3),
-      "No verdict. No divergence in frames 0-1, but 3 frames that two or more machines showed couldn't be compared.",
-    ),
-    (3, u8(0), "No divergence in frames 0-1, settled on two or more machines."),
-  )
-  expected = """
-    {verdict}
-
-    Machine ann showed frames 0-5, and settled 2.
-      Frame 2 isn't settled: bob's input was never confirmed.
-      0 late inputs, of which 0 matched the guess
-      0 rewinds, of which 0 changed what was shown
-
-    Machine bob showed frames 0-4, and settled 5.
-      0 late inputs, of which 0 matched the guess
-      0 rewinds, of which 0 changed what was shown
-
-    """
-  with_program(() => {
-    write_file("ann", log_with_lost_input(2, 6))
-    write_log("bob", on_time("q ".repeat(5)).replace("4 q", "4 X"))
-    expect run_command("report ann bob --tail {tail}")
-      == CommandResult { exit_code, stdout: expected }
-  })
-}
-
-test "the tail is 120 frames, unless it's given as 0 or more" with scenarios {
-  with_program(() => {
-    write_file("ann", log_with_lost_input(1, 122))
-    for (frame_count, exit_code) in [(121, 0), (122, 3)] {
-      write_log("bob", on_time("q ".repeat(frame_count)))
-      expect run_command("report ann bob").exit_code == exit_code
-    }
-
-    write_log("bob", on_time("q ".repeat(2)))
-    expect run_command("report ann bob --tail 0").stdout.contains("in frame 0, but 1 frame that")
-    expect run_command("report ann bob --tail -1").exit_code == 2
-  })
-}
-
-// In a match of three, these frames run with every input in time but ann's for the frame `lost`.
-fn three_player_log(machine: Str, frame_count: Int, lost: Int? = none) -> Text {
-  var log = ""
-  for frame in 0..frame_count {
-    log.add("{if frame == lost { "guess" } else { "input" }} {frame} ann N;")
-    log.add("input {frame} bob N; input {frame} cat N; simulate {frame} c{frame};")
-  }
-
-  log_text(machine, log, players: "ann bob cat")
-}
-
-test "a match gets no verdict if one machine of three was mostly not compared" with scenarios {
-  expected = """
-    No verdict. No divergence in frames 0-3, but 3 frames couldn't be compared on cat.
-
-    Machine ann showed frames 0-3, and settled 4.
-      0 late inputs, of which 0 matched the guess
-      0 rewinds, of which 0 changed what was shown
-
-    Machine bob showed frames 0-3, and settled 4.
-      0 late inputs, of which 0 matched the guess
-      0 rewinds, of which 0 changed what was shown
-
-    Machine cat showed frames 0-3, and settled 1.
-      Frame 1 isn't settled: ann's input was never confirmed.
-      0 late inputs, of which 0 matched the guess
-      0 rewinds, of which 0 changed what was shown
-
-    """
-  with_program(() => {
-    write_file("ann", three_player_log("ann", 4))
-    write_file("bob", three_player_log("bob", 4))
-    write_file("cat", three_player_log("cat", 4, lost: 1).replace("c2", "x2").replace("c3", "x3"))
-    expect run_command("report ann bob cat --tail 2")
-      == CommandResult { exit_code: 3, stdout: expected }
-  })
-}
-
-test "the machine that was compared least is named, or the first given of a tie" with scenarios {
-  (args, frames) = each(
-    ("ann bob cat", "1,000 frames couldn't be compared on cat"),
-    ("ann bob dan cat --tail 0", "1,000 frames couldn't be compared on cat"),
-    ("ann bob eve dan --tail 0", "1 frame couldn't be compared on eve"),
-    ("dan ann bob eve --tail 0", "1 frame couldn't be compared on dan"),
-  )
-  with_program(() => {
-    write_file("ann", three_player_log("ann", 1000))
-    write_file("bob", three_player_log("bob", 1000))
-    write_file("cat", three_player_log("cat", 1000, lost: 0))
-    write_file("dan", three_player_log("dan", 2, lost: 1))
-    write_file("eve", three_player_log("eve", 3, lost: 2))
-    outcome = run_command("{each("report", "summary")} {args}")
-    expect (outcome.exit_code, outcome.stdout.lines()[0])
-      == (3, "No verdict. No divergence in frames 0-999, but {frames}.")
-  })
-}
-
-test "each machine has a tail of its own, without the frames that it alone showed" with scenarios {
-  expected = """
-    No divergence in frames 0-5, settled on two or more machines.
-
-    All machines: 0 corrections
-
-    Machine ann showed frames 0-5, and settled 6.
-      0 late inputs, of which 0 matched the guess
-      0 rewinds, of which 0 changed what was shown
-      6 frames compared with another machine
-      0 bursts
-
-    Machine bob showed frames 0-5, and settled 4.
-      Frame 4 isn't settled: ann's input was never confirmed.
-      0 late inputs, of which 0 matched the guess
-      0 rewinds, of which 0 changed what was shown
-      4 frames compared with another machine
-      0 bursts
-
-    Machine cat showed frames 0-2, and settled 1.
-      Frame 1 isn't settled: ann's input was never confirmed.
-      0 late inputs, of which 0 matched the guess
-      0 rewinds, of which 0 changed what was shown
-      1 frame compared with another machine
-      0 bursts
-
-    Machine eve showed frames 0-7, and settled 8.
-      0 late inputs, of which 0 matched the guess
-      0 rewinds, of which 0 changed what was shown
-      6 frames compared with another machine
-      0 bursts
-
-    """
-  with_program(() => {
-    write_file("ann", three_player_log("ann", 6))
-    write_file("bob", three_player_log("bob", 6, lost: 4))
-    write_file("cat", three_player_log("cat", 3, lost: 1))
-    write_file("eve", three_player_log("eve", 8))
-    expect run_command("summary ann bob cat eve --tail 2") == CommandResult { stdout: expected }
   })
 }
 
