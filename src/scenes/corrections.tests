@@ -13,14 +13,13 @@ const first_packet = """
 
 // Reports on this log of ann's, beside one of bob's that has every input in time.
 fn expect_report(log: Str, ann_part: Str) {
-  on_time = "input 0 ann L; input 0 bob R; simulate 0 x; input 1 ann L; input 1 bob N; simulate 1 z"
   bob_part = """
     Machine bob showed frames 0-1, and settled 2.
       0 late inputs, of which 0 matched the guess
       0 rewinds, of which 0 changed what was shown
     """
   write_log("ann", log)
-  write_log("bob", on_time)
+  write_log("bob", on_time("x", bob: "R") + on_time("z", from: 1))
   expect run_command("report ann bob") == CommandResult { stdout: "{ann_part}\n\n{bob_part}\n" }
 }
 
