@@ -1,5 +1,5 @@
 // Tells visible corrections from quiet rewinds, finds what caused them, and groups them in bursts.
-import ./timeline { Replay, WrongGuess }
+import ./timeline { Rewind, WrongGuess }
 
 // A rewind that changed at least one frame that had been shown.
 pub data Correction {
@@ -13,40 +13,40 @@ pub type Burst = List<Correction>
 // A wrong guess is to blame if its own frame changed. If that frame didn't, the input may still
 // have had an effect that the checksum shows only later. So it's blamed for the next frame that
 // changed, unless that frame has a wrong guess of its own.
-spec fn explains_a_change(wrong: WrongGuess, replay: Replay) -> Bool {
-  replay.changed.has(wrong.frame) or any next in replay.changed {
+spec fn explains_a_change(wrong: WrongGuess, rewind: Rewind) -> Bool {
+  rewind.changed.has(wrong.frame) or any next in rewind.changed {
     next > wrong.frame
-      and (every other in replay.changed { other < wrong.frame or other >= next })
-      and every other in replay.wrong_guesses { other.frame != next }
+      and (every other in rewind.changed { other < wrong.frame or other >= next })
+      and every other in rewind.wrong_guesses { other.frame != next }
   }
 }
 
-spec fn is_correction_of(correction: Correction, replay: Replay) -> Bool {
-  correction.screen_frame == replay.screen_frame
-    and correction.changed == replay.changed
-    and correction.blamed == replay.wrong_guesses.filter(wrong => explains_a_change(wrong, replay))
+spec fn is_correction_of(correction: Correction, rewind: Rewind) -> Bool {
+  correction.screen_frame == rewind.screen_frame
+    and correction.changed == rewind.changed
+    and correction.blamed == rewind.wrong_guesses.filter(wrong => explains_a_change(wrong, rewind))
 }
 
 // The next frame that changed is explained by this wrong guess, or else by one of its own.
-proof fn some_guess_explains(wrong: WrongGuess, replay: Replay) {
-  require replay.wrong_guesses.has(wrong), any frame in replay.changed { wrong.frame <= frame }
-  claim any other in replay.wrong_guesses { explains_a_change(other, replay) }
+proof fn some_guess_explains(wrong: WrongGuess, rewind: Rewind) {
+  require rewind.wrong_guesses.has(wrong), any frame in rewind.changed { wrong.frame <= frame }
+  claim any other in rewind.wrong_guesses { explains_a_change(other, rewind) }
 }
 
-fn is_to_blame(wrong: WrongGuess, replay: Replay, misguessed_frames: Set<Int>) -> Bool {
+fn is_to_blame(wrong: WrongGuess, rewind: Rewind, misguessed_frames: Set<Int>) -> Bool {
   proved require every frame: Int {
-    misguessed_frames.has(frame) == any other in replay.wrong_guesses { other.frame == frame }
+    misguessed_frames.has(frame) == any other in rewind.wrong_guesses { other.frame == frame }
   }
 
-  claim result == explains_a_change(wrong, replay)
+  claim result == explains_a_change(wrong, rewind)
 
-  changed = replay.changed
+  changed = rewind.changed
   next_change = changed.get(changed.partition_point(frame => frame < wrong.frame)) else return false
   next_change == wrong.frame or not misguessed_frames.has(next_change)
 }
 
-fn correction_of(replay: Replay) -> Correction {
-  claim is_correction_of(result, replay)
+fn correction_of(rewind: Rewind) -> Correction {
+  claim is_correction_of(result, rewind)
 
   // No input is blamed for changes that all came before its frame.
   claim every wrong in result.blamed {
@@ -54,39 +54,39 @@ fn correction_of(replay: Replay) -> Correction {
   }
 
   // The report never says that no late input explains a correction, if one could.
-  claim every wrong in replay.wrong_guesses {
-    every frame in replay.changed {
+  claim every wrong in rewind.wrong_guesses {
+    every frame in rewind.changed {
       if wrong.frame <= frame { result.blamed.size > 0 }
     }
   }
 
-  misguessed_frames = Set.of(replay.wrong_guesses.map(wrong => wrong.frame))
-  blamed = replay.wrong_guesses.filter(wrong => is_to_blame(wrong, replay, misguessed_frames))
-  prove every wrong in replay.wrong_guesses {
-    if replay.changed.any(frame => wrong.frame <= frame) { blamed.size > 0 }
+  misguessed_frames = Set.of(rewind.wrong_guesses.map(wrong => wrong.frame))
+  blamed = rewind.wrong_guesses.filter(wrong => is_to_blame(wrong, rewind, misguessed_frames))
+  prove every wrong in rewind.wrong_guesses {
+    if rewind.changed.any(frame => wrong.frame <= frame) { blamed.size > 0 }
   } by {
-    some_guess_explains(wrong, replay)
+    some_guess_explains(wrong, rewind)
   }
 
-  Correction { screen_frame: replay.screen_frame, changed: replay.changed, blamed }
+  Correction { screen_frame: rewind.screen_frame, changed: rewind.changed, blamed }
 }
 
-pub fn visible_corrections(replays: [Replay]) -> List<Correction> {
-  spec visible = replays.filter(replay => replay.changed.size > 0)
+pub fn visible_corrections(rewinds: [Rewind]) -> List<Correction> {
+  spec visible = rewinds.filter(rewind => rewind.changed.size > 0)
 
-  // There is one for each replay that changed a frame, and none for any other. It has that replay's
-  // changes, and blames only that replay's wrong guesses.
+  // There is one for each rewind that changed a frame, and none for any other. It has that rewind's
+  // changes, and blames only that rewind's wrong guesses.
   claim result.size == visible.size
     and every at, correction in result { is_correction_of(correction, visible[at]) }
 
   // A late input that matched the guess is never blamed.
   claim every correction in result {
     every wrong in correction.blamed {
-      wrong.guess != wrong.real and any replay in replays { replay.wrong_guesses.has(wrong) }
+      wrong.guess != wrong.real and any rewind in rewinds { rewind.wrong_guesses.has(wrong) }
     }
   }
 
-  replays.filter(replay => not replay.changed.is_empty()).map(replay => correction_of(replay))
+  rewinds.filter(rewind => not rewind.changed.is_empty()).map(rewind => correction_of(rewind))
 }
 
 // The frames from the end of one burst to the start of a later one.

@@ -9,7 +9,7 @@ pub type Event =
   | start(Start)        // The lines that follow were logged by this machine.
   | input(Input)        // A real input became known, from a local player or the network.
   | guess(Input)        // The machine guessed an input that it doesn't have yet.
-  | rewind(Rewind)      // The machine went back, to simulate this frame again.
+  | rewind(RewindTo)    // The machine went back, to simulate this frame again.
   | simulate(Simulate)  // The machine ran a frame, and the game state then had this checksum.
 
 // The same types by name, for a line that may not read as an event. A type's text fields are those
@@ -27,7 +27,7 @@ claim every event: Event { EventType.from_name(event.name) is not none }
 
 pub data Start { machine: Word, players: Players, first_frame: FrameNumber = 0 }
 pub data Input { frame: FrameNumber, player: Text, value: Text }
-pub data Rewind { frame: FrameNumber }
+pub data RewindTo { frame: FrameNumber }
 pub data Simulate { frame: FrameNumber, checksum: Word }
 
 pub type Players = List<Word>

@@ -5,13 +5,13 @@ test "each kind of line is read" {
     == :input(Input { frame: 3, player: "bob", value: "left" })
   expect parse(`{"type":"guess","frame":3,"player":"bob","value":""}`)
     == :guess(Input { frame: 3, player: "bob", value: "" })
-  expect parse(`{"type":"rewind","frame":3}`) == :rewind(Rewind { frame: 3 })
+  expect parse(`{"type":"rewind","frame":3}`) == :rewind(RewindTo { frame: 3 })
   expect parse(`{"type":"simulate","frame":3,"checksum":"9f"}`)
     == :simulate(Simulate { frame: 3, checksum: "9f" })
 }
 
 test "a studio's own fields are skipped" {
-  expect parse(`{"time":1.5,"frame":3,"type":"rewind"}`) == :rewind(Rewind { frame: 3 })
+  expect parse(`{"time":1.5,"frame":3,"type":"rewind"}`) == :rewind(RewindTo { frame: 3 })
 }
 
 table Malformed   | line: Str {

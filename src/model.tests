@@ -193,7 +193,7 @@ fn random_log(edit rng: random.Rng, max_steps: Int = 60) -> Log {
     real = if log.arrival(frame, player) is none { none } else { log.best_input(frame, player) }
     input = events.Input { frame, player, value: real else value }
     match rng.below(10) {
-      0 => log.lines.push(:rewind(events.Rewind {
+      0 => log.lines.push(:rewind(events.RewindTo {
         frame: max(log.first_frame, next - rng.below(4)),
       }))
       1 => log.lines.push(:guess(input))
@@ -220,7 +220,7 @@ fn stalled_log(edit rng: random.Rng) -> Log {
       continue
     }
 
-    if step < 7 { log.lines.push(:rewind(events.Rewind { frame })) }
+    if step < 7 { log.lines.push(:rewind(events.RewindTo { frame })) }
     for next in log.next_frame()..if step < 7 { end } else { end + 1 } {
       log.run_frame(next, input.value, edit rng)
     }
@@ -257,7 +257,7 @@ test "one machine's frames and corrections match the model" (seed: u64) {
     }
   }
 
-  summaries = corrections.visible_corrections(machine.timeline.replays()).map(
+  summaries = corrections.visible_corrections(machine.timeline.rewinds()).map(
     found => (
       found.screen_frame,
       found.changed,
@@ -265,7 +265,7 @@ test "one machine's frames and corrections match the model" (seed: u64) {
     )
   )
   expect summaries == log.visible_corrections()
-  expect machine.timeline.replays().size == log.rewind_count()
+  expect machine.timeline.rewinds().size == log.rewind_count()
 
   late = log.late_inputs()
   expect machine.timeline.late_inputs == late.size
@@ -276,7 +276,7 @@ test "one machine's frames and corrections match the model" (seed: u64) {
 // values. It repeats the checksums too.
 fn Log.with_repeat(self, at: Int, from: Int) -> Log? {
   past = @before(at)
-  var replay: List<Event> = [:rewind(events.Rewind { frame: from })]
+  var replay: List<Event> = [:rewind(events.RewindTo { frame: from })]
   for frame in from..past.next_frame() {
     if players.any(name => past.best_input(frame, name) != past.last_used(frame, name)) {
       return none
@@ -296,8 +296,8 @@ test "a replay that repeats itself changes no blame, and no count of matches" (s
     from = max(log.first_frame, log.before(at).next_frame() - 1 - rng.below(3))
     longer = log.with_repeat(at, from) else continue
     repeated = longer.analyze(0).timeline
-    expect corrections.visible_corrections(repeated.replays())
-      == corrections.visible_corrections(plain.replays())
+    expect corrections.visible_corrections(repeated.rewinds())
+      == corrections.visible_corrections(plain.rewinds())
     expect repeated.right_guesses() == plain.right_guesses()
   }
 }
@@ -330,7 +330,7 @@ test "each player's lateness matches the model" (seed: u64) {
   var rng = random.new(seed)
   log = random_log(edit rng)
   rebuilt = log.analyze(0).timeline
-  expect lateness.by_player(rebuilt, corrections.visible_corrections(rebuilt.replays()))
+  expect lateness.by_player(rebuilt, corrections.visible_corrections(rebuilt.rewinds()))
     == [0, 1].filter_map(player => log.lateness(player))
 }
 
@@ -505,7 +505,7 @@ test "a line is refused, with its number, exactly if the model refuses it" (seed
   last: Event = match rng.below(4) {
     0 => :input(input)
     1 => :guess(input)
-    2 => :rewind(events.Rewind { frame })
+    2 => :rewind(events.RewindTo { frame })
     else => :simulate(events.Simulate { frame, checksum: "any" })
   }
 

@@ -17,9 +17,9 @@ pub fn render(verdict: Verdict, machines: [Settled], gap: Int) -> Text {
 }
 
 fn machine_lines(machine: Settled, gap: Int) -> List<Text> {
-  replays = machine.timeline.replays()
-  visible = corrections.visible_corrections(replays)
-  wording.overview_lines(machine, replays, visible)
+  rewinds = machine.timeline.rewinds()
+  visible = corrections.visible_corrections(rewinds)
+  wording.overview_lines(machine, rewinds, visible)
     + corrections.bursts(visible, gap).flat_map(burst => burst_lines(burst, machine.timeline))
 }
 

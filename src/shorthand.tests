@@ -21,7 +21,7 @@ pub fn events_of(log: Str) -> List<Event> {
     ["input", frames, player, value] => inputs(frames, player, value).map(real => Event.input(real))
     ["guess", frames, player, value] =>
       inputs(frames, player, value).map(guess => Event.guess(guess))
-    ["rewind", frame] => [Event.rewind(events.Rewind { frame: number(frame) })]
+    ["rewind", frame] => [Event.rewind(events.RewindTo { frame: number(frame) })]
     ["simulate", frame, checksum] => [
       Event.simulate(events.Simulate { frame: number(frame), checksum }),
     ]

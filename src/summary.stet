@@ -11,10 +11,10 @@ pub fn render(verdict: Verdict, machines: [Settled], gap: Int, top: Int) -> Text
   var all_visible = List<Correction>(), sections = List<Text>()
   compared = coverage.compared_counts(machines)
   for at, machine in machines {
-    replays = machine.timeline.replays()
-    visible = corrections.visible_corrections(replays)
+    rewinds = machine.timeline.rewinds()
+    visible = corrections.visible_corrections(rewinds)
     sections.push("")
-    sections.append(wording.overview_lines(machine, replays, visible))
+    sections.append(wording.overview_lines(machine, rewinds, visible))
     if not machine.timeline.frames.is_empty() {
       sections.append(detail_lines(machine, visible, compared[at]))
       sections.append(burst_lines(corrections.bursts(visible, gap), top, machine.timeline.players))

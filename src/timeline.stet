@@ -1,4 +1,5 @@
 // One machine's match, rebuilt from its log: what it first showed of each frame, and what stands.
+// A frame is shown by its first run. A replay runs shown frames again, after a rewind line.
 import ./events { FrameNumber }
 
 // The input that a frame ran with, for one player.
@@ -7,7 +8,8 @@ pub data UsedInput { value: Text, is_guess: Bool }
 // One simulation of a frame. Its inputs are in the order of the timeline's players.
 pub data Run { inputs: List<UsedInput>, checksum: Text }
 
-// Only a frame's first run is drawn. A replay happens off screen, and becomes the latest.
+// `seen` is the run that showed the frame. A replay replaces `latest`, but that's on screen only
+// once a new frame is built on it, or the log ends with the replay finished.
 pub data Frame { seen: Run, latest: Run, run_count: Int }
 
 // A real input. `shown_end` is the first frame that the machine hadn't shown when it came.
@@ -26,9 +28,10 @@ pub type WrongGuess {
 }
   claim @guess != @real and @frames_late >= 1
 
-// What the rewinds between one new frame and the next did, from before the first of them to after
-// the last. They count as one, as nothing was drawn in between.
-pub type Replay {
+// What the report counts as one rewind: all the replays between one new frame and the next, from
+// before the first of them to after the last. They count as one, as the screen didn't change in
+// between.
+pub type Rewind {
   pub readonly screen_frame: Int,                     // The newest frame that had been shown.
   pub readonly changed: List<Int> = [],               // The frames left with a different checksum.
   pub readonly wrong_guesses: List<WrongGuess> = [],  // The guesses that it put right.
@@ -55,9 +58,9 @@ pub type Timeline {
   pub readonly confirmed: Map<Slot, Confirmed> = Map(),
   guesses: Map<Slot, Text> = Map(),
   has_rewound: Bool = false,  // Since the last new frame.
-  // For each frame that has been replayed since the last new frame, the run that stood then.
+  // For each frame that has been replayed since the last new frame, the run that's still on screen.
   displaced: Map<Int, Run> = Map(),
-  drawn_replays: List<Replay> = [],  // Those that a new frame has followed.
+  past_rewinds: List<Rewind> = [],  // Those that a new frame has followed.
   pub readonly late_inputs: Int = 0,
 }
   claim @first_frame <= @next_frame <= @first_frame + @frames.size
@@ -82,17 +85,17 @@ pub type Timeline {
     @next_frame == @first_frame + @frames.size and @displaced.is_empty()
   }
 
-  // There's at most one replay for each frame on screen, and they're in order.
-  claim is_in_screen_order(@drawn_replays)
-  claim every replay in @drawn_replays { replay.screen_frame < @first_frame + @frames.size - 1 }
+  // There's at most one rewind for each frame that's shown, and they're in order.
+  claim is_in_screen_order(@past_rewinds)
+  claim every rewind in @past_rewinds { rewind.screen_frame < @first_frame + @frames.size - 1 }
 
   // A confirmed input keeps its value and its first arrival, whatever comes later.
   claim every method {
     every slot, real in old @confirmed { @confirmed.get(slot) == real }
   }
 
-spec fn is_in_screen_order(replays: [Replay]) -> Bool {
-  every at in 1..replays.size { replays[at - 1].screen_frame < replays[at].screen_frame }
+spec fn is_in_screen_order(rewinds: [Rewind]) -> Bool {
+  every at in 1..rewinds.size { rewinds[at - 1].screen_frame < rewinds[at].screen_frame }
 }
 
 // Each of the run's inputs is the one that was confirmed, or a guess for one that didn't come in
@@ -111,7 +114,7 @@ pub fn Timeline.new(start: events.Start) -> Timeline {
   claim result.players.is_sorted() and is_permutation(result.players, start.players)
   claim result.first_frame == start.first_frame and result.frames.is_empty()
   claim result.confirmed.is_empty() and result.guesses.is_empty()
-  claim result.drawn_replays.is_empty() and not result.has_rewound
+  claim result.past_rewinds.is_empty() and not result.has_rewound
 
   Timeline {
     machine: start.machine,
@@ -133,43 +136,44 @@ spec fn Timeline.on_screen(self, frame: Int) -> Run {
   @displaced.get(frame) else @frames[frame - @first_frame].latest
 }
 
-// Every replay, in order. One after the last new frame counts as drawn, unless the log ends in it.
-pub fn Timeline.replays(self) -> List<Replay> {
-  claim @drawn_replays.is_prefix_of(result) and is_in_screen_order(result)
-  claim result.size == @drawn_replays.size + (if @has_rewound { 1 } else { 0 })
+// Every rewind, in order. One after the last new frame reaches the screen too, unless the log ends
+// in its replay.
+pub fn Timeline.rewinds(self) -> List<Rewind> {
+  claim @past_rewinds.is_prefix_of(result) and is_in_screen_order(result)
+  claim result.size == @past_rewinds.size + (if @has_rewound { 1 } else { 0 })
 
   // Only a replay that finished can have changed what the player saw.
-  claim every replay in result[@drawn_replays.size..] {
+  claim every rewind in result[@past_rewinds.size..] {
     if @is_replaying() {
-      replay.changed.is_empty() and replay.wrong_guesses.is_empty()
+      rewind.changed.is_empty() and rewind.wrong_guesses.is_empty()
     } else {
-      describes(replay, self, self)
+      describes(rewind, self, self)
     }
   }
 
-  if not @has_rewound { return @drawn_replays }
+  if not @has_rewound { return @past_rewinds }
   last = if @is_replaying() {
-    Replay { screen_frame: @shown_end() - 1 }
+    Rewind { screen_frame: @shown_end() - 1 }
   } else {
-    @describe_replay()
+    @describe_rewind()
   }
 
-  @drawn_replays + [last]
+  @past_rewinds + [last]
 }
 
 // The run of this frame that the player is left with when the log ends.
-fn Timeline.last_drawn(self, frame: Int) -> read Run {
+fn Timeline.last_on_screen(self, frame: Int) -> read Run {
   if @is_replaying() and @displaced.get(frame) is some(run) { return run }
   @frame(frame).latest
 }
 
 // How many of the late inputs matched the guess. That isn't known as one arrives, since a guess may
-// be replaced before it's drawn. Each of the others was put right, or is still wrong on screen.
+// be replaced before it's on screen. Each of the others was put right, or is still wrong on screen.
 pub fn Timeline.right_guesses(self) -> Int {
-  put_right = @replays().sum(replay => replay.wrong_guesses.size)
+  put_right = @rewinds().sum(rewind => rewind.wrong_guesses.size)
   still_wrong = @confirmed.count(
     (slot, real) => @first_frame <= slot.0 < @shown_end()
-      and @last_drawn(slot.0).inputs[slot.1].value != real.value
+      and @last_on_screen(slot.0).inputs[slot.1].value != real.value
   )
   @late_inputs - put_right - still_wrong
 }
@@ -193,7 +197,7 @@ spec fn Timeline.is_contradicted_by(self, event: events.Event) -> Bool {
     :start(_) => false
     :input(input) | :guess(input) => not @players.has(input.player)
       or any slot, real in @confirmed { @is_for(input, slot) and real.value != input.value }
-    :rewind(rewind) => rewind.frame < @first_frame or rewind.frame > @next_frame
+    :rewind(target) => target.frame < @first_frame or target.frame > @next_frame
     :simulate(run) => run.frame != @next_frame or any player in 0..@players.size {
       not @confirmed.has((run.frame, player)) and not @guesses.has((run.frame, player))
     }
@@ -245,10 +249,10 @@ pub fn Timeline.apply(edit self, event: events.Event) {
     @frames == old @frames
   }
 
-  // A rewind undoes its frame and the later ones, and each stays undone until it runs again.
+  // A rewind line undoes its frame and the later ones, and each stays undone until it runs again.
   claim if succeeds {
     @next_frame == match event {
-      :rewind(rewind) => rewind.frame
+      :rewind(target) => target.frame
       :simulate(run) => run.frame + 1
       :start(_) | :input(_) | :guess(_) => old @next_frame
     }
@@ -271,25 +275,26 @@ pub fn Timeline.apply(edit self, event: events.Event) {
       }
   }
 
-  // A rewind is remembered until the next new frame.
+  // A rewind line is remembered until the next new frame.
   claim @has_rewound
     == (@shown_end() == (old self).shown_end()
       and (old @has_rewound or (succeeds and event is :rewind(_))))
 
-  // Then all such rewinds are recorded as one, against that screen. No record changes afterward.
-  claim (old @drawn_replays).is_prefix_of(@drawn_replays)
+  // Then all such lines are recorded as one rewind, against that screen. No record changes
+  // afterward.
+  claim (old @past_rewinds).is_prefix_of(@past_rewinds)
   claim if old @has_rewound and @shown_end() > (old self).shown_end() {
-    @drawn_replays.size == (old @drawn_replays).size + 1
-      and describes(@drawn_replays[@drawn_replays.size - 1], old self, self)
+    @past_rewinds.size == (old @past_rewinds).size + 1
+      and describes(@past_rewinds[@past_rewinds.size - 1], old self, self)
   } else {
-    @drawn_replays == old @drawn_replays
+    @past_rewinds == old @past_rewinds
   }
 
   match event {
     :start(_) => panic("a start line begins a new timeline")
     :input(input) => @confirm(input)
     :guess(input) => @guess(input)
-    :rewind(rewind) => @rewind(rewind.frame)
+    :rewind(target) => @rewind_to(target.frame)
     :simulate(run) => @simulate(run.frame, run.checksum)
   }
 }
@@ -319,7 +324,7 @@ fn Timeline.guess(edit self, input: events.Input) {
   if not @confirmed.has(slot) { @guesses[slot] = input.value }
 }
 
-fn Timeline.rewind(edit self, frame: FrameNumber) {
+fn Timeline.rewind_to(edit self, frame: FrameNumber) {
   if not (@first_frame <= frame <= @next_frame) { fail Contradiction.rewind_out_of_range(frame) }
   @has_rewound = true
   @next_frame = frame
@@ -350,18 +355,18 @@ fn Timeline.inputs_for(self, frame: Int) -> List<UsedInput> {
   inputs
 }
 
-// The replay's record holds exactly the differences between the screen `before` and the latest runs
+// The rewind's record holds exactly the differences between the screen `before` and the latest runs
 // `after`.
-spec fn describes(replay: Replay, before: Timeline, after: Timeline) -> Bool {
-  replay.screen_frame == before.shown_end() - 1
+spec fn describes(rewind: Rewind, before: Timeline, after: Timeline) -> Bool {
+  rewind.screen_frame == before.shown_end() - 1
     and (every frame: Int {
-      replay.changed.has(frame) == is_changed(before, after, frame)
+      rewind.changed.has(frame) == is_changed(before, after, frame)
     })
-    and (every wrong in replay.wrong_guesses { is_wrong_guess(before, after, wrong) })
+    and (every wrong in rewind.wrong_guesses { is_wrong_guess(before, after, wrong) })
     and every frame in before.first_frame..before.shown_end() {
       every player in 0..before.players.size {
         if is_put_right(before, after, frame, player) {
-          any wrong in replay.wrong_guesses { wrong.frame == frame and wrong.player == player }
+          any wrong in rewind.wrong_guesses { wrong.frame == frame and wrong.player == player }
         }
       }
     }
@@ -419,7 +424,7 @@ fn Timeline.wrong_guesses(self, frame: Int, shown: Run) -> List<WrongGuess> {
   found
 }
 
-fn Timeline.describe_replay(self) -> Replay {
+fn Timeline.describe_rewind(self) -> Rewind {
   claim describes(result, self, self)
 
   var changed = List<Int>(), wrong_guesses = List<WrongGuess>()
@@ -447,7 +452,7 @@ fn Timeline.describe_replay(self) -> Replay {
     wrong_guesses.append(@wrong_guesses(frame, shown))
   }
 
-  Replay { screen_frame: @shown_end() - 1, changed, wrong_guesses }
+  Rewind { screen_frame: @shown_end() - 1, changed, wrong_guesses }
 }
 
 fn Timeline.simulate(edit self, frame: FrameNumber, checksum: Str) {
@@ -456,7 +461,7 @@ fn Timeline.simulate(edit self, frame: FrameNumber, checksum: Str) {
 
   if frame == @shown_end() {
     if @has_rewound {
-      @drawn_replays.push(@describe_replay())
+      @past_rewinds.push(@describe_rewind())
       @displaced.clear()
       @has_rewound = false
     }

@@ -50,34 +50,34 @@ test "a log that contradicts itself is refused" {
 
 const second = "input 1 ann L; guess 1 bob N; simulate 1 b;"
 
-test "a replay records the frames that changed, and the guesses that it put right" {
+test "a rewind records the frames that changed, and the guesses that it put right" {
   rebuilt =
     rebuild("{guessed} {second} input 0 bob N; input 1 bob R; rewind 0; simulate 0 a; simulate 1 x")
   wrong = WrongGuess { frame: 1, player: 1, guess: "N", real: "R", frames_late: 1 }
-  expect rebuilt.replays() == [Replay { screen_frame: 1, changed: [1], wrong_guesses: [wrong] }]
+  expect rebuilt.rewinds() == [Rewind { screen_frame: 1, changed: [1], wrong_guesses: [wrong] }]
   expect (rebuilt.late_inputs, rebuilt.right_guesses()) == (2, 1)
 }
 
 test "a wrong guess is put right only once" {
   mended = "input 0 bob R; rewind 0; simulate 0 x;"
   rebuilt = rebuild("{guessed} {mended} {second} {mended} simulate 1 b")
-  expect rebuilt.replays().map(replay => replay.wrong_guesses.size) == [1, 0]
+  expect rebuilt.rewinds().map(rewind => rewind.wrong_guesses.size) == [1, 0]
   expect rebuilt.late_inputs == 1
 }
 
 test "a rewind that interrupts a replay is part of it" {
   rebuilt =
     rebuild("{guessed} {second} rewind 0; simulate 0 x; rewind 0; simulate 0 x; simulate 1 y")
-  expect rebuilt.replays() == [Replay { screen_frame: 1, changed: [0, 1] }]
+  expect rebuilt.rewinds() == [Rewind { screen_frame: 1, changed: [0, 1] }]
 }
 
 test "a log that ends in a replay counts it, with no changes" {
   rebuilt = rebuild("{guessed} {second} rewind 0; simulate 0 x{each("", "; rewind 0")}")
-  expect rebuilt.replays() == [Replay { screen_frame: 1 }]
+  expect rebuilt.rewinds() == [Rewind { screen_frame: 1 }]
 }
 
 test "a rewind that undoes no frame changes nothing" {
-  expect rebuild("{guessed} rewind 1; {second}").replays() == [Replay { screen_frame: 0 }]
+  expect rebuild("{guessed} rewind 1; {second}").rewinds() == [Rewind { screen_frame: 0 }]
 }
 
 test "an input that comes during a replay is counted against the guess that gets shown" {

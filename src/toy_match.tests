@@ -89,7 +89,7 @@ fn Engine.repair(edit self, max_frames: Int = frame_count) {
 
   if wrong.min() is some(frame) and frame < @states.size - 1 {
     @states.truncate(frame + 1)
-    @record(:rewind(events.Rewind { frame }))
+    @record(:rewind(events.RewindTo { frame }))
   }
 
   for _ in 0..max_frames {
@@ -170,7 +170,7 @@ test "in a sound game, every correction is blamed on other players' real presses
   var rng = random.new(seed)
   presses = random_presses(edit rng)
   for local, machine in play_match(seed, none, false) {
-    for correction in corrections.visible_corrections(machine.timeline.replays()) {
+    for correction in corrections.visible_corrections(machine.timeline.rewinds()) {
       expect not correction.blamed.is_empty()
       for wrong in correction.blamed {
         expect wrong.player != local and 1 <= wrong.frames_late < max_delay
@@ -187,7 +187,7 @@ test "the corrections are the jumps that the engine drew, wherever its log ends"
   size = play(presses, 0, none, edit rehearsal).log.size
   kept = each(size, rehearsal.below(size))
   engine = play(presses, 0, none, edit rng, last_line: kept)
-  found = corrections.visible_corrections(rebuild("ann", engine.log[..kept]).replays())
+  found = corrections.visible_corrections(rebuild("ann", engine.log[..kept]).rewinds())
   expect found.size == engine.jumps.count(jump => jump.lines_logged <= kept)
   for at, correction in found {
     Jump { before, after, known, .. } = engine.jumps[at]

@@ -6,7 +6,7 @@ import ./corrections { Burst, Correction }
 import ./divergence { Divergence }
 import ./hints { Hint, QuotedInput }
 import ./settling { Holdup, Settled }
-import ./timeline { Replay, Timeline }
+import ./timeline { Rewind, Timeline }
 import ./verdicts { Verdict }
 
 // Names and checksums come from players' machines, and mustn't control the terminal.
@@ -83,7 +83,7 @@ fn input_line(input: QuotedInput) -> Text {
 }
 
 // A machine's lines down to its rewinds.
-pub fn overview_lines(machine: Settled, replays: [Replay], visible: [Correction]) -> List<Text> {
+pub fn overview_lines(machine: Settled, rewinds: [Rewind], visible: [Correction]) -> List<Text> {
   rebuilt = machine.timeline
   if rebuilt.frames.is_empty() { return ["Machine {rebuilt.machine} showed no frames."] }
 
@@ -97,7 +97,7 @@ pub fn overview_lines(machine: Settled, replays: [Replay], visible: [Correction]
   late = rebuilt.late_inputs.with_noun("late input")
   lines.push("  {late}, of which {rebuilt.right_guesses().with_commas()} matched the guess")
   lines.push(
-    "  {replays.size.with_noun("rewind")}, of which {visible.size.with_commas()} changed what was shown"
+    "  {rewinds.size.with_noun("rewind")}, of which {visible.size.with_commas()} changed what was shown"
   )
 
   lines
