@@ -6,13 +6,13 @@ pub type Cause = alone(player: Int) | several | unexplained
 pub data Tally { cause: Cause, count: Int }
 
 spec fn is_blamed(correction: Correction, player: Int) -> Bool {
-  any wrong in correction.blamed { wrong.player == player }
+  any mended in correction.blamed { mended.player == player }
 }
 
 spec fn is_cause(cause: Cause, correction: Correction) -> Bool {
   match cause {
     :alone(player) => correction.blamed.size > 0
-      and every wrong in correction.blamed { wrong.player == player }
+      and every mended in correction.blamed { mended.player == player }
     :several => any a in correction.blamed {
       any b in correction.blamed { a.player != b.player }
     }
@@ -26,7 +26,7 @@ pub fn blamed_players(correction: Correction) -> List<Int> {
   claim every player: Int { result.has(player) == is_blamed(correction, player) }
   claim every at in 1..result.size { result[at - 1] < result[at] }
 
-  var players = correction.blamed.map(wrong => wrong.player).sorted()
+  var players = correction.blamed.map(mended => mended.player).sorted()
   players.dedup()
   players
 }
@@ -97,7 +97,7 @@ pub fn count_by_cause(visible: [Correction]) -> List<Tally> {
   claim every tally in result {
     if tally.cause is :alone(player) {
       any correction in visible {
-        any wrong in correction.blamed { wrong.player == player and wrong.guess != wrong.real }
+        any mended in correction.blamed { mended.player == player and mended.guess != mended.real }
       }
     }
   }

@@ -1,71 +1,73 @@
 // Tells visible corrections from quiet rewinds, finds what caused them, and groups them in bursts.
-import ./timeline { Rewind, WrongGuess }
+import ./timeline { MendedGuess, Rewind }
 
 // A rewind that changed at least one frame that had been shown.
 pub data Correction {
   screen_frame: Int,
   changed: List<Int>,  // In order, with no repeats.
-  blamed: List<WrongGuess>,
+  blamed: List<MendedGuess>,
 }
 
 pub type Burst = List<Correction>
 
-// A wrong guess is to blame if its own frame changed. If that frame didn't, the input may still
+// A mended guess is to blame if its own frame changed. If that frame didn't, the input may still
 // have had an effect that the checksum shows only later. So it's blamed for the next frame that
-// changed, unless that frame has a wrong guess of its own.
-spec fn explains_a_change(wrong: WrongGuess, rewind: Rewind) -> Bool {
-  rewind.changed.has(wrong.frame) or any next in rewind.changed {
-    next > wrong.frame
-      and (every other in rewind.changed { other < wrong.frame or other >= next })
-      and every other in rewind.wrong_guesses { other.frame != next }
+// changed, unless that frame has a mended guess of its own.
+spec fn explains_a_change(mended: MendedGuess, rewind: Rewind) -> Bool {
+  rewind.changed.has(mended.frame) or any next in rewind.changed {
+    next > mended.frame
+      and (every other in rewind.changed { other < mended.frame or other >= next })
+      and every other in rewind.mended_guesses { other.frame != next }
   }
 }
 
 spec fn is_correction_of(correction: Correction, rewind: Rewind) -> Bool {
   correction.screen_frame == rewind.screen_frame
     and correction.changed == rewind.changed
-    and correction.blamed == rewind.wrong_guesses.filter(wrong => explains_a_change(wrong, rewind))
+    and correction.blamed
+      == rewind.mended_guesses.filter(mended => explains_a_change(mended, rewind))
 }
 
-// The next frame that changed is explained by this wrong guess, or else by one of its own.
-proof fn some_guess_explains(wrong: WrongGuess, rewind: Rewind) {
-  require rewind.wrong_guesses.has(wrong), any frame in rewind.changed { wrong.frame <= frame }
-  claim any other in rewind.wrong_guesses { explains_a_change(other, rewind) }
+// The next frame that changed is explained by this mended guess, or else by one of its own.
+proof fn some_guess_explains(mended: MendedGuess, rewind: Rewind) {
+  require rewind.mended_guesses.has(mended), any frame in rewind.changed { mended.frame <= frame }
+  claim any other in rewind.mended_guesses { explains_a_change(other, rewind) }
 }
 
-fn is_to_blame(wrong: WrongGuess, rewind: Rewind, misguessed_frames: Set<Int>) -> Bool {
+fn is_to_blame(mended: MendedGuess, rewind: Rewind, mended_frames: Set<Int>) -> Bool {
   proved require every frame: Int {
-    misguessed_frames.has(frame) == any other in rewind.wrong_guesses { other.frame == frame }
+    mended_frames.has(frame) == any other in rewind.mended_guesses { other.frame == frame }
   }
 
-  claim result == explains_a_change(wrong, rewind)
+  claim result == explains_a_change(mended, rewind)
 
   changed = rewind.changed
-  next_change = changed.get(changed.partition_point(frame => frame < wrong.frame)) else return false
-  next_change == wrong.frame or not misguessed_frames.has(next_change)
+  next_change =
+    changed.get(changed.partition_point(frame => frame < mended.frame)) else return false
+  next_change == mended.frame or not mended_frames.has(next_change)
 }
 
 fn correction_of(rewind: Rewind) -> Correction {
   claim is_correction_of(result, rewind)
 
   // No input is blamed for changes that all came before its frame.
-  claim every wrong in result.blamed {
-    any frame in result.changed { wrong.frame <= frame }
+  claim every mended in result.blamed {
+    any frame in result.changed { mended.frame <= frame }
   }
 
   // The report never says that no late input explains a correction, if one could.
-  claim every wrong in rewind.wrong_guesses {
+  claim every mended in rewind.mended_guesses {
     every frame in rewind.changed {
-      if wrong.frame <= frame { result.blamed.size > 0 }
+      if mended.frame <= frame { result.blamed.size > 0 }
     }
   }
 
-  misguessed_frames = Set.of(rewind.wrong_guesses.map(wrong => wrong.frame))
-  blamed = rewind.wrong_guesses.filter(wrong => is_to_blame(wrong, rewind, misguessed_frames))
-  prove every wrong in rewind.wrong_guesses {
-    if rewind.changed.any(frame => wrong.frame <= frame) { blamed.size > 0 }
+  mended_frames = Set.of(rewind.mended_guesses.map(mended => mended.frame))
+  blamed = rewind.mended_guesses.filter(mended => is_to_blame(mended, rewind, mended_frames))
+  prove every mended in rewind.mended_guesses {
+    if rewind.changed.any(frame => mended.frame <= frame) { blamed.size > 0 }
   } by {
-    some_guess_explains(wrong, rewind)
+    some_guess_explains(mended, rewind)
   }
 
   Correction { screen_frame: rewind.screen_frame, changed: rewind.changed, blamed }
@@ -75,14 +77,14 @@ pub fn visible_corrections(rewinds: [Rewind]) -> List<Correction> {
   spec visible = rewinds.filter(rewind => rewind.changed.size > 0)
 
   // There is one for each rewind that changed a frame, and none for any other. It has that rewind's
-  // changes, and blames only that rewind's wrong guesses.
+  // changes, and blames only that rewind's mended guesses.
   claim result.size == visible.size
     and every at, correction in result { is_correction_of(correction, visible[at]) }
 
   // A late input that matched the guess is never blamed.
   claim every correction in result {
-    every wrong in correction.blamed {
-      wrong.guess != wrong.real and any rewind in rewinds { rewind.wrong_guesses.has(wrong) }
+    every mended in correction.blamed {
+      mended.guess != mended.real and any rewind in rewinds { rewind.mended_guesses.has(mended) }
     }
   }
 

@@ -7,7 +7,7 @@ const guessed =
 // For each visible correction, the frames of the inputs that are blamed for it.
 fn blame(log: Str) -> List<List<Int>> {
   visible_corrections(rebuild(guessed + log).rewinds())
-    .map(correction => correction.blamed.map(wrong => wrong.frame))
+    .map(correction => correction.blamed.map(mended => mended.frame))
 }
 
 test "a rewind that changes nothing isn't visible, even after a wrong guess" {

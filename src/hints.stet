@@ -1,12 +1,12 @@
 // Decides what to suggest as the cause of a divergence. Its parties are the machines that settled
 // its frame, and the hint is about them alone.
-import ./settling { Settled, has_settled, ran_wrong }
+import ./settling { Settled, has_settled, has_unmended_guess }
 
 // The first of these that applies is given.
 pub type Hint =
   // Two of them ran this frame with different inputs, which are quoted from each that settled it.
   | different_inputs(frame: Int, inputs: List<QuotedInput>)
-  // Only this machine settled this earlier frame, and last ran it on these wrong guesses.
+  // Only this machine settled this earlier frame, and last ran it on these unmended guesses.
   | missed_rewind(frame: Int, machine: Text, inputs: List<QuotedInput>)
   | unknown_past  // No earlier frame could be compared on all of them.
   | simulation    // The same state and inputs gave different results.
@@ -32,13 +32,13 @@ spec fn final_inputs(machine: Settled, frame: Int) -> [Text] {
   run.inputs.map(used => used.value)
 }
 
-// Only one party to the divergence settled the frame, and last ran it on a wrong guess.
+// Only one party to the divergence settled the frame, and last ran it on an unmended guess.
 spec fn is_missed_alone(machines: [Settled], diverged: Int, frame: Int) -> Bool {
   machines.count(machine => has_settled(machine, diverged) and has_settled(machine, frame)) == 1
     and any machine in machines {
       has_settled(machine, diverged)
         and has_settled(machine, frame)
-        and ran_wrong(machine.timeline, frame)
+        and has_unmended_guess(machine.timeline, frame)
     }
 }
 
@@ -92,7 +92,7 @@ pub fn choose(machines: [Settled], diverged: Int, agreed_before: Bool) -> Hint {
   if last_missed_rewind(machines, diverged) is some(frame) {
     party = machines.first_where(machine => machine.has_both(diverged, frame))
       else panic("one settled it")
-    inputs = party.misguessed(frame).map(player => quote(party, frame, player))
+    inputs = party.unmended_players(frame).map(player => quote(party, frame, player))
     return :missed_rewind(frame, party.timeline.machine, inputs)
   }
 
@@ -151,7 +151,8 @@ fn missed_alone(machines: [Settled], diverged: Int, frame: Int) -> Bool {
 
   machines.count(machine => machine.has_both(diverged, frame)) == 1
     and machines.any(
-      machine => machine.has_both(diverged, frame) and not machine.misguessed(frame).is_empty()
+      machine => machine.has_both(diverged, frame)
+        and not machine.unmended_players(frame).is_empty()
     )
 }
 

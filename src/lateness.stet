@@ -40,7 +40,9 @@ fn percentile(sorted: [Int], percent: Int) -> Int {
 
 spec fn is_blamed(input: LateInput, visible: [Correction]) -> Bool {
   any correction in visible {
-    any wrong in correction.blamed { wrong.frame == input.frame and wrong.player == input.player }
+    any mended in correction.blamed {
+      mended.frame == input.frame and mended.player == input.player
+    }
   }
 }
 
@@ -50,7 +52,7 @@ fn blamed_slots(visible: [Correction]) -> Set<Slot> {
   }
 
   Set.of(
-    visible.flat_map(correction => correction.blamed).map(wrong => (wrong.frame, wrong.player))
+    visible.flat_map(correction => correction.blamed).map(mended => (mended.frame, mended.player))
   )
 }
 

@@ -95,7 +95,7 @@ fn Log.is_replaying(self) -> Bool { @next_frame() < @shown_end() }
 
 // Compares the match as it stood before a rewind with how it stands now, ignoring all in between.
 fn Log.correction_since(self, shown: Log) -> Summary? {
-  var changed = List<Int>(), wrong = List<(Int, Int)>()
+  var changed = List<Int>(), mended = List<(Int, Int)>()
   for frame in @first_frame..shown.shown_end() {
     if shown.checksum_at(shown.last_run(frame)) != @checksum_at(@last_run(frame)) {
       changed.push(frame)
@@ -103,15 +103,15 @@ fn Log.correction_since(self, shown: Log) -> Summary? {
 
     for position, player in players {
       if @ran_right(frame, player) and shown.last_used(frame, player) != @last_used(frame, player) {
-        wrong.push((frame, position))
+        mended.push((frame, position))
       }
     }
   }
 
-  blamed = wrong.filter(
+  blamed = mended.filter(
     ((frame, _)) => changed.has(frame)
       or (changed.first_where(later => later > frame) is some(next)
-        and wrong.all(other => other.0 != next))
+        and mended.all(other => other.0 != next))
   )
   if changed.is_empty() { none } else { (shown.shown_end() - 1, changed, blamed) }
 }
@@ -261,7 +261,7 @@ test "one machine's frames and corrections match the model" (seed: u64) {
     found => (
       found.screen_frame,
       found.changed,
-      found.blamed.map(wrong => (wrong.frame, wrong.player)),
+      found.blamed.map(mended => (mended.frame, mended.player)),
     )
   )
   expect summaries == log.visible_corrections()

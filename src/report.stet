@@ -32,10 +32,10 @@ fn correction_lines(correction: Correction, rebuilt: Timeline) -> List<Text> {
   var lines: List<Text> = [
     "    At frame {correction.screen_frame}, {wording.frames_text(correction.changed)} changed",
   ]
-  for wrong in correction.blamed {
-    arrival = "for frame {wrong.frame} came {wrong.frames_late.with_noun("frame")} late"
-    values = "guessed {json.quote(wrong.guess)}, was {json.quote(wrong.real)}"
-    lines.push("      {rebuilt.players[wrong.player]}'s input {arrival}: {values}")
+  for mended in correction.blamed {
+    arrival = "for frame {mended.frame} came {mended.frames_late.with_noun("frame")} late"
+    values = "guessed {json.quote(mended.guess)}, was {json.quote(mended.real)}"
+    lines.push("      {rebuilt.players[mended.player]}'s input {arrival}: {values}")
   }
 
   if correction.blamed.is_empty() { lines.push("      No late input explains this") }

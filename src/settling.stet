@@ -108,18 +108,18 @@ pub fn Settled.real_input(self, frame: Int, player: Int) -> Str {
 }
 
 // The frame last ran with a value that isn't the real input.
-pub spec fn ran_wrong(timeline: Timeline, frame: Int) -> Bool {
-  timeline.frames.get(frame - timeline.first_frame) is some(shown)
-    and any player, used in shown.latest.inputs {
+pub spec fn has_unmended_guess(timeline: Timeline, frame: Int) -> Bool {
+  timeline.frames.get(frame - timeline.first_frame) is some(found)
+    and any player, used in found.latest.inputs {
       timeline.confirmed.get((frame, player)) is some(real) and used.value != real.value
     }
 }
 
-// The players for whom the frame last ran on a wrong guess, in order. If there are any, its rewind
-// was missed.
-pub fn Settled.misguessed(self, frame: Int) -> List<Int> {
+// The players whose wrong guesses the frame last ran on, in order. It's settled, so if there are
+// any, its rewind was missed.
+pub fn Settled.unmended_players(self, frame: Int) -> List<Int> {
   require @has(frame)
-  claim (result.size > 0) == ran_wrong(@timeline, frame)
+  claim (result.size > 0) == has_unmended_guess(@timeline, frame)
 
   var players = List<Int>()
   for player, used in @final_run(frame).inputs {

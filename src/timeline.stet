@@ -18,8 +18,9 @@ pub data Confirmed { value: Text, shown_end: Int }
 // A frame's number, and a position in the timeline's players.
 pub type Slot = (Int, Int)
 
-// A late input that differs from the guess that its frame was on screen with.
-pub type WrongGuess {
+// A wrong guess that was on screen, and that a rewind mended: the real input came late, and the
+// frame last ran with its value. A wrong guess that the frame still rests on is unmended.
+pub type MendedGuess {
   pub readonly frame: Int,
   pub readonly player: Int,
   pub readonly guess: Text,
@@ -32,9 +33,9 @@ pub type WrongGuess {
 // before the first of them to after the last. They count as one, as the screen didn't change in
 // between.
 pub type Rewind {
-  pub readonly screen_frame: Int,                     // The newest frame that had been shown.
-  pub readonly changed: List<Int> = [],               // The frames left with a different checksum.
-  pub readonly wrong_guesses: List<WrongGuess> = [],  // The guesses that it put right.
+  pub readonly screen_frame: Int,        // The newest frame that had been shown.
+  pub readonly changed: List<Int> = [],  // The frames left with a different checksum.
+  pub readonly mended_guesses: List<MendedGuess> = [],
 }
   // The frames are in order, with no repeats.
   claim every later in 0..@changed.size {
@@ -145,7 +146,7 @@ pub fn Timeline.rewinds(self) -> List<Rewind> {
   // Only a replay that finished can have changed what the player saw.
   claim every rewind in result[@past_rewinds.size..] {
     if @is_replaying() {
-      rewind.changed.is_empty() and rewind.wrong_guesses.is_empty()
+      rewind.changed.is_empty() and rewind.mended_guesses.is_empty()
     } else {
       describes(rewind, self, self)
     }
@@ -168,14 +169,14 @@ fn Timeline.last_on_screen(self, frame: Int) -> read Run {
 }
 
 // How many of the late inputs matched the guess. That isn't known as one arrives, since a guess may
-// be replaced before it's on screen. Each of the others was put right, or is still wrong on screen.
+// be replaced before it's on screen. Each of the other guesses was mended, or is still on screen.
 pub fn Timeline.right_guesses(self) -> Int {
-  put_right = @rewinds().sum(rewind => rewind.wrong_guesses.size)
-  still_wrong = @confirmed.count(
+  mended = @rewinds().sum(rewind => rewind.mended_guesses.size)
+  unmended = @confirmed.count(
     (slot, real) => @first_frame <= slot.0 < @shown_end()
       and @last_on_screen(slot.0).inputs[slot.1].value != real.value
   )
-  @late_inputs - put_right - still_wrong
+  @late_inputs - mended - unmended
 }
 
 // The line is about this frame and this player.
@@ -362,11 +363,11 @@ spec fn describes(rewind: Rewind, before: Timeline, after: Timeline) -> Bool {
     and (every frame: Int {
       rewind.changed.has(frame) == is_changed(before, after, frame)
     })
-    and (every wrong in rewind.wrong_guesses { is_wrong_guess(before, after, wrong) })
+    and (every mended in rewind.mended_guesses { describes_guess(before, after, mended) })
     and every frame in before.first_frame..before.shown_end() {
       every player in 0..before.players.size {
-        if is_put_right(before, after, frame, player) {
-          any wrong in rewind.wrong_guesses { wrong.frame == frame and wrong.player == player }
+        if is_mended(before, after, frame, player) {
+          any mended in rewind.mended_guesses { mended.frame == frame and mended.player == player }
         }
       }
     }
@@ -380,44 +381,48 @@ spec fn is_changed(before: Timeline, after: Timeline, frame: Int) -> Bool {
 
 // The frame was on screen with a wrong guess for this player. The real input has now come, and the
 // frame has last run with its value, whether or not that was still a guess then.
-spec fn is_put_right(before: Timeline, after: Timeline, frame: Int, player: Int) -> Bool {
+spec fn is_mended(before: Timeline, after: Timeline, frame: Int, player: Int) -> Bool {
   before.first_frame <= frame < before.shown_end()
-    and before.on_screen(frame).inputs.get(player) is some(shown)
+    and before.on_screen(frame).inputs.get(player) is some(on_screen)
     and after.frames.get(frame - after.first_frame) is some(now)
     and now.latest.inputs.get(player) is some(used)
     and after.confirmed.get((frame, player)) is some(real)
-    and shown.is_guess
-    and shown.value != real.value
+    and on_screen.is_guess
+    and on_screen.value != real.value
     and used.value == real.value
 }
 
 // The record quotes the guess that was on screen, the input that was confirmed, and its delay.
-spec fn is_wrong_guess(before: Timeline, after: Timeline, wrong: WrongGuess) -> Bool {
-  is_put_right(before, after, wrong.frame, wrong.player)
-    and wrong.guess == before.on_screen(wrong.frame).inputs[wrong.player].value
-    and after.confirmed.get((wrong.frame, wrong.player)) is some(real)
-    and wrong.real == real.value
-    and wrong.frames_late == real.shown_end - wrong.frame
+spec fn describes_guess(before: Timeline, after: Timeline, mended: MendedGuess) -> Bool {
+  is_mended(before, after, mended.frame, mended.player)
+    and mended.guess == before.on_screen(mended.frame).inputs[mended.player].value
+    and after.confirmed.get((mended.frame, mended.player)) is some(real)
+    and mended.real == real.value
+    and mended.frames_late == real.shown_end - mended.frame
 }
 
-// The late inputs whose values the frame's latest run used, in place of other guesses in `shown`.
-// That run may have guessed a value before it came, since a game needn't replay a right guess.
-fn Timeline.wrong_guesses(self, frame: Int, shown: Run) -> List<WrongGuess> {
-  proved require @first_frame <= frame < @shown_end() and shown == @on_screen(frame)
-  claim every wrong in result { wrong.frame == frame and is_wrong_guess(self, self, wrong) }
+// The late inputs whose values the frame's latest run used, in place of other guesses in
+// `on_screen`. That run may have guessed a value before it came, since a game needn't replay a
+// right guess.
+fn Timeline.mended_guesses(self, frame: Int, on_screen: Run) -> List<MendedGuess> {
+  proved require @first_frame <= frame < @shown_end() and on_screen == @on_screen(frame)
+  claim every mended in result {
+    mended.frame == frame and describes_guess(self, self, mended)
+  }
+
   claim every player in 0..@players.size {
-    if is_put_right(self, self, frame, player) {
-      any wrong in result { wrong.player == player }
+    if is_mended(self, self, frame, player) {
+      any mended in result { mended.player == player }
     }
   }
 
-  var found = List<WrongGuess>()
+  var found = List<MendedGuess>()
   for player, used in @frame(frame).latest.inputs {
-    guess = shown.inputs[player].value
+    guess = on_screen.inputs[player].value
     real = @confirmed.get((frame, player)) else continue
     if guess != real.value and used.value == real.value {
       frames_late = real.shown_end - frame
-      found.push(WrongGuess { frame, player, guess, real: real.value, frames_late })
+      found.push(MendedGuess { frame, player, guess, real: real.value, frames_late })
     }
   }
 
@@ -427,7 +432,7 @@ fn Timeline.wrong_guesses(self, frame: Int, shown: Run) -> List<WrongGuess> {
 fn Timeline.describe_rewind(self) -> Rewind {
   claim describes(result, self, self)
 
-  var changed = List<Int>(), wrong_guesses = List<WrongGuess>()
+  var changed = List<Int>(), mended_guesses = List<MendedGuess>()
   replayed = @displaced.keys().sorted()
   prove every frame: Int { replayed.has(frame) == @displaced.has(frame) }
   prove every later in 0..replayed.size {
@@ -441,18 +446,18 @@ fn Timeline.describe_rewind(self) -> Rewind {
 
     invariant every done in replayed[..at] {
       every player in 0..@players.size {
-        if is_put_right(self, self, done, player) {
-          any wrong in wrong_guesses { wrong.frame == done and wrong.player == player }
+        if is_mended(self, self, done, player) {
+          any mended in mended_guesses { mended.frame == done and mended.player == player }
         }
       }
     }
 
-    shown = @displaced[frame]
-    if shown.checksum != @frame(frame).latest.checksum { changed.push(frame) }
-    wrong_guesses.append(@wrong_guesses(frame, shown))
+    on_screen = @displaced[frame]
+    if on_screen.checksum != @frame(frame).latest.checksum { changed.push(frame) }
+    mended_guesses.append(@mended_guesses(frame, on_screen))
   }
 
-  Rewind { screen_frame: @shown_end() - 1, changed, wrong_guesses }
+  Rewind { screen_frame: @shown_end() - 1, changed, mended_guesses }
 }
 
 fn Timeline.simulate(edit self, frame: FrameNumber, checksum: Str) {

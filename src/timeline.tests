@@ -50,18 +50,18 @@ test "a log that contradicts itself is refused" {
 
 const second = "input 1 ann L; guess 1 bob N; simulate 1 b;"
 
-test "a rewind records the frames that changed, and the guesses that it put right" {
+test "a rewind records the frames that changed, and the guesses that it mended" {
   rebuilt =
     rebuild("{guessed} {second} input 0 bob N; input 1 bob R; rewind 0; simulate 0 a; simulate 1 x")
-  wrong = WrongGuess { frame: 1, player: 1, guess: "N", real: "R", frames_late: 1 }
-  expect rebuilt.rewinds() == [Rewind { screen_frame: 1, changed: [1], wrong_guesses: [wrong] }]
+  mended = MendedGuess { frame: 1, player: 1, guess: "N", real: "R", frames_late: 1 }
+  expect rebuilt.rewinds() == [Rewind { screen_frame: 1, changed: [1], mended_guesses: [mended] }]
   expect (rebuilt.late_inputs, rebuilt.right_guesses()) == (2, 1)
 }
 
-test "a wrong guess is put right only once" {
-  mended = "input 0 bob R; rewind 0; simulate 0 x;"
-  rebuilt = rebuild("{guessed} {mended} {second} {mended} simulate 1 b")
-  expect rebuilt.rewinds().map(rewind => rewind.wrong_guesses.size) == [1, 0]
+test "a wrong guess is mended only once" {
+  replayed = "input 0 bob R; rewind 0; simulate 0 x;"
+  rebuilt = rebuild("{guessed} {replayed} {second} {replayed} simulate 1 b")
+  expect rebuilt.rewinds().map(rewind => rewind.mended_guesses.size) == [1, 0]
   expect rebuilt.late_inputs == 1
 }
 

@@ -172,9 +172,10 @@ test "in a sound game, every correction is blamed on other players' real presses
   for local, machine in play_match(seed, none, false) {
     for correction in corrections.visible_corrections(machine.timeline.rewinds()) {
       expect not correction.blamed.is_empty()
-      for wrong in correction.blamed {
-        expect wrong.player != local and 1 <= wrong.frames_late < max_delay
-        expect wrong.real == "{presses[wrong.player][wrong.frame]}" and wrong.guess != wrong.real
+      for mended in correction.blamed {
+        expect mended.player != local and 1 <= mended.frames_late < max_delay
+        expect mended.real == "{presses[mended.player][mended.frame]}"
+          and mended.guess != mended.real
       }
     }
   }
@@ -195,17 +196,17 @@ test "the corrections are the jumps that the engine drew, wherever its log ends"
     expect correction.screen_frame == shown.last()
     expect correction.changed
       == shown.filter(frame => before.states[frame + 1] != after.states[frame + 1])
-    for wrong in correction.blamed {
-      slot = (wrong.frame, wrong.player)
-      expect (wrong.guess, wrong.real) == ("{before.used[slot]}", "{after.used[slot]}")
+    for mended in correction.blamed {
+      slot = (mended.frame, mended.player)
+      expect (mended.guess, mended.real) == ("{before.used[slot]}", "{after.used[slot]}")
     }
 
-    // Every guess that the jump put right, in a frame that changed, is blamed.
-    mended = before.used.filter_map((slot, guess) => {
+    // Every guess that the jump mended, in a frame that changed, is blamed.
+    slots = before.used.filter_map((slot, guess) => {
       is_mended = known.get(slot) is some(real) and real != guess and after.used[slot] == real
       if is_mended and correction.changed.has(slot.0) { slot } else { none }
     })
 
-    expect correction.blamed.map(wrong => (wrong.frame, wrong.player)) == mended.sorted()
+    expect correction.blamed.map(mended => (mended.frame, mended.player)) == slots.sorted()
   }
 }

@@ -87,22 +87,22 @@ test "the simulation is suspected exactly if the same state and inputs gave diff
 }
 
 // A machine that ran these frames, and never replayed its wrong guesses, each a frame and a player.
-data Careless { name: Text, first: Int, end: Int, wrong: List<(Int, Text)> }
+data Careless { name: Text, first: Int, end: Int, unmended: List<(Int, Text)> }
 
 fn careless(name: Str, edit rng: random.Rng) -> Careless {
   first = rng.below(6)
-  var wrong = List<(Int, Text)>()
+  var unmended = List<(Int, Text)>()
   for frame in first..4 {
     for player in ["ann", "bob"] {
-      if rng.below(4) == 0 { wrong.push((frame, player)) }
+      if rng.below(4) == 0 { unmended.push((frame, player)) }
     }
   }
 
-  Careless { name, first, end: if rng.below(4) == 0 { 5 } else { 6 }, wrong }
+  Careless { name, first, end: if rng.below(4) == 0 { 5 } else { 6 }, unmended }
 }
 
-fn Careless.misguessed(self, frame: Int) -> List<Text> {
-  @wrong.filter(slot => slot.0 == frame).map(slot => slot.1)
+fn Careless.unmended_players(self, frame: Int) -> List<Text> {
+  @unmended.filter(slot => slot.0 == frame).map(slot => slot.1)
 }
 
 // The machines agree until frame 5, where each has a checksum of its own.
@@ -110,7 +110,7 @@ fn Careless.settle(self) -> Settled {
   var log = ""
   for frame in @first..@end {
     log.add("guess {frame} ann N; guess {frame} bob N;")
-    for player in @misguessed(frame) { log.add("guess {frame} {player} U;") }
+    for player in @unmended_players(frame) { log.add("guess {frame} {player} U;") }
     log.add("simulate {frame} {if frame == 5 { @name } else { "usual" }};")
     log.add("input {frame} ann N; input {frame} bob N;")
   }
@@ -129,9 +129,9 @@ test "if the inputs match, the hint names the last rewind that one machine alone
   var inputs_match = true, missed: Text? = none
   for frame in 0..5 {
     present = parties.filter(log => log.first <= frame)
-    if Set.of(present.map(log => log.misguessed(frame))).size > 1 { inputs_match = false }
+    if Set.of(present.map(log => log.unmended_players(frame))).size > 1 { inputs_match = false }
     [only] = present else continue
-    lines = only.misguessed(frame).map(
+    lines = only.unmended_players(frame).map(
       player => "\n    On {only.name}, {player}'s was "
         + `guessed as "U", and never replayed after "N" arrived`
     )
