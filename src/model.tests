@@ -88,14 +88,15 @@ fn Log.is_settled(self, frame: Int, grace: Int) -> Bool {
   true
 }
 
-// The frame on screen, the frames that changed, and the frame and player of each blamed input.
-type Summary = (Int, List<Int>, List<(Int, Int)>)
+// The model's own record of a visible correction.
+data Correction { screen_frame: Int, changed: List<Int>, blamed: List<LateInput> }
+data LateInput { frame: Int, player: Int }
 
 fn Log.is_replaying(self) -> Bool { @next_frame() < @shown_end() }
 
 // Compares the match as it stood before a rewind with how it stands now, ignoring all in between.
-fn Log.correction_since(self, shown: Log) -> Summary? {
-  var changed = List<Int>(), mended = List<(Int, Int)>()
+fn Log.correction_since(self, shown: Log) -> Correction? {
+  var changed = List<Int>(), mended = List<LateInput>()
   for frame in @first_frame..shown.shown_end() {
     if shown.checksum_at(shown.last_run(frame)) != @checksum_at(@last_run(frame)) {
       changed.push(frame)
@@ -103,17 +104,18 @@ fn Log.correction_since(self, shown: Log) -> Summary? {
 
     for position, player in players {
       if @ran_right(frame, player) and shown.last_used(frame, player) != @last_used(frame, player) {
-        mended.push((frame, position))
+        mended.push(LateInput { frame, player: position })
       }
     }
   }
 
   blamed = mended.filter(
-    ((frame, _)) => changed.has(frame)
-      or (changed.first_where(later => later > frame) is some(next)
-        and mended.all(other => other.0 != next))
+    input => changed.has(input.frame)
+      or (changed.first_where(later => later > input.frame) is some(next)
+        and mended.all(other => other.frame != next))
   )
-  if changed.is_empty() { none } else { (shown.shown_end() - 1, changed, blamed) }
+  if changed.is_empty() { return none }
+  Correction { screen_frame: shown.shown_end() - 1, changed, blamed }
 }
 
 // The log as it was after each new frame, and at its end unless a replay was under way.
@@ -130,11 +132,11 @@ fn Log.rewind_count(self) -> Int {
   Set.of(rewinds.map(at => @before(at).shown_end())).size
 }
 
-fn Log.visible_corrections(self) -> List<Summary> {
+fn Log.visible_corrections(self) -> List<Correction> {
   screens = @screens()
-  var found = List<Summary>()
+  var found = List<Correction>()
   for at in 1..screens.size {
-    if screens[at].correction_since(screens[at - 1]) is some(summary) { found.push(summary) }
+    if screens[at].correction_since(screens[at - 1]) is some(correction) { found.push(correction) }
   }
 
   found
@@ -181,7 +183,13 @@ fn Log.run_frame(edit self, frame: Int, value: Str, edit rng: random.Rng) {
   @lines.push(:simulate(events.Simulate { frame, checksum }))
 }
 
-fn random_log(edit rng: random.Rng, max_steps: Int = 60) -> Log {
+const usual_max_steps = 60
+
+// Every frame that a random log of the usual length could show. It begins at frame 0 or 1, and each
+// step runs at most one frame.
+const all_frames: List<Int> = List.filled_by(1 + usual_max_steps, frame => frame)
+
+fn random_log(edit rng: random.Rng, max_steps: Int = usual_max_steps) -> Log {
   var log = Log { first_frame: rng.below(2), lines: [] }
   for _ in 0..rng.below(max_steps) {
     next = log.next_frame()
@@ -257,14 +265,13 @@ test "one machine's frames and corrections match the model" (seed: u64) {
     }
   }
 
-  summaries = corrections.visible_corrections(machine.timeline.rewinds()).map(
-    found => (
-      found.screen_frame,
-      found.changed,
-      found.blamed.map(mended => (mended.frame, mended.player)),
-    )
-  )
-  expect summaries == log.visible_corrections()
+  visible = corrections.visible_corrections(machine.timeline.rewinds()).map(found => Correction {
+    screen_frame: found.screen_frame,
+    changed: found.changed,
+    blamed: found.blamed.map(mended => LateInput { frame: mended.frame, player: mended.player }),
+  })
+
+  expect visible == log.visible_corrections()
   expect machine.timeline.rewinds().size == log.rewind_count()
 
   late = log.late_inputs()
@@ -319,7 +326,8 @@ fn Log.lateness(self, player: Int) -> Lateness? {
   Lateness {
     player,
     inputs: delays.size,
-    blamed: @visible_corrections().sum(found => found.2.count(slot => slot.1 == player)),
+    blamed: @visible_corrections()
+      .sum(found => found.blamed.count(input => input.player == player)),
     median: least_within(delays, 50),
     p95: least_within(delays, 95),
     worst: try delays.max(),
@@ -353,7 +361,6 @@ fn is_missed_alone(logs: [Log], frame: Int) -> Bool {
 test "the verdict matches the model" (seed: u64) {
   var rng = random.new(seed), logs = List<Log>()
   for _ in 0..2 + rng.below(3) { logs.push(random_log(edit rng)) }
-  all_frames = List.filled_by(61, frame => frame)
   compared = all_frames.filter(frame => logs.count(log => log.is_settled(frame, 0)) >= 2)
   disputed = all_frames.filter(frame => checksum_count(logs, frame) >= 2)
   in_match = all_frames.count(
@@ -415,52 +422,55 @@ test "each machine's compared frames match the model" (seed: u64) {
   counts = coverage.compared_counts(logs.map(log => log.analyze(0)))
   for at, log in logs {
     others = logs[..at] + logs[at + 1..]
-    expect counts[at] == List
-      .filled_by(61, frame => frame)
-      .count(frame => log.is_settled(frame, 0) and others.any(other => other.is_settled(frame, 0)))
+    expect counts[at] == all_frames.count(
+      frame => log.is_settled(frame, 0) and others.any(other => other.is_settled(frame, 0))
+    )
   }
 }
 
-fn blamed_names(correction: Summary) -> List<Text> {
+fn blamed_names(correction: Correction) -> List<Text> {
   [0, 1]
-    .filter(player => correction.2.any(slot => slot.1 == player))
+    .filter(player => correction.blamed.any(input => input.player == player))
     .map(player => Text(players[player]))
 }
 
-fn cause_lines(found: [Summary]) -> List<Text> {
+fn cause_lines(found: [Correction]) -> List<Text> {
   blames = found.map(correction => blamed_names(correction))
   ann = (blames.count(names => names == ["ann"]), "from ann alone")
   bob = (blames.count(names => names == ["bob"]), "from bob alone")
   several = (blames.count(names => names.size >= 2), "from several players")
   nobody = (blames.count(names => names.is_empty()), "that no late input explains")
   rows = if bob.0 > ann.0 { [bob, ann, several, nobody] } else { [ann, bob, several, nobody] }
-  rows.filter(row => row.0 > 0).map(row => "{row.0} {row.1}")
+  rows.filter(((count, _)) => count > 0).map(((count, cause)) => "{count} {cause}")
 }
 
-fn deepest(burst: [Summary]) -> Summary {
-  burst.first_where(one => burst.all(other => other.1.size <= one.1.size)) else panic("it's empty")
+fn deepest(burst: [Correction]) -> Correction {
+  burst.first_where(one => burst.all(other => other.changed.size <= one.changed.size))
+    else panic("it's empty")
 }
 
 // Picks the worst of the bursts that are left, `top` times.
-fn burst_lines(found: [Summary], gap: Int, top: Int) -> List<Text> {
-  var left = List<List<Summary>>()
+fn burst_lines(found: [Correction], gap: Int, top: Int) -> List<Text> {
+  var left = List<List<Correction>>()
   for at, correction in found {
-    if at == 0 or correction.0 - found[at - 1].0 > gap { left.push([]) }
+    if at == 0 or correction.screen_frame - found[at - 1].screen_frame > gap { left.push([]) }
     left[left.size - 1].push(correction)
   }
 
   var lines: List<Text> = [left.size.with_noun("burst")]
   for _ in 0..min(top, left.size) {
-    ranks = left.map(burst => (deepest(burst).1.size, burst.size))
+    ranks = left.map(burst => (deepest(burst).changed.size, burst.size))
     burst = left.remove(
       ranks.find_where(rank => ranks.all(other => other <= rank)) else panic("none is left")
     )
-    (first, last, worst) = (burst[0].0, burst[burst.size - 1].0, deepest(burst))
+    (first, last) = (burst[0].screen_frame, burst[burst.size - 1].screen_frame)
+    worst = deepest(burst)
     during = if first == last { "frame {first}" } else { "frames {first}-{last}" }
     names = blamed_names(worst).join(", ")
+    blame = if names == "" { "unexplained" } else { "blamed on {names}" }
     lines.push(
-      "Burst of {burst.size.with_noun("correction")} at {during}, worst at frame {worst.0}: "
-        + "{worst.1.size.with_noun("frame")} changed, {if names == "" { "unexplained" } else { "blamed on {names}" }}"
+      "Burst of {burst.size.with_noun("correction")} at {during}, "
+        + "worst at frame {worst.screen_frame}: {worst.changed.size.with_noun("frame")} changed, {blame}"
     )
   }
 
