@@ -39,7 +39,7 @@ pub fn compare(machines: [Settled], tail: Int) -> Verdict {
     coverage.is_shortfall(shortfall, machines, tail)
   }
 
-  // What's said about a divergence is true of it.
+  // A divergence has the right last agreed frame, count of later frames and hint.
   claim if result is :diverged(found) { divergence.is_accurate(found, machines) }
 
   if disagreement.first_frame(machines) is some(frame) {
