@@ -1,11 +1,11 @@
 # Where the Match Diverged
 
-`diverged` reads the logs of an online match that uses rollback, and rebuilds what each player first saw and what finally stood. It reports the first settled frame on which the machines disagreed, each machine's bursts of visible correction, and the late inputs behind them.
+In an online match that uses rollback, each machine guesses the other players' inputs, and rewinds when the real ones arrive. Most rewinds are harmless, but sometimes the machines end up disagreeing about the match.
 
-Build it with `stet release -o out/diverged`.
+`diverged` tells the two apart. It reads a log from each machine, and rebuilds what each player first saw and what finally stood. It reports the first settled frame on which the machines disagreed, each machine's bursts of visible correction, and the late inputs behind them.
 
 ## Running it
-`report` takes a log from each machine, or `-` for standard input. If the events are among a game's other lines, add `--mixed` to any command.
+Build it with `stet release -o out/diverged`. Then give `report` a log from each machine, or `-` for standard input.
 
     $ out/diverged report examples/ann.jsonl examples/bob.jsonl
     Diverged at frame 8.
@@ -33,11 +33,24 @@ Build it with `stet release -o out/diverged`.
         At frame 3, frames 2-3 changed
           ann's input for frame 2 came 2 frames late: guessed "idle", was "right"
 
-`summary` takes the same logs and options, and begins with the same verdict. Then it says whose inputs made the game jump, how late they ran, and which bursts to look at first. It lists each machine's worst `--top` (3) bursts.
+Here rewinds made the game jump on both machines, which is ordinary. The real fault is at frame 8, where the same inputs gave different results.
+
+| Exit code | Meaning |
+|-|-|
+| 0 | No divergence was found. |
+| 1 | The machines diverged. |
+| 2 | An option was bad, a log was unreadable or contradicted itself, or output was lost. |
+| 3 | There is no verdict, because too little could be compared. |
+
+`summary` takes the same logs and options, and has the same verdict and exit code. Use it on a long match. It says whose inputs made the game jump, how late they ran, and which bursts to look at first.
 
     $ out/diverged summary examples/ann.jsonl examples/bob.jsonl
     Diverged at frame 8.
-    ...
+      Checksum c2ffbf4d on ann
+      Checksum 96c43d41 on bob
+      They last agreed on frame 7.
+      They agree on 0 of 1 later settled frame.
+      Their inputs match on every frame compared up to here, so suspect the simulation.
 
     All machines: 3 corrections
       2 from bob alone
@@ -52,9 +65,18 @@ Build it with `stet release -o out/diverged`.
       bob: 10 late inputs, 2 blamed; frames late: median 2, 95% 2, worst 2
       1 burst
         Burst of 2 corrections at frames 4-7, worst at frame 4: 2 frames changed, blamed on bob
-    ...
 
-`frames` lists the rebuilt frames, for every machine or for one `--machine`. A `?` marks an input that was a guess when the frame ran. A value is quoted if it has a `?`, a quote, a space or a control character.
+    Machine bob showed frames 0-11, and settled 10.
+      Frame 10 isn't settled: ann's input was never confirmed.
+      10 late inputs, of which 9 matched the guess
+      1 rewind, of which 1 changed what was shown
+        1 from ann alone
+      10 frames compared with another machine
+      ann: 10 late inputs, 1 blamed; frames late: median 2, 95% 2, worst 2
+      1 burst
+        Burst of 1 correction at frame 3, worst at frame 3: 2 frames changed, blamed on ann
+
+`frames` lists the rebuilt frames, and exits with 0 or 2. A `?` marks an input that was a guess when the frame ran.
 
     $ out/diverged frames examples/ann.jsonl --from 2 --to 4
     Machine ann
@@ -63,23 +85,19 @@ Build it with `stet release -o out/diverged`.
         3     2  d2ef51d4    ann=right bob=idle?  74ac03a9  ann=right bob=left   settled, corrected
         4     2  6d1ed4e6    ann=right bob=idle?  9bab0229  ann=right bob=left?  settled, corrected
 
-`report` and `summary` exit with 0 if no divergence was found, with 1 if one was, and with 3 if there's no verdict. That's when no frame could be compared, or when none diverged but more than `--tail` (120) frames that two or more machines showed couldn't be compared. The same limit then applies to each machine, counting the frames that it and another showed and that aren't among its compared frames. The machine with the highest count is named, or the first given of any that tie. Every command exits with 2 for a bad option, a log that's unreadable or contradicts itself, or lost output.
+| Option | Commands | What it does |
+|-|-|-|
+| `--mixed` | All | It reads the events out of a game's ordinary log. |
+| `--grace 10` | All | A rewind counts as missed once it's more than this many frames late. |
+| `--gap 15` | `report`, `summary` | Corrections this many frames apart, or fewer, are in one burst. |
+| `--tail 120` | `report`, `summary` | A match passes only if at most this many frames went uncompared, in all and on each machine. |
+| `--top 3` | `summary` | It lists this many of each machine's worst bursts. |
+| `--machine`, `--from`, `--to` | `frames` | They choose one machine, and the first and last frames to list. |
 
-## What the words mean
-- A frame is **settled** on a machine if every input for it and for the frames before it was confirmed, and no replay of them is still due. A right guess needs no replay. A wrong one holds the frame back until it's replayed, or until the machine has shown more than `--grace` (10) new frames since the real input came, which counts as a missed rewind.
-- The machines **diverged** at the first frame that two of them settled with different checksums.
-- A divergence's **hint** names the latest frame, up to its own, that its machines ran with different inputs. If there's none, it names the latest earlier frame that only one of them settled and that last ran on a wrong guess, as a missed rewind.
-- All of a machine's rewinds between one new frame and the next count as **one rewind**, and so do those after its last new frame. A log doesn't say when the screen was drawn, so several redraws of a stalled game are reported as one.
-- A **visible correction** is such a rewind, if its last replay finished, and left a frame with a different checksum than it had before the first. Corrections no more than `--gap` (15) frames apart are one **burst**.
-- A late input is **blamed** if it differs from the guess that was on screen, which is the one that stood at the last new frame before the rewind, and the replay changed that frame. If only a later frame changed, it's blamed unless that frame had a wrong guess of its own. When no late input explains a correction, look for a changed guess, or a replay that isn't deterministic.
-- If a frame's last replay ran on a guess, and the real input comes with that value before the next new frame or the log's end, the replay counts as having **run on the real input**. That goes for blame, causes and the count that matched, but `frames` still marks it as a guess.
-- A correction's **cause** is one player alone if all of its blamed inputs are theirs, several players if they belong to two or more, and otherwise no late input. Players are listed first, by most corrections and then by name. Names are ordered by their bytes.
-- A machine's **compared frames** are those that it and at least one other machine settled. If there are none, the verdict never checked it.
-- A player's **lateness** covers all of their late inputs on that machine, blamed or not, each as late as when it first came. The median is the least lateness that at least half of them are within, and "95%" is the least that at least 95 in 100 are within.
-- A burst's **worst correction** changed the most frames, and is the earliest of any that tie. Bursts rank by that number of frames, then by more corrections, then by which came first.
+The numbers in the table are the defaults.
 
 ## The log format
-Each machine writes one JSON object a line, in the order that its simulation met the events. Logs may be joined into one file. Other fields, such as a timestamp, are ignored.
+Each machine writes one JSON object a line, in the order that its simulation met the events. It has to log a checksum for every simulation of every frame, including replays. Other fields, such as a timestamp, are ignored.
 
 | Line | Meaning |
 |-|-|
@@ -89,51 +107,67 @@ Each machine writes one JSON object a line, in the order that its simulation met
 | `{"type":"simulate","frame":3,"checksum":"d2ef51d4"}` | The next frame ran, with an input or a guess for every player. The checksum is of the state after it. |
 | `{"type":"rewind","frame":3}` | The machine went back, and frame 3 runs next. |
 
-Values and checksums are strings, and are compared exactly. An event is refused if a checksum, a value, or a machine's or player's name has half a surrogate pair, such as a lone `\ud801`, so write binary data as hex. Whole pairs and U+FFFD are allowed, and so is half a pair in a field that's ignored. If a player leaves, keep logging an `input` for them, or no later frame can settle.
+Values and checksums are strings, and are compared exactly, so write binary data as hex. If a player leaves, keep logging an `input` for them, or no later frame can settle. Logs may be joined into one file, with a line break between them.
 
-A machine's log ends at the end of its file, or before the next start line. Zero bytes and blank space at its end are passed over. If its last line is then the beginning of a JSON object, as when a crash cut it off, that line is ignored, with a warning. Every other damaged line is refused. That includes a cut-off line or zero bytes with a start line run on, so put a line break between logs when you join them.
+If a crash cut off a log's last line, that line is ignored with a warning. Zero bytes at a log's end are ignored too. Any other damage gets the log refused, with its file and line. [NOTES.md](NOTES.md) has the fine points.
 
-### Events in a game's ordinary log
-With `--mixed`, every command passes over two kinds of line, anywhere in a file or on standard input:
-- Plain text, valid UTF-8 or not, which is a line that doesn't begin with `{` after any blank space.
-- A whole JSON object whose "type" is missing, or isn't one of the five above. That includes a misspelled one.
+With `--mixed`, the events may be among a game's other lines, as long as each has a line of its own, with no prefix. It passes over plain text, and JSON objects whose "type" isn't one of the five above. The answer is that of the same files without those lines, and standard error says how many each file had.
 
-The output and the exit code are those of the same files without these lines. So a cut-off line is still forgiven if only such lines follow it in its machine's log, and a file that has nothing else is refused. Line numbers count every line. Each accepted file that had any gets a count on standard error, which leaves out blank lines:
+## What the words mean
+The verdict uses these words:
+- A frame is **settled** on a machine if every input for it and for the frames before it was confirmed, and no replay of them is still due. A right guess needs no replay. A wrong one holds the frame back until it's replayed, or until the machine has shown more than `--grace` new frames since the real input came. That counts as a **missed rewind**.
+- A machine's **compared frames** are those that it and at least one other machine settled.
+- The machines **diverged** at the first frame that two of them settled with different checksums. That's reported even if later frames agree, and the report says how many do.
+- A frame is **uncompared** in the match if two or more machines showed it, but fewer than two settled it. It's uncompared on a machine if that machine and another showed it, but it isn't among that machine's compared frames. There is **no verdict** if no frame could be compared, or if none diverged but either count is over `--tail`.
+- A divergence's **hint** names the latest frame, up to its own, that its machines ran with different inputs. If there's none, it names the latest earlier frame that only one of them settled and that had a missed rewind. Failing that, it says to suspect the simulation if they all agreed on the frame before, and otherwise that their inputs may have differed earlier.
 
-    diverged: ann.log: passed over 3 other lines
+The lines about each machine use these:
+- All of a machine's replays between one new frame and the next count as **one rewind**, and so do those after its last new frame. A log doesn't say when the screen was drawn, so several redraws of a stalled game are reported as one.
+- A **visible correction** is a rewind whose last replay finished, and left a frame with a different checksum than it had before the first. Corrections no more than `--gap` frames apart are one **burst**.
+- A late input is **blamed** if it differs from the guess that was on screen at the last new frame before the rewind, and the replay changed its frame. If only a later frame changed, it's blamed unless that frame had a wrong guess of its own. When no late input explains a correction, look for a changed guess, or a replay that isn't deterministic.
+- A correction's **cause** is one player alone if all of its blamed inputs are theirs, several players if they belong to two or more, and otherwise no late input.
+- A player's **lateness** covers all of their late inputs on that machine, blamed or not. The median is the least lateness that at least half of them are within, and "95%" is the least that at least 95 in 100 are within.
+- A burst's **worst correction** changed the most frames, and is the earliest of any that tie. Bursts rank by that number of frames, then by more corrections, then by which came first.
 
-If a line would be passed over but for the zero bytes and blank space at its end, it's read as if a line break came before those, and counts as one other line. So a crash may leave `[net] pi` and zero bytes at the end of a machine's log, but zero bytes in the middle of one are refused.
-
-Any other line with a zero byte, a line that begins with `{` and isn't valid JSON, and an event with a missing or bad field are read as they are without `--mixed`. Text that has a whole event in it, such as `[net] ping {"type":"rewind","frame":3}`, is refused, since passing over it could lose a real event. So give each event a line of its own, with no prefix.
-
-### Size
-The match is held in memory. An hour of four players at 60 frames a second (420 MB of logs) took about 3 seconds and under 1 GB, for `report` or `summary`. Every pair of machines is compared, so hundreds of logs take much longer for their size.
+## Limits
+- A match that's shorter than `--tail` can pass on one compared frame. Frames that one machine alone showed never count toward `--tail`, so a match can also pass when one log is very short.
+- `--mixed` passes over an event that's wrapped in another object, has a misspelled type, or begins after text and is torn across lines. Losing it can change the verdict.
+- `--mixed` refuses text that quotes an event, such as `[net] ping {"type":"rewind","frame":3}`, since the event may be real. It also refuses a line that begins with `{` and isn't valid JSON, such as `{"fps":NaN}`, unless it's a cut-off last line.
+- If an input reaches the checksum a frame later, the wrong player can be blamed.
+- The hint may name an old, harmless difference in inputs. It can also say to suspect the simulation when two machines missed the same rewind before a third's log began.
+- The state before a log's first frame is taken to be confirmed. So a log that begins on a wrong guess can show a false divergence, and is refused if it has the rewind that mends that guess.
+- The match is held in memory. An hour of four players at 60 frames a second (420 MB of logs) takes about 3 seconds and under 1 GB. Every pair of machines is compared, so hundreds of logs take much longer for their size.
 
 ## What's proved, and what's tested
-The proofs run from a log's events to the values that the report and the summary are worded from. Reading the logs is mostly only tested, and so is all printing. The proofs cover runs that don't panic or run out of memory, and take some of the standard library, such as its sorts, on trust. The claims share three one-line helpers with the code, which are only tested: `Timeline.shown_end`, `frame` and `is_replaying`. The claim on other lines also shares the code that trims a line and reads it as an event.
+The analysis is proved, from a log's events to the values that the report and the summary are worded from. Reading the logs is mostly only tested, and so is all printing.
 
-Proved:
-- **Inputs.** An input is confirmed by its own line and no other, and then keeps its value and its first arrival. A frame runs with each real input that has come, and otherwise with the latest guess. An input is counted as late exactly if its frame had been shown.
-- **Replays.** A replay's checksum replaces that frame's result and no other's. A frame's first run is kept as what was seen, and no event changes it.
-- **Settling.** A machine's settled frames are exactly those before its first frame that has an unconfirmed input, was undone, or is still due a rewind. The reason that's given for that frame is true of it.
-- **The verdict.** A divergence is only found at a frame that two machines settled with different final checksums. If there is such a frame, the first one is found. If there isn't, the agreed frames are exactly those that two or more machines settled. The match then passes, unless there are no such frames, or more than `--tail` frames that two or more machines showed went uncompared, in all or on any one machine. The count that's given is exact, and the machine that's named is the first with the highest count. `report` and `summary` each choose their exit code of 1, 0 or 3 to match.
-- **Around a divergence.** The last agreed frame, and the later frames that are counted, are ones that every machine listed for the divergence has settled. The hint about inputs names the latest frame, up to the divergence, that two of those settled with different inputs, if there is one. The frame that's found for a missed rewind is the latest earlier one that only one of those settled and that last ran on a wrong guess, if there is one.
-- **Corrections.** However many rewinds follow a new frame, they count as one. A frame counts as changed exactly if the last replay leaves it with another checksum than it had before them. None does if the log ends in that replay. Each rewind that changed a frame is one correction, and no other is.
-- **Blame.** An input that matched the guess on screen is never blamed. A blamed input is given with that guess, its real value and its delay. Blame follows the rule above exactly, for the inputs that came before the next new frame or the log's end, and whose value their frame's last replay ran on. No other input is blamed for that rewind. If one of those was guessed wrong on screen, at or before a frame that changed, the correction blames some input.
-- **Bursts.** Every correction is in exactly one burst, in order. A burst ends where the next correction is more than the gap away, and nowhere else.
-- **Causes.** Each correction has exactly one cause, by the rule above. The causes are listed in order with their exact counts, and those add up to the corrections. A player is named as a cause only if a blamed input of theirs differed from its guess.
-- **Compared frames.** Each machine's count is exact.
-- **Lateness.** There are figures for exactly the players with a late input, in order. Each of those inputs counts once, and the count of blamed ones, the median, the 95% and the worst are as defined above.
-- **Worst bursts.** The ranking has every burst once, in the order above. Each burst's worst correction, and the players blamed for it, are the right ones.
-- **Refusals.** If a log contradicts itself, the command exits with 2, and prints no result. These count as contradictions, and nothing else does: an unknown player, an input or a guess that differs from a confirmed input, a frame that runs out of order or with neither an input nor a guess for a player, or a rewind to a frame that's ahead of the game or before the log began. The check for a log that has an earlier one's machine name, or other players, is proved too, but that the command stops there is only tested.
-- **Other lines.** A line that's counted as passed over changes nothing but that count and the line number, except that zero bytes at its end are noted as a crash, or refused if no start line has come. That happens only in a file that's read as mixed, and never to a line that reads as an event or has a zero byte before its end.
+**Rebuilding a machine's frames is proved.**
+- Each frame runs with the real inputs that have come, and otherwise with the latest guesses. A confirmed input keeps its value and its first arrival.
+- A replay replaces its own frame's result, and never changes what was first seen.
+- The settled frames are exactly those defined above, and the reason that's given for the first unsettled one is true.
+- An event is a contradiction exactly if it names an unknown player, differs from a confirmed input, runs a frame out of order or with neither an input nor a guess for a player, or rewinds to a frame that's ahead of the game or before the log. The command then exits with 2, and prints no result.
 
-Only tested:
-- Reading a line as an event, refusing half a surrogate pair, deciding which damaged lines are forgiven, that no whole event is dropped, and naming the file and line of a refusal.
-- Which lines `--mixed` passes over, finding an event in text, and that logs which are accepted without `--mixed` give the same answer with it.
-- That every line, every log, `--grace`, `--gap` and `--mixed` reach the proved functions, that each event goes to its own machine, and that `main` exits with the code that the command chose.
-- That `summary` gives each machine its own figures, adds up all of their corrections, lists the first `--top` bursts, and prints the same verdict as `report`.
-- The count of late inputs that matched, how many frames after a divergence agree, which hint is given about its cause, the machine and players that a hint names, that no input is blamed twice, and that a replay which repeats itself changes neither the blame nor that count.
-- All that's printed.
+**The verdict is proved.**
+- A divergence is found exactly if two machines settled a frame with different checksums, and it's at the first such frame.
+- Otherwise, the match passes exactly if some frame was compared, and no count of uncompared frames is over `--tail`. The agreed frames, the counts and the machine that's named are right.
+- `report` and `summary` choose the exit code that matches the verdict.
+- A divergence has the right last agreed frame, number of later frames and kind of hint, and the hint names the right frame.
 
-Besides examples, the tests compare the analysis and the refusals with slow models, on random logs and on damaged files. They play matches in a toy rollback engine, with planted bugs, interrupted replays and cut logs, and compare the corrections with what that engine drew. A script runs a long match through the built program. None of the logs came from a real game.
+**Corrections and blame are proved.**
+- Each rewind that changed a frame is one correction, with exactly the frames that changed, and is in exactly one burst. A burst ends only at a gap of more than `--gap`.
+- An input that matched the guess on screen is never blamed. Blame follows the rule above, among the inputs that came before the next new frame or the log's end, and whose value their frame last ran with. A blamed input is given with the guess that was on screen, its real value and its delay.
+- Each correction has exactly one cause, and the causes add up to the corrections.
+- The counts of late inputs and compared frames, each player's lateness, each burst's worst correction and the ranking of bursts are as defined above.
+
+**One rule about `--mixed` is proved.** Only `--mixed` passes over a line, and never one that reads as an event. Passing over a line changes no machine's frames or inputs.
+
+**These are only tested:**
+- Tests alone check how a line is read as an event, which damage is forgiven, which lines `--mixed` passes over, and that no whole event is dropped. They also check the file and line of a refusal, and that a repeated machine or a log with other players stops the command.
+- They check that every log and option reaches the proved functions, that each event goes to its own machine, and that the program exits with the code that was chosen.
+- They check how many late inputs matched, that no input is blamed twice, and that a replay which repeats itself changes neither that count nor the blame.
+- They check which machines had which checksum at a divergence, how many later frames agree, and the machines and inputs that a hint quotes.
+- They check all that's printed, including that `summary` gives each machine its own figures and has the same verdict as `report`.
+
+The proofs cover runs that don't panic or run out of memory, and take some of the standard library, such as its sorts, on trust. The claims share a little code with the program, which is only tested: `Timeline.shown_end`, `Timeline.frame`, `Timeline.is_replaying`, and the code that trims a line and reads it as an event.
+
+Besides examples, the tests compare the program with slow models, on random logs and on damaged files. They also play matches in a toy rollback engine with planted bugs, and a script runs a long match through the built program. None of the logs came from a real game. To check it all, run `stet prove --thorough` and then `stet test --thorough --scripts`.
