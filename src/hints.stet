@@ -112,11 +112,11 @@ fn last_input_mismatch(machines: [Settled], diverged: Int) -> Int? {
 fn have_same_inputs(machines: [Settled], diverged: Int, frame: Int) -> Bool {
   claim result == not ran_differently(machines, diverged, frame)
 
-  first = machines.first_where(machine => machine.has_both(diverged, frame)) else return true
-  values = first.final_run(frame).inputs.map(used => used.value)
-  machines.all(
+  at = machines.find_where(machine => machine.has_both(diverged, frame)) else return true
+  machines[at + 1..].all(
     other => not other.has_both(diverged, frame)
-      or other.final_run(frame).inputs.map(used => used.value) == values
+      or other.final_run(frame).inputs.map(used => used.value)
+        == machines[at].final_run(frame).inputs.map(used => used.value)
   )
 }
 
